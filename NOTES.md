@@ -1,0 +1,14 @@
+# Notes
+
+## Open questions about the spec
+- **What is the position of a mismatched count?** It's taken to be the first place in the list that is missing or extra. Positions count from 0.
+- **Which knot list do two curves share when their domains differ?** The second curve is moved onto the first one's domain.
+- **How is "how far the curve moved" measured?** Between the two curves' points at the same parameter, which is never less than the distance between their shapes.
+
+## Rules that must always hold
+1. A bad description never becomes a curve. Decreasing knots, mismatched counts and weights that aren't positive are refused with their position, and no operation makes such a curve.
+2. The positions and derivatives that I get are those of the curve that I described.
+3. Inserting a knot adds exactly one control point, and changes the shape only by rounding.
+4. Refining, splitting, joining, raising the degree and giving two curves a common form leave the shape alone.
+5. A knot is removed only when the error bound fits my tolerance, and the curve never moves further than that bound.
+6. Every point of an arc is on its circle, apart from rounding.

@@ -1,0 +1,2 @@
+# nurbs
+Rational B-spline curves (NURBS) of any degree, as a Stet package.

@@ -12,3 +12,7 @@
 4. Refining, splitting, joining, raising the degree and giving two curves a common form leave the shape alone.
 5. A knot is removed only when the error bound fits my tolerance, and the curve never moves further than that bound.
 6. Every point of an arc is on its circle, apart from rounding.
+
+## Other rules that a user would notice
+- A description's counts are checked first, then its points, its weights and its knots. The first flaw is the one reported.
+- A positive weight below 2.2e-308 (a subnormal float) is refused as too small.

@@ -7,6 +7,8 @@ pub module
 
 must only panic explicitly
 
+part src/blending, src/evaluation
+
 import vectors { Vec3 }
 
 // A position or a direction. It has +, -, * and the other operations of std's vectors.
@@ -51,6 +53,17 @@ pub table Flaw        | message: Str {
 
 pub Invalid is Shown {
   fn text(self) -> Text { "{@flaw.message} (at position {@position})" }
+}
+
+// Why an operation on a curve was refused.
+pub type Problem = outside_domain(F64)
+
+pub Problem is Shown {
+  fn text(self) -> Text {
+    match self {
+      :outside_domain(u) => "the parameter {u} is outside the curve's domain"
+    }
+  }
 }
 
 // Checks a description and makes its curve. The knots needn't be clamped (repeated at the ends),
@@ -102,6 +115,8 @@ fn is_weight(weight: F64) -> Bool { F64.smallest_normal() <= weight <= F64.max_v
 // The curve's domain runs from the parameter `start` to `end`, and includes both.
 pub fn Curve.start(self) -> F64 { @knots[@degree] }
 pub fn Curve.end(self) -> F64 { @knots[@controls.size] }
+
+pub fn Curve.covers(self, u: F64) -> Bool { @start() <= u <= @end() }
 
 pub fn Curve.points(self) -> List<Point> { @controls.map(control => control.position) }
 pub fn Curve.weights(self) -> List<F64> { @controls.map(control => control.weight) }

@@ -1,0 +1,49 @@
+// The one step that de Boor's algorithm, knot insertion and degree raising are all made of.
+//
+// It works on positions and weights, and not on their products as textbooks do. So it can't
+// overflow, a point that it doesn't move keeps every bit, and equal weights stay equal.
+
+part of nurbs
+
+// Returns the control point for u on the way from a, at the parameter low, to b, at high.
+fn blend(a: ControlPoint, b: ControlPoint, low: F64, high: F64, u: F64) -> ControlPoint {
+  if u <= low { return a }
+  if u >= high { return b }
+
+  (share_a, share_b) = shares(low, high, u)
+  mix(a, b, share_a, share_b)
+}
+
+// Returns 1 - t and t, where t is how far u is from low to high. Each is worked out by itself,
+// since subtracting from 1 would lose the digits of a small share of a heavy point.
+fn shares(low: F64, high: F64, u: F64) -> (F64, F64) {
+  width = high - low
+  if width.is_finite() { return ((high - u) / width, (u - low) / width) }
+
+  half_width = high / 2 - low / 2
+  ((high / 2 - u / 2) / half_width, (u / 2 - low / 2) / half_width)
+}
+
+// Returns the weighted mean of two control points, for shares that add up to 1.
+fn mix(a: ControlPoint, b: ControlPoint, share_a: F64, share_b: F64) -> ControlPoint {
+  part_a = share_a * a.weight
+  part_b = share_b * b.weight
+  weight = keep_between(part_a + part_b, a.weight, b.weight)
+  mean = a.position * (part_a / weight) + b.position * (part_b / weight)
+  position = point(
+    keep_between(mean.x, a.position.x, b.position.x),
+    keep_between(mean.y, a.position.y, b.position.y),
+    keep_between(mean.z, a.position.z, b.position.z),
+  )
+
+  ControlPoint { position, weight }
+}
+
+// A mean of a and b lies between them, but rounding can take it just outside.
+fn keep_between(mean: F64, a: F64, b: F64) -> F64 {
+  claim if a <= b { a <= result <= b }
+  claim if b <= a { b <= result <= a }
+
+  if mean.is_nan() { panic("a mean of finite numbers is a number") }
+  if a <= b { mean.clamp(a, b) } else { mean.clamp(b, a) }
+}

@@ -1,0 +1,107 @@
+// What a description means, straight from the textbook's definition, and curves to try it on.
+// It only reads a curve's description, and calls none of the package's algorithms.
+import nurbs { Curve, Point, point }
+import random { Rng }
+
+// The Cox-de Boor recursion for basis function i, on the given span.
+fn basis(knots: [F64], i: Int, degree: Int, span: Int, u: F64) -> F64 {
+  if i > span or i + degree < span { return 0.0 }
+  if degree == 0 { return 1.0 }
+
+  var total = 0.0
+  rise = knots[i + degree] - knots[i]
+  if rise > 0.0 {
+    total += (u - knots[i]) / rise * basis(knots, i, degree - 1, span, u)
+  }
+
+  fall = knots[i + degree + 1] - knots[i + 1]
+  if fall > 0.0 {
+    total += (knots[i + degree + 1] - u) / fall * basis(knots, i + 1, degree - 1, span, u)
+  }
+
+  total
+}
+
+// The last span that isn't empty and starts no later than u.
+fn span_of(curve: Curve, u: F64) -> Int {
+  for k in reverse curve.degree..curve.controls.size {
+    if curve.knots[k] <= u and curve.knots[k] < curve.knots[k + 1] { return k }
+  }
+
+  panic("{u} is before the domain")
+}
+
+pub fn position(curve: Curve, u: F64) -> Point {
+  span = span_of(curve, u)
+  var sum = point(0, 0), total = 0.0
+  for i, control in curve.controls {
+    influence = basis(curve.knots, i, curve.degree, span, u) * control.weight
+    sum += control.position * influence
+    total += influence
+  }
+
+  sum / total
+}
+
+// Each distinct knot of the domain, and three parameters inside each span.
+pub fn parameters(curve: Curve) -> List<F64> {
+  var found = List<F64>()
+  for k in curve.degree..curve.controls.size {
+    (low, high) = (curve.knots[k], curve.knots[k + 1])
+    if low < high {
+      for t in [0.0, 0.1, 0.5, 0.83] { found.push(low + (high - low) * t) }
+    }
+  }
+
+  found + [curve.end()]
+}
+
+// A random curve's coordinates are within 10 of the origin, so this is a few dozen roundings.
+pub const rounding = 1e-13
+
+pub fn is_near(a: Point, b: Point, tolerance: F64 = rounding) -> Bool {
+  (a - b).length() <= tolerance
+}
+
+// A curve of degree 0 to 5. Its knots may be unclamped, unevenly spaced, or repeated so often that
+// it jumps or has points with no influence. Its weights may be equal, or a million times apart.
+pub fn random_curve(edit rng: Rng) -> Curve {
+  degree = rng.below(6)
+  count = degree + 1 + rng.below(8)
+  spread = [0.0, 1.0, 7.0][rng.below(3)]
+  var points = List<Point>(), weights = List<F64>()
+  for _ in 0..count {
+    points.push(point(rng.float(), rng.float(), rng.float()) * 20 - 10)
+    weights.push((spread * (2 * rng.float() - 1)).exp())
+  }
+
+  Curve.new(degree, points, weights, random_knots(edit rng, degree, count))
+}
+
+fn random_knots(edit rng: Rng, degree: Int, count: Int) -> List<F64> {
+  is_clamped = rng.chance(0.5)
+  repeat_chance = [0.0, 0.3, 0.7][rng.below(3)]
+  wide_span = degree + rng.below(count - degree)
+  var knots: List<F64> = [4 * rng.float() - 2]
+  for k in 0..count + degree {
+    repeats = (is_clamped and not (degree <= k < count)) or rng.chance(repeat_chance)
+    step = if repeats and k != wide_span { 0.0 } else { 0.02 + rng.float() }
+    knots.push(knots[k] + step)
+  }
+
+  knots
+}
+
+// A parameter of the domain, which is often a knot or an end.
+pub fn random_parameter(edit rng: Rng, curve: Curve) -> F64 {
+  if rng.chance(0.4) {
+    return curve.knots[rng.between(curve.degree, curve.controls.size)]
+  }
+
+  curve.start() + (curve.end() - curve.start()) * 0.999 * rng.float()
+}
+
+pub fn bezier(points: [Point]) -> Curve {
+  knots = List.filled(points.size, 0.0) + List.filled(points.size, 1.0)
+  Curve.new(points.size - 1, points, List.filled(points.size, 1.0), knots)
+}

@@ -7,9 +7,11 @@ pub module
 
 must only panic explicitly
 
-part src/blending, src/evaluation
+part src/blending
+part src/evaluation
+part src/derivatives
 
-import vectors { Vec3 }
+import vectors { Vec3, Vec4 }
 
 // A position or a direction. It has +, -, * and the other operations of std's vectors.
 pub type Point = Vec3<F64>
@@ -56,12 +58,15 @@ pub Invalid is Shown {
 }
 
 // Why an operation on a curve was refused.
-pub type Problem = outside_domain(F64)
+pub type Problem =
+  | outside_domain(F64)
+  | out_of_range  // The answer needs a number that an F64 can't hold.
 
 pub Problem is Shown {
   fn text(self) -> Text {
     match self {
       :outside_domain(u) => "the parameter {u} is outside the curve's domain"
+      :out_of_range => "the result needs a number that is too large or too small"
     }
   }
 }

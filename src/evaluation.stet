@@ -63,24 +63,24 @@ fn Curve.evaluate(self, span: Size, u: F64) -> ControlPoint {
   if @degree < stack_points {
     var scratch = [controls[0]; stack_points]
     scratch[..=@degree].copy_from(controls)
-    de_boor(edit scratch[..=@degree], knots, u)
+    de_boor(edit scratch[..=@degree], knots, u, blend)
     return scratch[@degree]
   }
 
   var scratch = copy controls
-  de_boor(edit scratch, knots, u)
+  de_boor(edit scratch, knots, u, blend)
   scratch[@degree]
 }
 
 // Takes one span's control points, and the knots from the first one's on. It leaves the control
 // points of the curve that ends at u, so the last of them is the curve's own point there.
-fn de_boor(edit controls: [ControlPoint], knots: [F64], u: F64) {
+fn de_boor<T: Plain>(edit controls: [T], knots: [F64], u: F64, step: fn(T, T, F64, F64, F64) -> T) {
   require knots.size >= 2 * controls.size
 
   for level in 1..controls.size {
     for i in reverse level..controls.size {
       high = knots[i + controls.size - level]
-      controls[i] = blend(controls[i - 1], controls[i], knots[i], high, u)
+      controls[i] = step(controls[i - 1], controls[i], knots[i], high, u)
     }
   }
 }

@@ -22,6 +22,22 @@ fn basis(knots: [F64], i: Int, degree: Int, span: Int, u: F64) -> F64 {
   total
 }
 
+// The textbook's recursion for a basis function's derivative.
+fn basis_derivative(knots: [F64], i: Int, degree: Int, span: Int, u: F64, order: Int) -> F64 {
+  if order == 0 { return basis(knots, i, degree, span, u) }
+  if degree == 0 { return 0.0 }
+
+  var total = 0.0
+  for (j, sign) in [(i, 1.0), (i + 1, -1.0)] {
+    width = knots[j + degree] - knots[j]
+    if width > 0.0 {
+      total += sign * basis_derivative(knots, j, degree - 1, span, u, order - 1) / width
+    }
+  }
+
+  total * F64(degree)
+}
+
 // The last span that isn't empty and starts no later than u.
 fn span_of(curve: Curve, u: F64) -> Int {
   for k in reverse curve.degree..curve.controls.size {
@@ -41,6 +57,25 @@ pub fn position(curve: Curve, u: F64) -> Point {
   }
 
   sum / total
+}
+
+// The first three derivatives of A / w, each written out in full.
+pub fn derivatives(curve: Curve, u: F64) -> [Point; 3] {
+  span = span_of(curve, u)
+  var a = [point(0, 0); 4], w = [0.0; 4]
+  for k in 0..4 {
+    for i, control in curve.controls {
+      influence = basis_derivative(curve.knots, i, curve.degree, span, u, k) * control.weight
+      a[k] += control.position * influence
+      w[k] += influence
+    }
+  }
+
+  c0 = a[0] / w[0]
+  c1 = (a[1] - c0 * w[1]) / w[0]
+  c2 = (a[2] - 2 * c1 * w[1] - c0 * w[2]) / w[0]
+  c3 = (a[3] - 3 * c2 * w[1] - 3 * c1 * w[2] - c0 * w[3]) / w[0]
+  [c1, c2, c3]
 }
 
 // Each distinct knot of the domain, and three parameters inside each span.

@@ -1,0 +1,54 @@
+import nurbs { Curve, point }
+import random
+import ./model { bezier, is_near }
+
+test "a parabola's derivatives end at the second" {
+  parabola = bezier([point(0, 0), point(1, 2), point(2, 0)])
+  expect parabola.derivatives(0.25, 0) == [point(0.5, 0.75)]
+  expect parabola.derivatives(0.25, 3) == [point(0.5, 0.75), point(2, 2), point(0, -8), point(0, 0)]
+}
+
+test "a rational curve has derivatives beyond its degree" {
+  // This is x = 1 / (1 + u), whose kth derivative at 0 is k! with alternating signs.
+  curve = Curve.new(1, [point(1, 0), point(0.5, 0)], [1, 2], [0, 0, 1, 1])
+  expect curve.derivatives(0, 6).map(p => p.x) == [1.0, -1.0, 2.0, -6.0, 24.0, -120.0, 720.0]
+  expect curve.derivatives(0, 200) fails :out_of_range
+}
+
+test "derivatives agree with the definition" (seed: u64) {
+  var rng = random.new(seed)
+  curve = model.random_curve(edit rng)
+  for u in model.parameters(curve) {
+    found = curve.derivatives(u, 3)
+    expect found[0] == curve.position(u)
+    for k, expected in model.derivatives(curve, u) {
+      // The model subtracts large terms, and so loses more digits than the package does.
+      expect is_near(found[k + 1], expected, 1e-6 * (1 + expected.length()))
+    }
+  }
+}
+
+test "a corner has a derivative on each side, and an end has only one" {
+  corner = Curve.new(1, [point(0, 0), point(1, 0), point(1, 1)], [1, 1, 1], [0, 0, 1, 2, 2])
+  expect corner.derivatives(1, 1)[1] == point(0, 1)
+  expect corner.derivatives(1, 1, :before)[1] == point(1, 0)
+  expect corner.derivatives(0, 1, :before)[1] == point(1, 0)
+  expect corner.derivatives(2, 1, :after)[1] == point(0, 1)
+  expect corner.derivatives(each(-0.1, 2.1, F64.nan()), 1) fails :outside_domain(_)
+}
+
+test "a curve far from the origin keeps its derivatives' digits" {
+  points = [point(1, 0), point(1, 1), point(0, 1)]
+  knots: List<F64> = [0, 0, 0, 1, 1, 1]
+  near = Curve.new(2, points, [1, 0.7, 2], knots)
+  far = Curve.new(2, points.map(p => p + 1e12), [1, 0.7, 2], knots)
+  for k in 1..=2 {
+    expect is_near(far.derivatives(0.3, 2)[k], near.derivatives(0.3, 2)[k])
+  }
+}
+
+test "a domain that's wider than the largest float has the right slope" {
+  huge = F64.max_value()
+  line = Curve.new(1, [point(0, 0), point(huge, 0)], [1, 1], [-huge, -huge, huge, huge])
+  expect line.derivatives(0, 1)[1] == point(0.5, 0)
+}

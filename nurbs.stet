@@ -10,6 +10,7 @@ must only panic explicitly
 part src/blending
 part src/evaluation
 part src/derivatives
+part src/insertion
 
 import vectors { Vec3, Vec4 }
 

@@ -98,6 +98,16 @@ pub fn is_near(a: Point, b: Point, tolerance: F64 = rounding) -> Bool {
   (a - b).length() <= tolerance
 }
 
+// Checks that the curve agrees with the original all over its own domain, short of the end, where
+// the original may jump. At the end of both domains it has to agree too.
+pub fn expect_same_shape(curve: Curve, original: Curve, tolerance: F64 = rounding) {
+  for u in parameters(curve) + parameters(original) {
+    if curve.start() <= u < curve.end() or u == curve.end() == original.end() {
+      expect is_near(position(curve, u), position(original, u), tolerance)
+    }
+  }
+}
+
 // A curve of degree 0 to 5. Its knots may be unclamped, unevenly spaced, or repeated so often that
 // it jumps or has points with no influence. Its weights may be equal, or a million times apart.
 pub fn random_curve(edit rng: Rng) -> Curve {

@@ -1,0 +1,47 @@
+import nurbs { Curve, point }
+import random
+import ./model { bezier, expect_same_shape }
+
+test "a knot in the middle of a parabola cuts its corner" {
+  finer = bezier([point(0, 0), point(1, 2), point(2, 0)]).insert_knot(0.5)
+  expect finer.knots == [0.0, 0.0, 0.0, 0.5, 1.0, 1.0, 1.0]
+  expect finer.points() == [point(0, 0), point(0.5, 1), point(1.5, 1), point(2, 0)]
+}
+
+test "inserting a knot adds one control point and keeps the shape" (seed: u64) {
+  var rng = random.new(seed)
+  curve = model.random_curve(edit rng)
+  finer = curve.insert_knot(model.random_parameter(edit rng, curve))
+  expect finer.controls.size == curve.controls.size + 1
+  expect_same_shape(finer, curve)
+}
+
+test "refining is the same as inserting each knot, from the lowest up" (seed: u64) {
+  var rng = random.new(seed)
+  curve = model.random_curve(edit rng)
+  added = List.filled_by(rng.below(12), _ => model.random_parameter(edit rng, curve))
+  var stepwise = curve
+  for u in added.sorted() { stepwise = stepwise.insert_knot(u) }
+  expect curve.refine(added) == stepwise
+  expect_same_shape(stepwise, curve)
+}
+
+test "a knot can be repeated any number of times, even at an end" {
+  curve = bezier([point(0, 0), point(1, 2), point(2, 0)])
+  finer = curve.refine(List.filled(7, each(0.0, 0.3, 1.0)))
+  expect finer.controls.size == 10
+  expect_same_shape(finer, curve)
+}
+
+test "a knot outside the domain is refused" {
+  curve = Curve.new(1, [point(0, 0), point(1, 0)], [1, 1], [0, 1, 2, 3])
+  expect curve.insert_knot(each(0.5, 2.5, F64.nan())) fails :outside_domain(_)
+  expect curve.refine([1.5, 2.5]) fails :outside_domain(_)
+}
+
+test "equal weights stay equal, and a flat curve stays flat" {
+  points = [point(0, 0, 0.1), point(1, 2, 0.1), point(2, 0, 0.1)]
+  curve = Curve.new(2, points, [0.7, 0.7, 0.7], [0, 0, 0, 3, 3, 3])
+  finer = curve.refine(List.filled_by(29, i => F64(i + 1) / 10))
+  expect finer.controls.all(control => control.weight == 0.7 and control.position.z == 0.1)
+}

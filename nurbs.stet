@@ -11,6 +11,7 @@ part src/blending
 part src/evaluation
 part src/derivatives
 part src/insertion
+part src/splitting
 
 import vectors { Vec3, Vec4 }
 
@@ -62,12 +63,14 @@ pub Invalid is Shown {
 pub type Problem =
   | outside_domain(F64)
   | out_of_range  // The answer needs a number that an F64 can't hold.
+  | empty_range   // The curve that was asked for wouldn't end after it starts.
 
 pub Problem is Shown {
   fn text(self) -> Text {
     match self {
       :outside_domain(u) => "the parameter {u} is outside the curve's domain"
       :out_of_range => "the result needs a number that is too large or too small"
+      :empty_range => "a curve's domain has to end after it starts"
     }
   }
 }

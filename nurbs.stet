@@ -12,6 +12,7 @@ part src/evaluation
 part src/derivatives
 part src/insertion
 part src/splitting
+part src/raising
 
 import vectors { Vec3, Vec4 }
 

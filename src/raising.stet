@@ -1,0 +1,78 @@
+// Degree raising, by Cohen, Lyche and Schumaker's method. It only ever takes means of control
+// points, so unlike methods that remove knots on the way, it doesn't magnify rounding errors.
+
+part of nurbs
+
+// Returns the same curve, clamped, with a degree that's higher by `steps`. Each knot is repeated
+// that many more times, since the curve is no smoother there than it was.
+pub fn Curve.raise_degree(self, steps: u32 = 1) -> Curve {
+  claim result.degree == @degree + steps
+  claim result.has_domain(@start(), @end()) and result.is_clamped()
+
+  var curve = @clamp()
+  for done in 0..Int(steps) {
+    invariant curve.degree == @degree + done
+    invariant curve.has_domain(@start(), @end()) and curve.is_clamped()
+
+    curve = curve.raise_once()
+  }
+
+  curve
+}
+
+fn Curve.raise_once(self) -> Curve {
+  proved require @is_clamped()
+  claim result.degree == @degree + 1
+  claim result.has_domain(@start(), @end()) and result.is_clamped()
+
+  degree = @degree + 1
+  inner = with_each_once_more(@knots[degree..@controls.size])
+  knots = List.filled(degree + 1, @start()) + inner + List.filled(degree + 1, @end())
+  controls = List.filled_by(inner.size + degree + 1, i => @raised_control(knots[i..=i + degree]))
+  Curve { degree, controls, knots }
+}
+
+fn with_each_once_more(knots: [F64]) -> List<F64> {
+  proved require are_knots(knots)
+  claim are_knots(result)
+  claim every knot in result { knots[0] <= knot <= knots[knots.size - 1] }
+
+  var more = List<F64>()
+  for i, knot in knots {
+    invariant are_knots(more)
+      and every earlier in more { i > 0 and knots[0] <= earlier <= knots[i - 1] }
+
+    if i == 0 or knots[i - 1] < knot { more.push(knot) }
+    more.push(knot)
+  }
+
+  more
+}
+
+// Returns the control point of the raised curve whose knots begin with these.
+//
+// De Boor's algorithm can take a different parameter at each level. The new point is the mean of
+// its answers for raised_knots[1..], with each of those left out in turn. The runs share one
+// triangle: `whole` is the run that has left out nothing yet, and `mean` stands for all the others.
+fn Curve.raised_control(self, raised_knots: [F64]) -> ControlPoint {
+  require raised_knots.size == @degree + 2
+  proved require @covers(raised_knots[0])
+
+  span = @span_after(raised_knots[0])
+  knots = @knots[span - @degree..]
+  var whole = copy @controls[span - @degree..=span]
+  var mean = copy whole
+  order = @degree + 1
+  for level in 1..order {
+    (u, next_u) = (raised_knots[order - level], raised_knots[order - level + 1])
+    runs = F64(level + 1)
+    for i in reverse level..order {
+      (low, high) = (knots[i], knots[i + order - level])
+      whole[i] = blend(whole[i - 1], whole[i], low, high, next_u)
+      mean[i] =
+        mix(blend(mean[i - 1], mean[i], low, high, u), whole[i], (runs - 1) / runs, 1 / runs)
+    }
+  }
+
+  mean[@degree]
+}

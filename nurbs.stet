@@ -13,8 +13,10 @@ part src/derivatives
 part src/insertion
 part src/splitting
 part src/raising
+part src/arcs
 
-import vectors { Vec3, Vec4 }
+import math { pi, tau }
+import vectors { Vec2, Vec3, Vec4, vec2 }
 
 // A position or a direction. It has +, -, * and the other operations of std's vectors.
 pub type Point = Vec3<F64>

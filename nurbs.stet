@@ -14,6 +14,7 @@ part src/insertion
 part src/splitting
 part src/raising
 part src/arcs
+part src/domains
 
 import math { pi, tau }
 import vectors { Vec2, Vec3, Vec4, vec2 }
@@ -23,6 +24,9 @@ pub type Point = Vec3<F64>
 
 // Leave out z for a curve in the plane.
 pub fn point(x: F64, y: F64, z: F64 = 0.0) -> Point { Vec3 { x, y, z } }
+
+// Unlike a vector's length, this doesn't overflow or vanish on the way.
+fn distance(a: Point, b: Point) -> F64 { (a.x - b.x).hypot(a.y - b.y).hypot(a.z - b.z) }
 
 // The position is the one that a designer sees. It isn't multiplied by the weight.
 pub type ControlPoint { pub readonly position: Point, pub readonly weight: F64 }
@@ -65,8 +69,9 @@ pub Invalid is Shown {
 // Why an operation on a curve was refused.
 pub type Problem =
   | outside_domain(F64)
-  | out_of_range  // The answer needs a number that an F64 can't hold.
-  | empty_range   // The curve that was asked for wouldn't end after it starts.
+  | out_of_range      // The answer needs a number that an F64 can't hold.
+  | empty_range       // The curve that was asked for wouldn't end after it starts.
+  | knots_too_coarse  // Rounding the knots to their new domain would change the shape.
 
 pub Problem is Shown {
   fn text(self) -> Text {
@@ -74,6 +79,7 @@ pub Problem is Shown {
       :outside_domain(u) => "the parameter {u} is outside the curve's domain"
       :out_of_range => "the result needs a number that is too large or too small"
       :empty_range => "a curve's domain has to end after it starts"
+      :knots_too_coarse => "the new domain has too few digits for the curve's knots"
     }
   }
 }

@@ -5,6 +5,11 @@
 
 part of nurbs
 
+// A blend's weight is off by less than this fraction of itself, and each coordinate by less than
+// this fraction of the larger of the two that it came from. It covers 16 roundings, and there are
+// at most 12 on the way to any of them.
+const blend_error = 8 * F64.epsilon()
+
 // Returns the control point for u on the way from a, at the parameter low, to b, at high.
 fn blend(a: ControlPoint, b: ControlPoint, low: F64, high: F64, u: F64) -> ControlPoint {
   if u <= low { return a }

@@ -108,6 +108,17 @@ pub fn expect_same_shape(curve: Curve, original: Curve, tolerance: F64 = roundin
   }
 }
 
+// Checks that the curve follows the original on another domain. The parameters are the curve's, and
+// have to be those that `parameters` gives for the stretch that stands for the original. A moved
+// knot is rounded, and heavy weights magnify that, so the tolerance is wider than `rounding`.
+pub fn expect_same_spans(moved_parameters: [F64], curve: Curve, original: Curve) {
+  original_parameters = parameters(original)
+  expect moved_parameters.size == original_parameters.size
+  for i, u in original_parameters {
+    expect is_near(position(curve, moved_parameters[i]), position(original, u), 1e-10)
+  }
+}
+
 // A curve of degree 0 to 5. Its knots may be unclamped, unevenly spaced, or repeated so often that
 // it jumps or has points with no influence. Its weights may be equal, or a million times apart.
 pub fn random_curve(edit rng: Rng) -> Curve {

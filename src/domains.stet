@@ -1,0 +1,77 @@
+// Moving a curve to another domain, which joining and matching two curves both need.
+
+part of nurbs
+
+// Rounding the moved knots may change the shape by about this fraction of the curve's size.
+const max_distortion = 1e-9
+
+// Returns the same shape, clamped, with its parameters shifted and scaled to run from start to end.
+pub fn Curve.with_domain(self, start: F64, end: F64) -> Curve fails Problem {
+  claim if @has_domain(start, end) { succeeds }
+  claim if succeeds {
+    result.has_domain(start, end) and result.degree == @degree and result.is_clamped()
+  }
+
+  if not (start < end) { fail :empty_range }
+  curve = @clamp()
+  if start == @start() and end == @end() { return curve }
+
+  scale = (end - start) / (@end() - @start())
+  if not (start.is_finite() and end.is_finite() and 0.0 < scale < F64.infinity()) {
+    fail :out_of_range
+  }
+
+  inner = curve.knots[@degree + 1..curve.controls.size]
+  moved = spread_out(inner.map(knot => start + (knot - @start()) * scale), inner, start, end)
+  if not moved.all(knot => start < knot < end) { fail :knots_too_coarse }
+
+  knots = List.filled(@degree + 1, start) + moved + List.filled(@degree + 1, end)
+  if not curve.keeps_shape_with(knots) { fail :knots_too_coarse }
+  Curve { degree: @degree, controls: curve.controls, knots }
+}
+
+// Knots that differed can round to the same number, which would lose the stretch of curve between
+// them. This moves them to neighboring floats, and away from the ends if there's room.
+fn spread_out(take moved: List<F64>, original: [F64], start: F64, end: F64) -> List<F64> {
+  require moved.size == original.size
+
+  claim result.size == original.size and is_ascending(result)
+
+  var previous = start
+  for i, knot in original {
+    is_repeat = i > 0 and knot == original[i - 1]
+    if not is_repeat { previous = max(moved[i], previous.nextafter(F64.infinity())) }
+    moved[i] = previous
+  }
+
+  var next = end
+  for i, knot in reverse original {
+    is_repeat = i + 1 < original.size and knot == original[i + 1]
+    if not is_repeat { next = min(moved[i], next.nextafter(-F64.infinity())) }
+    moved[i] = next
+  }
+
+  if not moved.is_sorted() { panic("each knot was put at or below the next") }
+  moved
+}
+
+// Knots affect the shape only through the ratios in which they divide each edge of the control
+// polygon, so this looks at how far those points of division would slide.
+fn Curve.keeps_shape_with(self, knots: [F64]) -> Bool {
+  require knots.size == @knots.size
+
+  anchor = @controls[0].position
+  var size = 0.0, slide = 0.0
+  for i in 1..@controls.size {
+    size = max(size, distance(anchor, @controls[i].position))
+    (a, b) = (@controls[i - 1], @controls[i])
+    for k in i + 1..i + @degree {
+      before = blend(a, b, @knots[i], @knots[i + @degree], @knots[k])
+      after = blend(a, b, knots[i], knots[i + @degree], knots[k])
+      slide = max(slide, distance(before.position, after.position))
+    }
+  }
+
+  // A tiny curve far from the origin can't be held to less than those two blends' own rounding.
+  slide <= max_distortion * size + 2 * blend_error * distance(anchor, point(0, 0))
+}

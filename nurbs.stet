@@ -15,6 +15,7 @@ part src/splitting
 part src/raising
 part src/arcs
 part src/domains
+part src/joining
 
 import math { pi, tau }
 import vectors { Vec2, Vec3, Vec4, vec2 }
@@ -72,6 +73,9 @@ pub type Problem =
   | out_of_range      // The answer needs a number that an F64 can't hold.
   | empty_range       // The curve that was asked for wouldn't end after it starts.
   | knots_too_coarse  // Rounding the knots to their new domain would change the shape.
+  | bad_tolerance
+  | no_curves
+  | gap(Size, F64)  // The curve at this position starts this far from the end of the one before.
 
 pub Problem is Shown {
   fn text(self) -> Text {
@@ -80,6 +84,9 @@ pub Problem is Shown {
       :out_of_range => "the result needs a number that is too large or too small"
       :empty_range => "a curve's domain has to end after it starts"
       :knots_too_coarse => "the new domain has too few digits for the curve's knots"
+      :bad_tolerance => "the tolerance is negative or isn't a number"
+      :no_curves => "there are no curves to join"
+      :gap(position, size) => "curve {position} starts {size} from the end of the one before it"
     }
   }
 }

@@ -5,12 +5,12 @@ part of nurbs
 
 // Returns the same curve, clamped, with a degree that's higher by `steps`. Each knot is repeated
 // that many more times, since the curve is no smoother there than it was.
-pub fn Curve.raise_degree(self, steps: u32 = 1) -> Curve {
+pub fn Curve.raise_degree(self, steps: Size = 1) -> Curve {
   claim result.degree == @degree + steps
   claim result.has_domain(@start(), @end()) and result.is_clamped()
 
   var curve = @clamp()
-  for done in 0..Int(steps) {
+  for done in 0..steps {
     invariant curve.degree == @degree + done
     invariant curve.has_domain(@start(), @end()) and curve.is_clamped()
 

@@ -14,7 +14,7 @@ test "raising keeps the shape, and repeats each knot once more for each step" (s
   var rng = random.new(seed)
   curve = model.random_curve(edit rng)
   steps = rng.below(4)
-  raised = curve.raise_degree(u32(steps))
+  raised = curve.raise_degree(steps)
   expect raised.degree == curve.degree + steps
   expect_same_shape(raised, curve)
 

@@ -18,5 +18,6 @@
 - A positive weight below 2.2e-308 (a subnormal float) is refused as too small.
 - A curve isn't moved to a domain where rounding its knots would change its shape by more than about a billionth of its size. Knots that differed stay different.
 - Joining closes a gap by moving the later curve's first control point, and scales that curve's weights to match.
+- Matching two curves never merges knots that differ, however close they are.
 - A sweep within 1e-14 of a full turn makes a closed circle, and a larger one is refused.
 - An arc's two axes are refused as parallel if the sine of the angle between them is below 1e-12.

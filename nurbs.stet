@@ -16,6 +16,7 @@ part src/raising
 part src/arcs
 part src/domains
 part src/joining
+part src/matching
 
 import math { pi, tau }
 import vectors { Vec2, Vec3, Vec4, vec2 }

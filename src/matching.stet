@@ -1,0 +1,71 @@
+// Bringing two curves to a common degree and knot list, as lofting or morphing between them needs.
+
+part of nurbs
+
+// Returns both curves, clamped, with the higher of their degrees and the same knots. The second is
+// moved to the first one's domain.
+pub fn make_compatible(a: Curve, b: Curve) -> (Curve, Curve) fails Problem {
+  claim if b.has_domain(a.start(), a.end()) { succeeds }
+  claim if succeeds {
+    result.0.degree == max(a.degree, b.degree)
+      and result.1.degree == result.0.degree
+      and result.0.has_domain(a.start(), a.end())
+      and result.0.knots == result.1.knots
+  }
+
+  degree = max(a.degree, b.degree)
+  first = a.raise_degree(degree - a.degree)
+  second = b.with_domain(a.start(), a.end()).raise_degree(degree - b.degree)
+  (for_first, for_second) = missing_knots(first.knots, second.knots)
+  matched = (first.insert_ascending(for_first), second.insert_ascending(for_second))
+  prove every x: F64 { repeats(matched.0.knots, x) == repeats(matched.1.knots, x) }
+  proof same_repeats_are_equal(matched.0.knots, matched.1.knots)
+  matched
+}
+
+// Returns the knots that a lacks and b has, and those that b lacks, counting repeats.
+fn missing_knots(a: [F64], b: [F64]) -> (List<F64>, List<F64>) {
+  proved require are_knots(a) and are_knots(b)
+  claim is_ascending(result.0) and every knot in result.0 { b[0] <= knot <= b[b.size - 1] }
+  claim is_ascending(result.1) and every knot in result.1 { a[0] <= knot <= a[a.size - 1] }
+  claim every x: F64 { repeats(a + result.0, x) == repeats(b + result.1, x) }
+
+  var for_a = List<F64>(), for_b = List<F64>(), i = 0, j = 0
+  while i < a.size or j < b.size {
+    invariant 0 <= i <= a.size and 0 <= j <= b.size
+    invariant is_ascending(for_a) and every knot in for_a { j > 0 and b[0] <= knot <= b[j - 1] }
+    invariant is_ascending(for_b) and every knot in for_b { i > 0 and a[0] <= knot <= a[i - 1] }
+    invariant every x: F64 {
+      repeats(a[..i], x) + repeats(for_a, x) == repeats(b[..j], x) + repeats(for_b, x)
+    }
+
+    decreases a.size - i + b.size - j
+
+    if j == b.size or (i < a.size and a[i] < b[j]) {
+      for_b.push(a[i])
+      i += 1
+    } else if i == a.size or b[j] < a[i] {
+      for_a.push(b[j])
+      j += 1
+    } else {
+      i += 1
+      j += 1
+    }
+  }
+
+  (for_a, for_b)
+}
+
+spec fn repeats(knots: [F64], x: F64) -> Int { knots.count(knot => knot == x) }
+
+proof fn same_repeats_are_equal(a: [F64], b: [F64]) {
+  require are_knots(a), are_knots(b), every x: F64 { repeats(a, x) == repeats(b, x) }
+  claim a == b
+
+  if a.size > 0 { prove repeats(a, a[a.size - 1]) > 0 }
+  if b.size > 0 { prove repeats(b, b[b.size - 1]) > 0 }
+  if a.size > 0 and b.size > 0 {
+    prove a[a.size - 1] == b[b.size - 1]
+    same_repeats_are_equal(a[..a.size - 1], b[..b.size - 1])
+  }
+}

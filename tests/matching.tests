@@ -1,0 +1,31 @@
+import nurbs { Curve, circle, make_compatible, point }
+import random
+import ./model { bezier, expect_same_shape }
+
+test "a cubic and a circle get just the knots that either needs" {
+  cubic = bezier([point(0, 0), point(1, 1), point(2, 0), point(3, 1)]).refine([0.1, 0.5])
+  (a, b) = make_compatible(cubic, circle(point(0, 0), 1))
+  inner: List<F64> = [0.1, 0.25, 0.25, 0.25, 0.5, 0.5, 0.5, 0.75, 0.75, 0.75]
+  expect a.knots == List.filled(4, 0.0) + inner + List.filled(4, 1.0) and b.knots == a.knots
+  expect a.degree == 3 and b.degree == 3
+}
+
+test "any two curves get the same degree and knots, and keep their shapes" (seed: u64) {
+  var rng = random.new(seed)
+  first = model.random_curve(edit rng)
+  second = model.random_curve(edit rng)
+  (a, b) = make_compatible(first, second)
+  expect a.degree == b.degree and a.knots == b.knots
+  expect_same_shape(a, first)
+  expect_same_shape(b, second.with_domain(first.start(), first.end()))
+
+  // There's nothing more to do the second time.
+  expect make_compatible(a, b) == (a, b)
+}
+
+test "0 and -0 are the same knot" {
+  points = [point(0, 0), point(1, 1), point(2, 0)]
+  a = Curve.new(1, points, [1, 1, 1], [-1, -1, 0.0, 1, 1])
+  b = Curve.new(1, points, [1, 1, 1], [-1, -1, -0.0, 1, 1])
+  expect make_compatible(a, b) == (a, b)
+}

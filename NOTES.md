@@ -19,5 +19,6 @@
 - A curve isn't moved to a domain where rounding its knots would change its shape by more than about a billionth of its size. Knots that differed stay different.
 - Joining closes a gap by moving the later curve's first control point, and scales that curve's weights to match.
 - Matching two curves never merges knots that differ, however close they are.
+- Only a knot strictly inside the domain can be removed. `clamp` drops the surplus ones at the ends.
 - A sweep within 1e-14 of a full turn makes a closed circle, and a larger one is refused.
 - An arc's two axes are refused as parallel if the sine of the angle between them is below 1e-12.

@@ -17,6 +17,7 @@ part src/arcs
 part src/domains
 part src/joining
 part src/matching
+part src/removal
 
 import math { pi, tau }
 import vectors { Vec2, Vec3, Vec4, vec2 }
@@ -77,6 +78,8 @@ pub type Problem =
   | bad_tolerance
   | no_curves
   | gap(Size, F64)  // The curve at this position starts this far from the end of the one before.
+  | not_an_inner_knot(F64)
+  | exceeds_tolerance(F64)  // The bound, which is infinite if no curve without the knot was found.
 
 pub Problem is Shown {
   fn text(self) -> Text {
@@ -88,6 +91,8 @@ pub Problem is Shown {
       :bad_tolerance => "the tolerance is negative or isn't a number"
       :no_curves => "there are no curves to join"
       :gap(position, size) => "curve {position} starts {size} from the end of the one before it"
+      :not_an_inner_knot(u) => "{u} isn't a knot inside the curve's domain"
+      :exceeds_tolerance(bound) => "removing the knot could move the curve by {bound}"
     }
   }
 }

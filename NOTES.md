@@ -20,5 +20,6 @@
 - Joining closes a gap by moving the later curve's first control point, and scales that curve's weights to match.
 - Matching two curves never merges knots that differ, however close they are.
 - Only a knot strictly inside the domain can be removed. `clamp` drops the surplus ones at the ends.
+- Simplifying removes the cheapest knots first, and stops when none fits what's left of the tolerance. That isn't always the fewest knots possible.
 - A sweep within 1e-14 of a full turn makes a closed circle, and a larger one is refused.
 - An arc's two axes are refused as parallel if the sine of the angle between them is below 1e-12.

@@ -18,6 +18,7 @@ part src/domains
 part src/joining
 part src/matching
 part src/removal
+part src/simplifying
 
 import math { pi, tau }
 import vectors { Vec2, Vec3, Vec4, vec2 }

@@ -148,8 +148,18 @@ fn Curve.bound_move(self, i: Size, a: ControlPoint, b: ControlPoint, u: F64) -> 
   (shift + weight_change * reach) * bound_margin
 }
 
+// Returns 0 if there are none, and NaN if any of them is.
 fn largest(bounds: [F64]) -> F64 {
+  claim result.is_nan() or (result >= 0.0 and every bound in bounds { bound <= result })
+  claim result == 0.0 or any bound in bounds { bound == result or bound.is_nan() }
+
   var found = 0.0
-  for bound in bounds { found = max(found, bound) }
+  for i, bound in bounds {
+    invariant found.is_nan() or (found >= 0.0 and every seen in bounds[..i] { seen <= found })
+    invariant found == 0.0 or any seen in bounds[..i] { seen == found or seen.is_nan() }
+
+    found = max(found, bound)
+  }
+
   found
 }

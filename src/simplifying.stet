@@ -1,0 +1,156 @@
+// Removing every knot that a tolerance allows.
+//
+// Taking them in order would spend the tolerance on a knot that matters, and then keep neighbors
+// that didn't. So it makes passes with a growing limit, and the cheapest knots go first.
+
+part of nurbs
+
+// Each pass allows this many times the error of the cheapest removal that the last one put off.
+const limit_growth = 8.0
+
+// Removes knots for as long as the bound on all of the removals together fits the tolerance.
+pub fn Curve.simplify(self, tolerance: F64) -> Removal fails Problem {
+  claim succeeds == (tolerance >= 0.0)
+  claim if succeeds { 0.0 <= result.error_bound <= tolerance }
+  claim if succeeds { result.curve.could_stand_for(self) }
+
+  if not (tolerance >= 0.0) { fail :bad_tolerance }
+
+  var thinned = Thinned { curve: self, drifts: List.filled(@controls.size, 0.0) }, limit = 0.0
+  loop {
+    invariant 0.0 <= limit <= tolerance and thinned.is_within(limit)
+    invariant thinned.curve.could_stand_for(self)
+
+    size = thinned.curve.controls.size
+    (next, cheapest) = thinned.sweep(limit)
+    thinned = next
+    if cheapest is some(cost) and cost <= tolerance {
+      limit = max(limit, min(cost * limit_growth, tolerance))
+    } else if thinned.curve.controls.size == size {
+      break
+    }
+  }
+
+  Removal { curve: thinned.curve, error_bound: largest(thinned.drifts) }
+}
+
+// drifts[k] bounds how far span k is from the original curve. Removals that are far apart move
+// different spans, so their errors don't add up.
+type Thinned { curve: Curve, drifts: List<F64> }
+  claim @drifts.size == @curve.controls.size
+
+// Removes each knot that fits the limit, from left to right. It also returns the lowest cost of
+// those that didn't fit.
+//
+// The new curve only reaches a little past the knot that's being tried, so a removal shifts just a
+// few items, and a pass takes linear time.
+fn Thinned.sweep(self, limit: F64) -> (Thinned, F64?) {
+  proved require @is_within(limit)
+  claim result.0.is_within(limit) and result.0.curve.could_stand_for(@curve)
+
+  degree = @curve.degree
+  first = @curve.span_after(@curve.start()) + 1
+  var thinned = @head(first), copied = first, cheapest: F64? = none
+  for index in first..@curve.controls.size {
+    invariant index <= copied <= @curve.controls.size
+    invariant copied <= index + degree
+    invariant thinned.continues_as(self, copied) and thinned.is_within(limit)
+    invariant thinned.curve.controls.size - (copied - index) > degree
+
+    // A removal's bound depends on the next `degree` control points.
+    reach = min(index + degree + 1, @curve.controls.size)
+    thinned.extend(self, copied, reach)
+    copied = reach
+
+    at = thinned.curve.controls.size - (copied - index)
+    u = thinned.curve.knots[at]
+    if u == thinned.curve.knots[at - 1] or u == @curve.end() { continue }
+    if thinned.remove_if_within(at, limit) is some(cost) and cost > limit {
+      cheapest = min(cheapest else cost, cost)
+    }
+  }
+
+  (thinned, cheapest)
+}
+
+// Returns the largest drift that removing the knot leads to, whether or not that fit the limit, or
+// none if it can't be removed at all.
+fn Thinned.remove_if_within(edit self, index: Size, limit: F64) -> F64? {
+  require @curve.degree < index < @curve.controls.size
+
+  claim if (old self).is_within(limit) { @is_within(limit) }
+  claim identical(self, old self)
+    or (@curve.degree == old @curve.degree
+      and identical(@curve.knots, (old @curve.knots)[..index] + (old @curve.knots)[index + 1..]))
+
+  degree = @curve.degree
+  plan = try @curve.plan_removal(index)
+  first = index - degree
+  drifts = List.filled_by(min(2 * degree + 1, @drifts.size - first), offset => {
+    move = largest(plan.moves[max(offset - degree, 0)..=min(offset, degree)])
+    drift = @drifts[first + offset]
+    if move == 0.0 { drift } else { (drift + move) * bound_margin }
+  })
+
+  cost = largest(drifts)
+  if cost <= limit {
+    @curve.remove_at(index, plan.reduced)
+    @drifts[first..first + drifts.size].copy_from(drifts)
+
+    // The spans on both sides of the knot have become one.
+    @drifts[index - 1] = max(@drifts[index - 1], @drifts[index])
+    _ = @drifts.remove(index)
+  }
+
+  cost
+}
+
+// The curve as far as its first `count` control points take it.
+fn Thinned.head(self, count: Size) -> Thinned {
+  require @curve.degree < count <= @curve.controls.size
+  proved require @curve.start() < @curve.knots[count]
+
+  degree = @curve.degree
+  controls = @curve.controls[..count]
+  curve = Curve { degree, controls, knots: @curve.knots[..count + degree + 1] }
+  Thinned { curve, drifts: @drifts[..count] }
+}
+
+fn Thinned.extend(edit self, source: Thinned, from: Size, to: Size) {
+  require from <= to <= source.curve.controls.size
+  proved require @continues_as(source, from)
+  claim @continues_as(source, to)
+  claim identical(@drifts, old @drifts + source.drifts[from..to])
+
+  order = @curve.degree + 1
+  @curve.grow(source.curve.controls[from..to], source.curve.knots[from + order..to + order])
+  @drifts.extend(source.drifts[from..to])
+}
+
+fn Curve.grow(edit self, controls: [ControlPoint], knots: [F64]) {
+  require controls.size == knots.size
+  proved require are_knots(@knots + knots)
+
+  @controls.extend(controls)
+  @knots.extend(knots)
+}
+
+spec fn Thinned.is_within(self, limit: F64) -> Bool {
+  every drift in @drifts { drift <= limit }
+}
+
+// Whether this stands for the source's first `count` control points, so that the rest can follow.
+spec fn Thinned.continues_as(self, source: Thinned, count: Int) -> Bool {
+  @curve.degree == source.curve.degree
+    and @curve.start() == source.curve.start()
+    and @curve.controls.size <= count <= source.curve.controls.size
+    and every i in 0..=@curve.degree {
+      @curve.knots[@curve.controls.size + i] == source.curve.knots[count + i]
+    }
+}
+
+spec fn Curve.could_stand_for(self, original: Curve) -> Bool {
+  @degree == original.degree
+    and @has_domain(original.start(), original.end())
+    and @controls.size <= original.controls.size
+}

@@ -1,0 +1,67 @@
+import nurbs { Curve, circle, point }
+import random
+import ./exact
+import ./model { expect_same_shape }
+
+fn polyline(heights: [F64]) -> Curve {
+  points = List.filled_by(heights.size, i => point(F64(i), heights[i]))
+  knots = [0.0] + points.map(p => p.x) + [F64(points.size - 1)]
+  Curve.new(1, points, List.filled(points.size, 1.0), knots)
+}
+
+test "a polyline loses the points that are in line" {
+  simple = polyline([0, 1, 2, 3, 2, 1, 1, 1]).simplify(1e-9)
+  expect simple.curve.points() == [point(0, 0), point(3, 3), point(5, 1), point(7, 1)]
+  expect simple.error_bound <= 1e-13
+}
+
+test "a curve that needs all its knots is left as it is" {
+  round = circle(point(0, 0), 1)
+  simple = round.simplify(each(0.0, 0.01))
+  expect simple.curve == round and simple.error_bound == 0.0
+  expect round.simplify(each(-1.0, F64.nan())) fails :bad_tolerance
+}
+
+test "simplifying undoes a thorough refinement, and keeps the knots that matter" {
+  points = List.filled_by(7, i => point(F64(i), F64(i * i % 5)))
+  knots: List<F64> = [0, 0, 0, 0, 0.3, 0.5, 0.8, 1, 1, 1, 1]
+  curve = Curve.new(3, points, [1, 2, 0.5, 1, 3, 1, 1], knots)
+  var rng = random.new(1)
+  simple = curve.refine(List.filled_by(1000, _ => rng.float())).simplify(1e-6)
+  expect simple.curve.knots == curve.knots
+  expect simple.error_bound <= 1e-10
+  expect_same_shape(simple.curve, curve, 1e-10)
+}
+
+test "the curve never moves by more than the bound" (seed: u64) {
+  var rng = random.new(seed)
+  coarse = model.random_curve(edit rng)
+  curve = coarse.refine(List.filled_by(rng.below(9), _ => model.random_parameter(edit rng, coarse)))
+  tolerance = [1e-9, 0.1, 3.0, 30.0, F64.infinity()][rng.below(5)]
+  simple = curve.simplify(tolerance)
+  expect simple.error_bound <= tolerance
+  expect_same_shape(simple.curve, curve, simple.error_bound + model.rounding)
+}
+
+test "a bound that's made of rounding errors holds exactly" {
+  curve = circle(point(0.1, 0.2), 3).refine(List.filled_by(49, i => F64(i + 1) / 50))
+  simple = curve.simplify(1e-9)
+  expect simple.curve.controls.size == 9
+  for i in 0..20 {
+    expect exact.distance_at(simple.curve, curve, F64(i) / 20) <= simple.error_bound
+  }
+}
+
+test "small errors in one place add up" {
+  // Each corner alone is within 0.001 of its neighbors' chord, but the whole bow is 2.5 deep.
+  bow = polyline(List.filled_by(101, i => 0.001 * F64(i * (100 - i))))
+  simple = bow.simplify(0.05)
+  expect simple.curve.controls.size < 30
+  expect_same_shape(simple.curve, bow, simple.error_bound)
+}
+
+test "errors in different places don't add up" {
+  bumps = polyline(List.filled_by(41, i => [0, 5.1, 10, 5][i % 4]))
+  simple = bumps.simplify(0.11)
+  expect simple.curve.controls.size == 21 and simple.error_bound.is_near(0.1, 1e-12)
+}

@@ -1,0 +1,73 @@
+// Runs each operation on a large curve, checks its answer and prints how long it took. Any that
+// took quadratic time would keep this from finishing. Its argument is the number of control points.
+import nurbs { Curve, Point, point }
+
+fn timed<T: Owned, E>(name: Str, work: fn() -> T fails E) -> T fails E {
+  start = Clock.monotonic()
+  answer = work()
+  Console.print("{name}: {Clock.monotonic() - start}")
+  answer
+}
+
+// A cubic over the domain 0 to 1, with weights that vary.
+fn wave(count: Int, degree: Int = 3) -> Curve {
+  points = List.filled_by(count, i => point(F64(i) / F64(count), (F64(i) / 50).sin()))
+  weights = List.filled_by(count, i => 2 + (F64(i) / 70).cos())
+  spans = count - degree
+  knots = List.filled_by(count + degree + 1, i => F64((i - degree).clamp(0, spans)) / F64(spans))
+  Curve.new(degree, points, weights, knots)
+}
+
+fn check_shape(curve: Curve, expected: [Point], tolerance: F64) {
+  for i, found in curve.sample(expected.size - 1) {
+    moved = (found - expected[i]).length()
+    if not (moved <= tolerance) { panic("sample {i} moved by {moved}") }
+  }
+}
+
+fn many_points(count: Int) {
+  curve = timed("check {count} points", () => wave(count))
+  samples = timed("as many positions", () => curve.sample(count))
+  _ = timed("as many second derivatives", () => {
+    List.filled_by(count, i => curve.derivatives(F64(i) / F64(count), 2)[2])
+  })
+
+  added = List.filled_by(count, i => (F64(i) + 0.5) / F64(count))
+  finer = timed("insert as many knots", () => curve.refine(added))
+  check_shape(finer, samples, 1e-12)
+  check_shape(timed("raise the degree", () => curve.raise_degree()), samples, 1e-12)
+
+  pieces = timed("cut into pieces", () => {
+    List.filled_by(count, i => curve.trim(F64(i) / F64(count), F64(i + 1) / F64(count)))
+  })
+
+  check_shape(timed("join them", () => nurbs.join(pieces, 1e-12)), samples, 1e-12)
+
+  other = wave(count / 2, 2)
+  (matched, _) = timed("match another curve", () => nurbs.make_compatible(curve, other))
+  check_shape(matched, samples, 1e-12)
+
+  simple = timed("simplify", () => curve.simplify(1e-3))
+  Console.print("  {simple.curve.controls.size} points are left, within {simple.error_bound}")
+  check_shape(simple.curve, samples, simple.error_bound + 1e-12)
+  if simple.curve.controls.size > count / 5 { panic("too few knots were removed") }
+}
+
+fn high_degree(degree: Int) {
+  curve = wave(degree + 20, degree)
+  samples = timed("100 positions at degree {degree}", () => curve.sample(99))
+  check_shape(timed("raise that degree", () => curve.raise_degree()), samples, 1e-12)
+  simple = timed("simplify at that degree", () => curve.insert_knot(0.33).simplify(1e-9))
+  check_shape(simple.curve, samples, simple.error_bound + 1e-12)
+}
+
+fn main() {
+  count = match Env.args() {
+    [] => 100_000
+    [given] => given.to_int() else panic("the size has to be a number")
+    else => panic("there's only one argument")
+  }
+
+  many_points(count)
+  high_degree(200)
+}

@@ -1,0 +1,85 @@
+// Curves made of the largest, smallest and closest numbers there are. An operation may refuse one,
+// but it mustn't panic, and it mustn't give a point outside the box around the control points.
+import nurbs { Curve, Point, point }
+import random { Rng }
+
+const sizes: List<F64> = [
+  0,
+  5e-324,
+  1e-323,
+  1e-308,
+  1e-160,
+  0.3,
+  0.30000000000000004,
+  1,
+  1e16,
+  1e160,
+  1e308,
+  F64.max_value(),
+]
+
+fn number(edit rng: Rng) -> F64 {
+  sizes[rng.below(sizes.size)] * if rng.chance(0.5) { 1.0 } else { -1.0 }
+}
+
+fn extreme_curve(edit rng: Rng) -> Curve {
+  degree = rng.below(4)
+  count = degree + 1 + rng.below(5)
+  points = List.filled_by(count, _ => point(number(edit rng), number(edit rng)))
+  weights = List.filled_by(count, _ => max(number(edit rng).abs(), F64.smallest_normal()))
+  loop {
+    knots = List.filled_by(count + degree + 1, _ => number(edit rng)).sorted()
+    if knots[degree] < knots[count] { return Curve.new(degree, points, weights, knots) }
+  }
+}
+
+fn expect_inside(curve: Curve, corners: [Point]) {
+  for p in curve.sample(4) {
+    expect corners.any(corner => corner.x <= p.x) and corners.any(corner => corner.x >= p.x)
+    expect corners.any(corner => corner.y <= p.y) and corners.any(corner => corner.y >= p.y)
+  }
+}
+
+test "extreme numbers can be evaluated, refined, raised and split" (seed: u64) {
+  var rng = random.new(seed)
+  curve = extreme_curve(edit rng)
+  u = number(edit rng).clamp(curve.start(), curve.end())
+  expect_inside(curve, curve.points())
+  expect_inside(curve.refine([u, u]), curve.points())
+  expect_inside(curve.raise_degree(2), curve.points())
+  if curve.start() < u < curve.end() { expect_inside(curve.split(u).1, curve.points()) }
+  _ = curve.derivatives(u, 3) catch :out_of_range { return }
+}
+
+test "extreme numbers can be simplified" (seed: u64) {
+  var rng = random.new(seed)
+  curve = extreme_curve(edit rng)
+  tolerance = if rng.chance(0.5) { F64.infinity() } else { number(edit rng).abs() }
+  expect curve.simplify(tolerance).error_bound <= tolerance
+}
+
+test "extreme numbers are joined or refused" (seed: u64) {
+  var rng = random.new(seed)
+  (a, b) = (extreme_curve(edit rng), extreme_curve(edit rng))
+  joined = nurbs.join([a, b], F64.infinity()) catch :out_of_range | :knots_too_coarse { return }
+  expect_inside(joined, a.points() + b.points())
+}
+
+test "extreme numbers are matched or refused" (seed: u64) {
+  var rng = random.new(seed)
+  (a, b) = (extreme_curve(edit rng), extreme_curve(edit rng))
+  (_, matched) = nurbs.make_compatible(a, b) catch :out_of_range | :knots_too_coarse { return }
+  expect_inside(matched, b.points())
+}
+
+test "an arc of extreme numbers is built or refused" (seed: u64) {
+  var rng = random.new(seed)
+  center = point(number(edit rng), number(edit rng))
+  plane = nurbs.Plane { x_axis: point(number(edit rng), 1), y_axis: point(0, 1, number(edit rng)) }
+  sweep = number(edit rng).clamp(-6, 6)
+  curve = nurbs.arc(center, number(edit rng).abs(), number(edit rng), sweep, plane) catch _ {
+    return
+  }
+
+  expect_inside(curve, curve.points())
+}

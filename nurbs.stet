@@ -29,8 +29,14 @@ pub type Point = Vec3<F64>
 // Leave out z for a curve in the plane.
 pub fn point(x: F64, y: F64, z: F64 = 0.0) -> Point { Vec3 { x, y, z } }
 
-// Unlike a vector's length, this doesn't overflow or vanish on the way.
-fn distance(a: Point, b: Point) -> F64 { (a.x - b.x).hypot(a.y - b.y).hypot(a.z - b.z) }
+// Unlike a vector's length, this doesn't overflow or vanish on the way. hypot is much slower than
+// a square root, so it's kept for the distances that need it.
+fn distance(a: Point, b: Point) -> F64 {
+  gap = a - b
+  squared = gap.length_squared()
+  if 1e-280 < squared < 1e280 or a == b { return squared.sqrt() }
+  gap.x.hypot(gap.y).hypot(gap.z)
+}
 
 // The position is the one that a designer sees. It isn't multiplied by the weight.
 pub type ControlPoint { pub readonly position: Point, pub readonly weight: F64 }

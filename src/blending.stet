@@ -16,7 +16,20 @@ fn blend(a: ControlPoint, b: ControlPoint, low: F64, high: F64, u: F64) -> Contr
   if u >= high { return b }
 
   (share_a, share_b) = shares(low, high, u)
-  mix(a, b, share_a, share_b)
+  if share_a >= F64.smallest_normal() and share_b >= F64.smallest_normal() {
+    return mix(a, b, a.weight * share_a, b.weight * share_b)
+  }
+
+  // A share that's too small for a float can still matter, if its point is heavy enough.
+  mix(a, b, scale_by(a.weight, high - u, high - low), scale_by(b.weight, u - low, high - low))
+}
+
+// Returns x * top / bottom, without overflowing or vanishing on the way.
+fn scale_by(x: F64, top: F64, bottom: F64) -> F64 {
+  (x_digits, x_power) = x.frexp()
+  (top_digits, top_power) = top.frexp()
+  (bottom_digits, bottom_power) = bottom.frexp()
+  (x_digits * top_digits / bottom_digits).ldexp(x_power + top_power - bottom_power)
 }
 
 // Returns 1 - t and t, where t is how far u is from low to high. Each is worked out by itself,
@@ -29,10 +42,9 @@ fn shares(low: F64, high: F64, u: F64) -> (F64, F64) {
   ((high / 2 - u / 2) / half_width, (u / 2 - low / 2) / half_width)
 }
 
-// Returns the weighted mean of two control points, for shares that add up to 1.
-fn mix(a: ControlPoint, b: ControlPoint, share_a: F64, share_b: F64) -> ControlPoint {
-  part_a = share_a * a.weight
-  part_b = share_b * b.weight
+// Returns a mean of two control points. Each part is a point's weight times its share, and the two
+// shares add up to 1.
+fn mix(a: ControlPoint, b: ControlPoint, part_a: F64, part_b: F64) -> ControlPoint {
   weight = keep_between(part_a + part_b, a.weight, b.weight)
   mean = a.position * (part_a / weight) + b.position * (part_b / weight)
   position = point(

@@ -69,8 +69,8 @@ fn Curve.raised_control(self, raised_knots: [F64]) -> ControlPoint {
     for i in reverse level..order {
       (low, high) = (knots[i], knots[i + order - level])
       whole[i] = blend(whole[i - 1], whole[i], low, high, next_u)
-      mean[i] =
-        mix(blend(mean[i - 1], mean[i], low, high, u), whole[i], (runs - 1) / runs, 1 / runs)
+      earlier = blend(mean[i - 1], mean[i], low, high, u)
+      mean[i] = blend(earlier, whole[i], 0, runs, 1)  // The new run is 1 of them.
     }
   }
 

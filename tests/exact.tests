@@ -1,7 +1,7 @@
 // The textbook's definition once more, in fractions that never round. It's slow, but it can check
 // an error bound that's as small as the rounding in model.tests.
 import big { Integer }
-import nurbs { Curve, point }
+import nurbs { Curve }
 
 // The denominator is positive.
 type Fraction { top: Integer, bottom: Integer }
@@ -77,5 +77,5 @@ pub fn distance_at(a: Curve, b: Curve, u: F64) -> F64 {
     gap.top.divide_to_float(gap.bottom) else panic("the gap is too large")
   })
 
-  point(gaps[0], gaps[1], gaps[2]).length()
+  gaps[0].hypot(gaps[1]).hypot(gaps[2])
 }

@@ -2,6 +2,7 @@
 // but it mustn't panic, and it mustn't give a point outside the box around the control points.
 import nurbs { Curve, Point, point }
 import random { Rng }
+import ./exact
 
 const sizes: List<F64> = [
   0,
@@ -51,11 +52,38 @@ test "extreme numbers can be evaluated, refined, raised and split" (seed: u64) {
   _ = curve.derivatives(u, 3) catch :out_of_range { return }
 }
 
+test "a position is right to rounding, however extreme the numbers" (seed: u64) {
+  var rng = random.new(seed)
+  curve = extreme_curve(edit rng)
+  u = number(edit rng).clamp(curve.start(), curve.end().nextafter(curve.start()))
+  answer = Curve.new(0, [curve.position(u)], [1], [curve.start(), curve.end()])
+  size = curve.points().map(p => p.max_abs_component()).max() else panic("there's a point")
+  expect exact.distance_at(answer, curve, u) <= 1e-14 * size + F64.smallest_normal()
+}
+
+test "a heavy point counts even when its share is too small for a float" {
+  // At this parameter the second point's share is 1e-400, and it's 1e400 times as heavy.
+  line = Curve.new(1, [point(0, 0), point(2, 0)], [1e-200, 1e200], [0, 0, 1e200, 1e200])
+  expect line.position(1e-200).x.is_near(1, 1e-15)
+}
+
 test "extreme numbers can be simplified" (seed: u64) {
   var rng = random.new(seed)
   curve = extreme_curve(edit rng)
   tolerance = if rng.chance(0.5) { F64.infinity() } else { number(edit rng).abs() }
   expect curve.simplify(tolerance).error_bound <= tolerance
+}
+
+test "the bound on a removal holds exactly for extreme numbers" (seed: u64) {
+  var rng = random.new(seed)
+  curve = extreme_curve(edit rng)
+  u = number(edit rng).clamp(curve.start(), curve.end())
+  finer = curve.insert_knot(u)
+  removal = finer.remove_knot(u, 1e300) catch :exceeds_tolerance(_) | :not_an_inner_knot(_) {
+    return
+  }
+
+  expect exact.distance_at(removal.curve, finer, u) <= removal.error_bound
 }
 
 test "extreme numbers are joined or refused" (seed: u64) {

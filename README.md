@@ -1,2 +1,69 @@
 # nurbs
-Rational B-spline curves (NURBS) of any degree, as a Stet package.
+Rational B-spline curves (NURBS) of any degree, in the plane or in space, as a Stet package. It checks a curve's description, evaluates positions and derivatives, builds exact circles, and changes a curve's knots and degree without changing its shape.
+
+Add it to your project with `stet add DIR geometry/nurbs`, where DIR is this folder.
+
+```stet
+import geometry/nurbs { Curve, point }
+
+fn main() {
+  // A degree, the control points, their weights and the knots. point also takes a z.
+  points = [point(1, 0), point(1, 1), point(0, 1)]
+  curve = Curve.new(2, points, [1, 1, 2], [0, 0, 0, 1, 1, 1])
+
+  found = curve.derivatives(0.5, 1)
+  Console.print("x is {found[0].x.to_fixed(2)}, and changes by {found[1].x.to_fixed(2)}")
+
+  finer = curve.insert_knot(0.25)
+  tidied = finer.simplify(tolerance: 1e-9)
+  Console.print("{finer.controls.size} control points, and then {tidied.curve.controls.size}")
+}
+```
+```text
+x is 0.60, and changes by -1.28
+4 control points, and then 3
+```
+
+demo/main.stet is a longer example, which joins lines to an arc and morphs one curve toward another. Run it with `stet run demo/main.stet`.
+
+## Calls
+A curve never changes, so each call returns a new one. Read it back by `degree`, `knots`, `controls`, `points()` and `weights()`. Points are std's `Vec3<F64>`, and aren't multiplied by their weights.
+
+| Call | What it gives |
+|-|-|
+| `Curve.new(degree, points, weights, knots)` | A checked curve. There are `points.size + degree + 1` knots, which needn't be clamped and may repeat any number of times. |
+| `circle(center, radius)`, `arc(center, radius, start_angle, sweep)` | A quadratic curve over 0 to 1. Angles are in radians, and a last argument can give the `Plane`. |
+| `curve.start()`, `end()`, `covers(u)` | The domain, which runs from `knots[degree]` to `knots[points.size]`. |
+| `curve.position(u)`, `sample(segments)` | One point, or a polyline at evenly spaced parameters. |
+| `curve.derivatives(u, order)` | The position and each derivative up to that order. At a corner, add `:before` for the side that arrives. |
+| `curve.insert_knot(u)`, `refine(knots)` | The same curve, with one more control point for each knot. |
+| `curve.split(u)`, `trim(start, end)` | Pieces, which keep their parameters. |
+| `curve.clamp()`, `with_domain(start, end)` | The same shape with clamped knots, on its own domain or another. |
+| `curve.raise_degree(steps)` | The same curve, clamped, with a higher degree. |
+| `join(curves, tolerance)` | One curve through them all. Each has to start within the tolerance of where the last ended. |
+| `make_compatible(a, b)` | Both curves with the same degree and knots, on a's domain. |
+| `curve.remove_knot(u, tolerance)` | A `Removal`, which is the `curve` without that knot and an `error_bound`. |
+| `curve.simplify(tolerance)` | A `Removal` of all the knots that fit the tolerance together. |
+
+`Curve.new` fails with an `Invalid`, which has a `flaw` and a `position`. Arcs fail with a `BadArc`, and the rest with a `Problem`, such as a parameter outside the domain. Each prints as a sentence.
+
+An error bound is on the distance between the two curves at any one parameter, and includes rounding. So give even an unneeded knot some tolerance, such as 1e-12 of the largest coordinate, and more if the weights are far apart. The bound errs on the high side, most of all where weights differ.
+
+A cubic with a million control points took under half a second to sample, refine, raise, cut up or join, and 3 seconds to simplify. A position takes time in proportion to the square of the degree, and so does each control point in each step of raising.
+
+## What's proved
+- A description is accepted exactly when it's valid, and the curve holds just what was given. A refusal names a flaw that's really at its position.
+- Every curve that any call returns has matching counts, finite points, positive weights, knots that never decrease and a domain that isn't empty. For arcs, moved knots and blends that might not be numbers, that rests on a check in each call.
+- Inserting a knot succeeds anywhere in the domain. It adds that knot and exactly one control point, and keeps the degree and the domain. Refining does the same for each knot.
+- Splitting succeeds anywhere strictly inside the domain, and the two pieces' domains meet there. Raising gives the degree that was asked for, on the same domain.
+- Two curves that were made compatible have the same knots and the higher of their degrees. That can't fail if their domains were the same.
+- A removal's error bound is never above the tolerance. `remove_knot` removes one copy of its knot and one control point.
+- No index is out of range, and no integer overflows. `sample(0)` is a caller's mistake, and panics.
+
+## What's only tested
+No proof says where a curve's points are. These are tested against the textbook's definition, on random curves of degree 0 to 5 and a few of higher degree:
+- Positions and derivatives are right, and arcs lie on their circles.
+- Inserting, splitting, raising, joining and matching keep the shape, apart from rounding.
+- A curve never moves further than its error bound. Bounds as small as rounding are checked in exact fractions.
+- Unneeded knots really are removed, and a join refuses a gap that's too wide.
+- Numbers from 5e-324 to 1.8e308 give a result or a refusal, and no panic.

@@ -58,6 +58,7 @@ A cubic with a million control points took under half a second to sample, refine
 - Splitting succeeds anywhere strictly inside the domain, and the two pieces' domains meet there. Raising gives the degree that was asked for, on the same domain.
 - Two curves that were made compatible have the same knots and the higher of their degrees. That can't fail if their domains were the same.
 - A removal's error bound is never above the tolerance. `remove_knot` removes one copy of its knot and one control point.
+- Simplifying always comes to an end.
 - No index is out of range, and no integer overflows. `sample(0)` is a caller's mistake, and panics.
 
 ## What's only tested

@@ -154,7 +154,11 @@ fn is_weight(weight: F64) -> Bool { F64.smallest_normal() <= weight <= F64.max_v
 pub fn Curve.start(self) -> F64 { @knots[@degree] }
 pub fn Curve.end(self) -> F64 { @knots[@controls.size] }
 
-pub fn Curve.covers(self, u: F64) -> Bool { @start() <= u <= @end() }
+pub fn Curve.covers(self, u: F64) -> Bool {
+  claim result == (@knots[@degree] <= u <= @knots[@controls.size])
+
+  @start() <= u <= @end()
+}
 
 pub fn Curve.points(self) -> List<Point> { @controls.map(control => control.position) }
 pub fn Curve.weights(self) -> List<F64> { @controls.map(control => control.weight) }

@@ -10,6 +10,7 @@ const limit_growth = 8.0
 
 // Removes knots for as long as the bound on all of the removals together fits the tolerance.
 pub fn Curve.simplify(self, tolerance: F64) -> Removal fails Problem {
+  claim terminates
   claim succeeds == (tolerance >= 0.0)
   claim if succeeds { 0.0 <= result.error_bound <= tolerance }
   claim if succeeds { result.curve.could_stand_for(self) }
@@ -20,12 +21,16 @@ pub fn Curve.simplify(self, tolerance: F64) -> Removal fails Problem {
   loop {
     invariant 0.0 <= limit <= tolerance and thinned.is_within(limit)
     invariant thinned.curve.could_stand_for(self)
+    decreases (thinned.curve.controls.size, u64.max_value() - limit.ordered_bits())
 
     size = thinned.curve.controls.size
     (next, cheapest) = thinned.sweep(limit)
     thinned = next
     if cheapest is some(cost) and cost <= tolerance {
-      limit = max(limit, min(cost * limit_growth, tolerance))
+      raised = min(cost * limit_growth, tolerance)
+      prove raised > limit
+      prove raised.ordered_bits() > limit.ordered_bits()
+      limit = raised
     } else if thinned.curve.controls.size == size {
       break
     }
@@ -47,6 +52,7 @@ type Thinned { curve: Curve, drifts: List<F64> }
 fn Thinned.sweep(self, limit: F64) -> (Thinned, F64?) {
   proved require @is_within(limit)
   claim result.0.is_within(limit) and result.0.curve.could_stand_for(@curve)
+  claim if result.1 is some(cost) { cost > limit }
 
   degree = @curve.degree
   first = @curve.span_after(@curve.start()) + 1
@@ -54,6 +60,7 @@ fn Thinned.sweep(self, limit: F64) -> (Thinned, F64?) {
   for index in first..@curve.controls.size {
     invariant index <= copied <= @curve.controls.size
     invariant copied <= index + degree
+    invariant if cheapest is some(cost) { cost > limit }
     invariant thinned.continues_as(self, copied) and thinned.is_within(limit)
     invariant thinned.curve.controls.size - (copied - index) > degree
 

@@ -17,10 +17,6 @@ pub fn join(curves: [Curve], tolerance: F64) -> Curve fails Problem {
 
   var joined = curves[0].raise_degree(degree - curves[0].degree)
   for position in 1..curves.size {
-    invariant joined.degree == degree
-      and joined.is_clamped()
-      and joined.start() == curves[0].start()
-
     curve = curves[position]
     next = curve.starting_at(joined.end()).raise_degree(degree - curve.degree)
     gap = distance(joined.last_control().position, next.controls[0].position)

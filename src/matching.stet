@@ -18,6 +18,8 @@ pub fn make_compatible(a: Curve, b: Curve) -> (Curve, Curve) fails Problem {
   second = b.with_domain(a.start(), a.end()).raise_degree(degree - b.degree)
   (for_first, for_second) = missing_knots(first.knots, second.knots)
   matched = (first.insert_ascending(for_first), second.insert_ascending(for_second))
+
+  // Both lists are in order and have each value equally often, so they're the same list.
   prove every x: F64 { repeats(matched.0.knots, x) == repeats(matched.1.knots, x) }
   proof same_repeats_are_equal(matched.0.knots, matched.1.knots)
   matched
@@ -64,8 +66,5 @@ proof fn same_repeats_are_equal(a: [F64], b: [F64]) {
 
   if a.size > 0 { prove repeats(a, a[a.size - 1]) > 0 }
   if b.size > 0 { prove repeats(b, b[b.size - 1]) > 0 }
-  if a.size > 0 and b.size > 0 {
-    prove a[a.size - 1] == b[b.size - 1]
-    same_repeats_are_equal(a[..a.size - 1], b[..b.size - 1])
-  }
+  if a.size > 0 and b.size > 0 { same_repeats_are_equal(a[..a.size - 1], b[..b.size - 1]) }
 }

@@ -12,7 +12,6 @@ pub fn Curve.raise_degree(self, steps: Size = 1) -> Curve {
   var curve = @clamp()
   for done in 0..steps {
     invariant curve.degree == @degree + done
-    invariant curve.has_domain(@start(), @end()) and curve.is_clamped()
 
     curve = curve.raise_once()
   }

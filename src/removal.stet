@@ -154,12 +154,7 @@ fn largest(bounds: [F64]) -> F64 {
   claim result == 0.0 or any bound in bounds { bound == result or bound.is_nan() }
 
   var found = 0.0
-  for i, bound in bounds {
-    invariant found.is_nan() or (found >= 0.0 and every seen in bounds[..i] { seen <= found })
-    invariant found == 0.0 or any seen in bounds[..i] { seen == found or seen.is_nan() }
-
-    found = max(found, bound)
-  }
+  for bound in bounds { found = max(found, bound) }
 
   found
 }

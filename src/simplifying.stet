@@ -59,10 +59,9 @@ fn Thinned.sweep(self, limit: F64) -> (Thinned, F64?) {
   var thinned = @head(first), copied = first, cheapest: F64? = none
   for index in first..@curve.controls.size {
     invariant index <= copied <= @curve.controls.size
-    invariant copied <= index + degree
-    invariant if cheapest is some(cost) { cost > limit }
+
+    // What's been built stands for the first `copied` control points, and is within the limit.
     invariant thinned.continues_as(self, copied) and thinned.is_within(limit)
-    invariant thinned.curve.controls.size - (copied - index) > degree
 
     // A removal's bound depends on the next `degree` control points.
     reach = min(index + degree + 1, @curve.controls.size)

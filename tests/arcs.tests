@@ -74,3 +74,5 @@ test "axes that don't span a plane are refused" {
   y_axis = each(origin, point(0.3, 0.6, 0.9), point(F64.nan(), 1), point(F64.infinity(), 1))
   expect circle(origin, 1, Plane { x_axis: point(1, 2, 3), y_axis }) fails :bad_plane
 }
+
+expect "{nurbs.BadArc.bad_plane}" == "the axes don't span a plane"

@@ -49,7 +49,7 @@ A curve never changes, so each call returns a new one. Read it back by `degree`,
 
 An error bound is on the distance between the two curves at any one parameter, and includes rounding. So give even an unneeded knot some tolerance, such as 1e-12 of the largest coordinate, and more if the weights are far apart. The bound errs on the high side, most of all where weights differ.
 
-A cubic with a million control points took under half a second to sample, refine, raise, cut up or join, and 3 seconds to simplify. A position takes time in proportion to the square of the degree, and so does each control point in each step of raising.
+A cubic with a million control points took about half a second or less to sample, refine, raise, cut up or join, and 4 seconds to simplify. A position takes time in proportion to the square of the degree, and so does each control point in each step of raising.
 
 ## What's proved
 - A description is accepted exactly when it's valid, and the curve holds just what was given. A refusal names a flaw that's really at its position.

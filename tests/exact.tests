@@ -79,3 +79,16 @@ pub fn distance_at(a: Curve, b: Curve, u: F64) -> F64 {
 
   gaps[0].hypot(gaps[1]).hypot(gaps[2])
 }
+
+// Whether two curves are no further apart than the bound at u. Nothing is rounded, so a bound that
+// is short by its last digit fails.
+pub fn is_within(a: Curve, b: Curve, u: F64, bound: F64) -> Bool {
+  (p, q) = (position(a, u), position(b, u))
+  var room = exactly(bound).times(exactly(bound))
+  for axis in 0..3 {
+    gap = p[axis].minus(q[axis])
+    room = room.minus(gap.times(gap))
+  }
+
+  bound >= 0.0 and room.top.sign() >= 0
+}

@@ -83,7 +83,7 @@ test "the bound on a removal holds exactly for extreme numbers" (seed: u64) {
     return
   }
 
-  expect exact.distance_at(removal.curve, finer, u) <= removal.error_bound
+  expect exact.is_within(removal.curve, finer, u, removal.error_bound)
 }
 
 test "extreme numbers are joined or refused" (seed: u64) {

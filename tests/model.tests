@@ -39,7 +39,7 @@ fn basis_derivative(knots: [F64], i: Int, degree: Int, span: Int, u: F64, order:
 }
 
 // The last span that isn't empty and starts no later than u.
-fn span_of(curve: Curve, u: F64) -> Int {
+pub fn span_of(curve: Curve, u: F64) -> Int {
   for k in reverse curve.degree..curve.controls.size {
     if curve.knots[k] <= u and curve.knots[k] < curve.knots[k + 1] { return k }
   }
@@ -160,4 +160,11 @@ pub fn random_parameter(edit rng: Rng, curve: Curve) -> F64 {
 pub fn bezier(points: [Point]) -> Curve {
   knots = List.filled(points.size, 0.0) + List.filled(points.size, 1.0)
   Curve.new(points.size - 1, points, List.filled(points.size, 1.0), knots)
+}
+
+// A curve on the knots 0, 1, 2 and so on, whose points are all at the origin but for one. Changing
+// a weight moves it only by way of that point, however many places away that is.
+pub fn spike(degree: Int, weights: [F64], far: Int) -> Curve {
+  points = List.filled_by(weights.size, i => if i == far { point(1, 2, 2) } else { point(0, 0) })
+  Curve.new(degree, points, weights, List.filled_by(weights.size + degree + 1, k => F64(k)))
 }

@@ -24,7 +24,7 @@ test "removal undoes insertion, within a tiny bound that holds exactly" (seed: u
   removal = finer.remove_knot(u, 1e-12 * weights[weights.size - 1] / weights[0])
   expect removal.curve.knots == curve.knots
   for probe in [u, (curve.start() + u) / 2, (u + curve.end()) / 2] {
-    expect exact.distance_at(removal.curve, finer, probe) <= removal.error_bound
+    expect exact.is_within(removal.curve, finer, probe, removal.error_bound)
   }
 }
 

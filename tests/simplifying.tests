@@ -48,7 +48,7 @@ test "a bound that's made of rounding errors holds exactly" {
   simple = curve.simplify(1e-9)
   expect simple.curve.controls.size == 9
   for i in 0..20 {
-    expect exact.distance_at(simple.curve, curve, F64(i) / 20) <= simple.error_bound
+    expect exact.is_within(simple.curve, curve, F64(i) / 20, simple.error_bound)
   }
 }
 

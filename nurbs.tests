@@ -1,0 +1,51 @@
+// What can't be seen from outside the package. The rest of its tests are in tests/.
+import random
+import ./tests/model
+
+// A caller only sees the largest drift, which would usually hide one that's too low.
+fn expect_each_drift_holds(thinned: Thinned, original: Curve) {
+  for u in model.parameters(original) {
+    span = model.span_of(thinned.curve, u)
+    (now, before) = (model.position(thinned.curve, u), model.position(original, u))
+    expect model.is_near(now, before, thinned.drifts[span] + model.rounding)
+  }
+}
+
+fn untouched(curve: Curve) -> Thinned {
+  Thinned { curve, drifts: List.filled(curve.controls.size, 0.0) }
+}
+
+test "each span is within its own drift, in whatever order knots are removed" (seed: u64) {
+  var rng = random.new(seed)
+  curve = model.random_curve(edit rng)
+  var thinned = untouched(curve)
+  for _ in 0..6 {
+    u = model.random_parameter(edit rng, curve)
+    index = thinned.curve.knots.find(u) else continue
+    if curve.start() < u < curve.end() { _ = thinned.remove_if_within(index, F64.infinity()) }
+    expect_each_drift_holds(thinned, curve)
+  }
+}
+
+test "each span is within its own drift after each pass" (seed: u64) {
+  var rng = random.new(seed)
+  curve = model.random_curve(edit rng)
+  var thinned = untouched(curve)
+  for limit in [1.0, 10.0, 30.0, 1e3] {
+    thinned = thinned.sweep(limit).0
+    expect_each_drift_holds(thinned, curve)
+  }
+}
+
+test "each span is within its own drift after a pass, however far a weight's effect reaches" {
+  degree = each(1..=3)
+  count = 3 * degree + 3
+  for odd in 0..count {
+    for far in 0..count {
+      curve = model.spike(degree, List.filled_by(count, i => if i == odd { 0.9 } else { 1.0 }), far)
+      for limit in [1e-9, 0.5] {
+        expect_each_drift_holds(untouched(curve).sweep(limit).0, curve)
+      }
+    }
+  }
+}

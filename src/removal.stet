@@ -136,9 +136,12 @@ fn Curve.bound_move(self, i: Size, a: ControlPoint, b: ControlPoint, u: F64) -> 
   var weight_change = (after.weight - before.weight).abs() / after.weight
   if low < u < high {
     shift += distance(a.position.abs().max(b.position.abs()) * blend_error, point(0, 0))
-    shift += F64.smallest_normal()  // Below this, rounding errors stop shrinking.
     weight_change += blend_error
+  } else if after == before {
+    return 0.0
   }
+
+  shift += F64.smallest_normal()  // Below this, rounding errors stop shrinking.
 
   var reach = 0.0
   for neighbor in @controls[max(i - @degree, 0)..min(i + @degree + 1, @controls.size)] {

@@ -64,3 +64,16 @@ test "the bound covers its own rounding, when it's just the size of a jump" (see
     expect exact.is_within(removal.curve, steps, probe, removal.error_bound)
   }
 }
+
+test "the bound covers a move that's too small for a float to hold" {
+  // The first jumps by 1.41 times the smallest float, and the second's weights move it by less.
+  (origin, tiny) = (point(0, 0), point(1e-310, 0))
+  curve = each(
+    Curve.new(0, [origin, point(5e-324, 5e-324)], [1, 1], [0, 1, 2]),
+    Curve.new(1, [origin, tiny, tiny, origin], [1, 1, 1.0.nextafter(2), 1], [0, 0, 1, 1, 2, 2]),
+  )
+
+  removal = curve.remove_knot(1, 1)
+  expect exact.is_within(removal.curve, curve, each(0.5, 1.5), removal.error_bound)
+  expect curve.remove_knot(1, 0) fails :exceeds_tolerance(_)
+}

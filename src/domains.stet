@@ -56,22 +56,33 @@ fn spread_out(take moved: List<F64>, original: [F64], start: F64, end: F64) -> L
 }
 
 // Knots affect the shape only through the ratios in which they divide each edge of the control
-// polygon, so this looks at how far those points of division would slide.
+// polygon, so this looks at how far those points of division would slide. Their weights count too,
+// as in a removal's bound, since a point that's beside a heavy one hardly slides at any ratio.
 fn Curve.keeps_shape_with(self, knots: [F64]) -> Bool {
   require knots.size == @knots.size
 
   anchor = @controls[0].position
-  var size = 0.0, slide = 0.0
+  var size = 0.0
+  for control in @controls { size = max(size, capped(distance(anchor, control.position))) }
+
+  // A tiny curve far from the origin can't be held to less than two blends' own rounding.
+  allowed = max_distortion * size + 2 * blend_error * capped(distance(anchor, point(0, 0)))
   for i in 1..@controls.size {
-    size = max(size, distance(anchor, @controls[i].position))
     (a, b) = (@controls[i - 1], @controls[i])
     for k in i + 1..i + @degree {
       before = blend(a, b, @knots[i], @knots[i + @degree], @knots[k])
       after = blend(a, b, knots[i], knots[i + @degree], knots[k])
-      slide = max(slide, distance(before.position, after.position))
+      room = allowed - distance(before.position, after.position)
+      weight_change = (after.weight - before.weight).abs() / max(before.weight, after.weight)
+
+      // No reach is over twice the size, so it seldom has to be measured.
+      if weight_change * 2 * size <= room { continue }
+      if weight_change * capped(@reach(i)) > room { return false }
     }
   }
 
-  // A tiny curve far from the origin can't be held to less than those two blends' own rounding.
-  slide <= max_distortion * size + 2 * blend_error * distance(anchor, point(0, 0))
+  true
 }
+
+// The distance between two finite points can overflow, and any fraction of that would be infinite.
+fn capped(length: F64) -> F64 { min(length, F64.max_value()) }

@@ -143,12 +143,19 @@ fn Curve.bound_move(self, i: Size, a: ControlPoint, b: ControlPoint, u: F64) -> 
 
   shift += F64.smallest_normal()  // Below this, rounding errors stop shrinking.
 
+  (shift + weight_change * @reach(i)) * bound_margin
+}
+
+// How far controls[i] is from the furthest control point that it shares a span with.
+fn Curve.reach(self, i: Size) -> F64 {
+  require i < @controls.size
+
   var reach = 0.0
   for neighbor in @controls[max(i - @degree, 0)..min(i + @degree + 1, @controls.size)] {
-    reach = max(reach, distance(before.position, neighbor.position))
+    reach = max(reach, distance(@controls[i].position, neighbor.position))
   }
 
-  (shift + weight_change * reach) * bound_margin
+  reach
 }
 
 // Returns 0 if there are none, and NaN if any of them is.

@@ -1,4 +1,4 @@
-import nurbs { Curve, point }
+import nurbs { Curve, Point, point }
 import random
 import ./model { is_near }
 
@@ -39,6 +39,80 @@ test "a domain that's too coarse for the knots is refused" {
 
   // These knots are exact there, so nothing is lost.
   expect zigzag(2, [0, 0, 0, 0.25, 1, 1, 1]).with_domain(1e15, 1e15 + 1) succeeds
+}
+
+// Where floats are 1e-7 apart, this curve's inner knot loses its excess over a half.
+fn with_excess(points: [Point], weights: [F64], excess: F64) -> Curve {
+  Curve.new(2, points, weights, [0, 0, 0, 0.5 + excess, 1, 1, 1])
+}
+
+test "the shape may change by a billionth of its size, and no more" {
+  // The curve is 5 across, and its point at the knot slides along an edge of 1.
+  scale = each(1.0, 1e-200, 5e307 / 2)
+  points = [point(0, 0), point(3, 0), point(3, 1), point(3, 4)].map(p => p * scale)
+  expect with_excess(points, [1, 1, 1, 1], 4.9e-9).with_domain(1e9, 1e9 + 1) succeeds
+  expect with_excess(points, [1, 1, 1, 1], 5.1e-9).with_domain(1e9, 1e9 + 1) fails :knots_too_coarse
+}
+
+test "a knot's rounding counts when it changes a weight, though no point slides" {
+  // The last span is a conic. Its ends stay where they are, and its first weight sets its bulge.
+  points = [point(1, 0), point(1, 0), point(1, 1), point(0, 1)]
+  weights: List<F64> = [1e12, 1e12, 1, 1e-12]
+  expect with_excess(points, weights, 0.05).with_domain(1e15, 1e15 + 1) fails :knots_too_coarse
+  expect with_excess(points, weights, 2e-9).with_domain(1e9, 1e9 + 1) fails :knots_too_coarse
+  expect with_excess(points, weights, 2e-10).with_domain(1e9, 1e9 + 1) succeeds
+}
+
+test "a changed weight counts by the size of its own part of a long curve" {
+  curve = zigzag(2, [0.0, 0.0] + List.filled_by(1001, k => F64(k) / 1000) + [1.0, 1.0])
+  weights = List.filled_by(curve.controls.size, i => F64(1 + i % 2))
+  expect Curve.new(2, curve.points(), weights, curve.knots).with_domain(1e5, 1e5 + 1) succeeds
+}
+
+test "a curve that's wider than the largest float is held to the same limit" {
+  huge = F64.max_value()
+  points = [point(-huge, -huge), point(0, huge), point(huge, 0), point(huge, huge)]
+  weights: List<F64> = [1, 1, each(1.0, 2.0), 1]
+  expect with_excess(points, weights, 0.05).with_domain(1e15, 1e15 + 1) fails :knots_too_coarse
+  expect with_excess(points, weights, 1e-12).with_domain(1e9, 1e9 + 1) succeeds
+}
+
+test "a tiny curve far from the origin isn't refused for its points' own rounding" (seed: u64) {
+  var rng = random.new(seed)
+  points = List.filled_by(4, _ => point(1e12 + rng.float(), rng.float()))
+  expect with_excess(points, [1, 1, 1, 1], 1e-5 * rng.float()).with_domain(1e12, 1e12 + 1) succeeds
+}
+
+test "however coarse the domain, a curve that's moved there has kept its shape" (seed: u64) {
+  var rng = random.new(seed)
+  curve = model.random_curve(edit rng).clamp()
+  size = curve.points().map(p => (p - curve.controls[0].position).length()).max() else 0.0
+  for digits in 0..14 {
+    start = F64(10).powi(digits)
+    moved = curve.with_domain(start, start + 1) catch :knots_too_coarse {
+      expect digits > 3
+      continue
+    }
+
+    for span in curve.degree..curve.controls.size {
+      if curve.knots[span] == curve.knots[span + 1] { continue }
+      for t in [0.0, 0.001, 0.5, 0.999] {
+        expected = model.position_in_span(curve, span, t)
+        expect is_near(
+          model.position_in_span(moved, span, t),
+          expected,
+          5e-9 * size + model.rounding,
+        )
+      }
+    }
+  }
+}
+
+test "joining and matching refuse to change a shape too" {
+  line = Curve.new(1, [point(-1, 0), point(0, 0)], [1, 1], [1e9, 1e9, 1e9 + 1, 1e9 + 1])
+  curve = zigzag(2, [0, 0, 0, 0.3, 1, 1, 1])
+  expect nurbs.join([line, curve], 0) fails :knots_too_coarse
+  expect nurbs.make_compatible(line, curve) fails :knots_too_coarse
 }
 
 test "a domain has to be finite, and end after it starts" {

@@ -168,3 +168,17 @@ pub fn spike(degree: Int, weights: [F64], far: Int) -> Curve {
   points = List.filled_by(weights.size, i => if i == far { point(1, 2, 2) } else { point(0, 0) })
   Curve.new(degree, points, weights, List.filled_by(weights.size + degree + 1, k => F64(k)))
 }
+
+// The point that's the fraction t of the way through a span. Knots are taken relative to the span's
+// start, so this works even if no float lies inside it.
+pub fn position_in_span(curve: Curve, span: Int, t: F64) -> Point {
+  knots = curve.knots.map(knot => knot - curve.knots[span])
+  var sum = point(0, 0), total = 0.0
+  for i, control in curve.controls {
+    influence = basis(knots, i, curve.degree, span, t * knots[span + 1]) * control.weight
+    sum += control.position * influence
+    total += influence
+  }
+
+  sum / total
+}

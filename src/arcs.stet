@@ -39,6 +39,13 @@ pub fn arc(
   sweep: F64,
   plane: Plane = Plane {},
 ) -> Curve fails BadArc {
+  // The limit on the sweep is written out, so that a change to the constant doesn't change it too.
+  spec has_circle = center.is_finite() and 0.0 < radius < F64.infinity()
+  spec has_angles = start_angle.is_finite() and 0.0 < sweep.abs() <= tau + 1e-14
+
+  claim (has_circle and has_angles) == (succeeds or fails :bad_plane or fails :too_large)
+  claim if succeeds { result.degree == 2 and result.has_domain(0, 1) }
+
   if not center.is_finite() { fail :bad_center }
   if not (radius > 0.0 and radius.is_finite()) { fail :bad_radius }
   if not start_angle.is_finite() { fail :bad_start }
@@ -47,13 +54,16 @@ pub fn arc(
 
   is_full = sweep.abs() >= tau - full_turn_slack
   quarters = if is_full { F64(4).copysign(sweep) } else { sweep / (pi / 2) }
-  pieces = max(quarters.abs().ceil(), 1.0)
+  pieces = max(quarters.abs().ceil(), 1.0).to_int(1, 4) else panic("a turn has four quarters")
   start = direction(start_angle / (pi / 2))
 
   var corners: List<Vec2<F64>> = [start], weights: List<F64> = [1], knots: List<F64> = [0, 0, 0]
   var from = start
-  for piece in 1..=(pieces.to_int(1, 4) else panic("a turn has four quarters")) {
-    done = F64(piece) / pieces
+  for piece in 1..pieces + 1 {
+    invariant corners.size == 2 * piece - 1 and knots.size == 2 * piece + 1 and knots[2] == 0.0
+    invariant if piece > pieces { knots[corners.size] == 1.0 }
+
+    done = F64(piece) / F64(pieces)
     to = start.rotate(direction(quarters * done))
 
     // The middle point is where the tangents meet. Its weight is the cosine of half the angle.

@@ -49,6 +49,40 @@ test "a full turn closes exactly, even if its sweep was rounded" {
   expect curve.controls.size == 9 and curve.position(0) == curve.position(1)
 }
 
+test "only a sweep within 1e-14 of a full turn counts as one" {
+  sign = each(1.0, -1.0)
+  for sweep in [tau - 0.9e-14, tau + 0.9e-14] {
+    expect arc(origin, 1, 0, sign * sweep).position(1) == point(1, 0)
+  }
+
+  expect sign * arc(origin, 1, 0, sign * (tau - 1.2e-14)).position(1).y < -1e-14
+  expect arc(origin, 1, 0, sign * (tau + 1.2e-14)) fails :bad_sweep
+}
+
+test "axes are parallel only if the sine between them is below 1e-12" {
+  (x_axis, length) = (point(each(1.0, -1e30), 0), each(1.0, -1e-30))
+  expect circle(origin, 1, Plane { x_axis, y_axis: point(1, 0.99e-12) * length }) fails :bad_plane
+  curve = circle(origin, 1, Plane { x_axis, y_axis: point(1, 1.01e-12) * length })
+  expect is_near(curve.position(0.25), point(0, length.sign()))
+}
+
+test "a circle is round in any plane, even one whose axes are nearly parallel" (seed: u64) {
+  var rng = random.new(seed)
+  x_axis = point(rng.normal(), rng.normal(), rng.normal()).normalize_or_zero()
+  normal = x_axis.cross(point(rng.normal(), rng.normal(), rng.normal())).normalize_or_zero()
+  across = normal.cross(x_axis)
+  slope = F64(10).powi(-rng.below(12))
+  radius = F64(10).powi(rng.between(-200, 200))
+  curve = circle(origin, radius, Plane { x_axis, y_axis: x_axis + across * slope })
+  for u in model.parameters(curve) {
+    expect (model.position(curve, u) / radius).length().is_near(1, 1e-14)
+  }
+
+  // Rounding the axes tilts their plane, and by more as they close up.
+  expect is_near(curve.position(0) / radius, x_axis)
+  expect is_near(curve.position(0.25) / radius, across, model.rounding / slope)
+}
+
 test "an arc can lie in any plane" {
   scale = each(1.0, 1e300, 1e-300)
   plane = Plane { x_axis: point(0, 3, 4) * scale, y_axis: point(2, 3, 4) * scale }

@@ -21,8 +21,15 @@ pub fn Curve.remove_knot(self, u: F64, tolerance: F64) -> Removal fails Problem 
     result.curve.controls.size == @controls.size - 1
       and result.curve.degree == @degree
       and result.curve.has_domain(@start(), @end())
-      and repeats(result.curve.knots, u) == repeats(@knots, u) - 1
+      and every x: F64 {
+        repeats(result.curve.knots, x) == repeats(@knots, x) - Int(x == u)
+      }
   }
+
+  // Only the bound can stand in the way of a knot that's inside the domain.
+  spec is_inner_knot = @start() < u < @end() and repeats(@knots, u) > 0
+
+  claim (tolerance >= 0.0 and is_inner_knot) == (succeeds or fails :exceeds_tolerance(_))
 
   if not (tolerance >= 0.0) { fail :bad_tolerance }
   if not (@start() < u < @end()) { fail :not_an_inner_knot(u) }
@@ -36,6 +43,13 @@ pub fn Curve.remove_knot(self, u: F64, tolerance: F64) -> Removal fails Problem 
   var curve = self
   curve.remove_at(index, plan.reduced)
   Removal { curve, error_bound }
+}
+
+// A knot's bound doesn't depend on the tolerance, so a refusal tells what it would take.
+pub proof fn refusal_names_enough(curve: Curve, u: F64, tolerance: F64) {
+  claim if curve.remove_knot(u, tolerance) fails :exceeds_tolerance(bound) and bound.is_finite() {
+    curve.remove_knot(u, bound).error_bound == bound
+  }
 }
 
 // Removing knots[index] replaces the degree + 2 control points that end at controls[index] with

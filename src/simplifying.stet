@@ -62,6 +62,10 @@ fn Thinned.sweep(self, limit: F64) -> (Thinned, F64?) {
 
     // What's been built stands for the first `copied` control points, and is within the limit.
     invariant thinned.continues_as(self, copied) and thinned.is_within(limit)
+    invariant every x: F64 {
+      before = repeats(@curve.knots[..copied + degree + 1], x)
+      @curve.can_thin_to(x, repeats(thinned.curve.knots, x), before)
+    }
 
     // A removal's bound depends on the next `degree` control points.
     reach = min(index + degree + 1, @curve.controls.size)
@@ -127,6 +131,10 @@ fn Thinned.extend(edit self, source: Thinned, from: Size, to: Size) {
   proved require @continues_as(source, from)
   claim @continues_as(source, to)
   claim identical(@drifts, old @drifts + source.drifts[from..to])
+  claim identical(
+    @curve.knots,
+    old @curve.knots + source.curve.knots[from + @curve.degree + 1..to + @curve.degree + 1],
+  )
 
   order = @curve.degree + 1
   @curve.grow(source.curve.controls[from..to], source.curve.knots[from + order..to + order])
@@ -159,4 +167,12 @@ spec fn Curve.could_stand_for(self, original: Curve) -> Bool {
   @degree == original.degree
     and @has_domain(original.start(), original.end())
     and @controls.size <= original.controls.size
+    and every x: F64 {
+      original.can_thin_to(x, repeats(@knots, x), repeats(original.knots, x))
+    }
+}
+
+// Whether a knot that's repeated `before` times may be left with `after` copies.
+spec fn Curve.can_thin_to(self, knot: F64, after: Int, before: Int) -> Bool {
+  if @start() < knot < @end() { after <= before } else { after == before }
 }

@@ -65,3 +65,22 @@ test "errors in different places don't add up" {
   simple = bumps.simplify(0.11)
   expect simple.curve.controls.size == 21 and simple.error_bound.is_near(0.1, 1e-12)
 }
+
+test "no knot is left that would fit the rest of the tolerance" (seed: u64) {
+  var rng = random.new(seed)
+  coarse = model.random_curve(edit rng)
+  curve = coarse.refine(List.filled_by(rng.below(9), _ => model.random_parameter(edit rng, coarse)))
+  tolerance = [1e-9, 0.1, 3.0, 30.0][rng.below(4)]
+  simple = curve.simplify(tolerance)
+  rest = max(tolerance * (1 - 1e-12) - simple.error_bound, 0.0)
+  for u in simple.curve.knots.filter(knot => curve.start() < knot < curve.end()) {
+    expect simple.curve.remove_knot(u, rest) fails :exceeds_tolerance(_)
+  }
+}
+
+test "the cheaper of two knots goes first, on whichever side it is" {
+  // Either inner corner fits the tolerance by itself, but the two together don't.
+  heights: List<F64> = each([0, 1, 0.51, 0], [0, 0.51, 1, 0])
+  simple = polyline(heights).simplify(0.8)
+  expect simple.curve.points().map(p => p.y) == [0.0, 1.0, 0.0]
+}

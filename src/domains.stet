@@ -7,7 +7,7 @@ const max_distortion = 1e-9
 
 // Returns the same shape, clamped, with its parameters shifted and scaled to run from start to end.
 pub fn Curve.with_domain(self, start: F64, end: F64) -> Curve fails Problem {
-  claim if @has_domain(start, end) { succeeds }
+  claim if @has_domain(start, end) { succeeds and result.has_inner_knots_of(self) }
   claim if succeeds {
     result.has_domain(start, end) and result.degree == @degree and result.is_clamped()
   }

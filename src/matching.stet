@@ -5,24 +5,64 @@ part of nurbs
 // Returns both curves, clamped, with the higher of their degrees and the same knots. The second is
 // moved to the first one's domain.
 pub fn make_compatible(a: Curve, b: Curve) -> (Curve, Curve) fails Problem {
-  claim if b.has_domain(a.start(), a.end()) { succeeds }
   claim if succeeds {
     result.0.degree == max(a.degree, b.degree)
       and result.1.degree == result.0.degree
       and result.0.has_domain(a.start(), a.end())
       and result.0.knots == result.1.knots
+      and result.0.is_clamped()
+  }
+
+  // There's no knot that neither curve needs.
+  claim if b.has_domain(a.start(), a.end()) { succeeds and result.0.has_just_the_knots_for(a, b) }
+  claim if b.with_domain(a.start(), a.end()) returns moved {
+    succeeds and result.0.has_just_the_knots_for(a, moved)
   }
 
   degree = max(a.degree, b.degree)
   first = a.raise_degree(degree - a.degree)
   second = b.with_domain(a.start(), a.end()).raise_degree(degree - b.degree)
-  (for_first, for_second) = missing_knots(first.knots, second.knots)
-  matched = (first.insert_ascending(for_first), second.insert_ascending(for_second))
+  share_knots(first, second)
+}
+
+// Gives each curve the knots that only the other has.
+fn share_knots(a: Curve, b: Curve) -> (Curve, Curve) {
+  proved require a.is_clamped() and b.is_clamped()
+  proved require a.degree == b.degree and b.has_domain(a.start(), a.end())
+  claim result.0.degree == a.degree and result.1.degree == a.degree
+  claim result.0.has_domain(a.start(), a.end()) and result.0.is_clamped()
+  claim result.0.knots == result.1.knots
+  claim every x: F64 {
+    repeats(result.0.knots, x) == max(repeats(a.knots, x), repeats(b.knots, x))
+  }
+
+  (for_a, for_b) = missing_knots(a.knots, b.knots)
+  matched = (a.insert_ascending(for_a), b.insert_ascending(for_b))
+  prove every x: F64 {
+    repeats(matched.0.knots, x) == max(repeats(a.knots, x), repeats(b.knots, x))
+  }
 
   // Both lists are in order and have each value equally often, so they're the same list.
   prove every x: F64 { repeats(matched.0.knots, x) == repeats(matched.1.knots, x) }
   proof same_repeats_are_equal(matched.0.knots, matched.1.knots)
+
+  // Both curves had as many knots at each end, so none was added there.
+  proof clamped_by_repeats(a)
+  proof clamped_by_repeats(b)
+  prove every knot in matched.0.knots { a.start() <= knot <= a.end() }
+  proof clamped_by_repeats(matched.0)
+  prove repeats(b.knots, a.start()) == repeats(b.knots, b.start())
+  prove repeats(b.knots, a.end()) == repeats(b.knots, b.end())
+  prove repeats(matched.0.knots, a.start()) == repeats(matched.0.knots, matched.0.start())
+  prove repeats(matched.0.knots, a.end()) == repeats(matched.0.knots, matched.0.end())
   matched
+}
+
+spec fn Curve.has_just_the_knots_for(self, a: Curve, b: Curve) -> Bool {
+  every x: F64 {
+    needed = max(a.repeats_at_degree(@degree, x), b.repeats_at_degree(@degree, x))
+    if @start() < x < @end() { repeats(@knots, x) == needed }
+  }
 }
 
 // Returns the knots that a lacks and b has, and those that b lacks, counting repeats.
@@ -31,6 +71,7 @@ fn missing_knots(a: [F64], b: [F64]) -> (List<F64>, List<F64>) {
   claim is_ascending(result.0) and every knot in result.0 { b[0] <= knot <= b[b.size - 1] }
   claim is_ascending(result.1) and every knot in result.1 { a[0] <= knot <= a[a.size - 1] }
   claim every x: F64 { repeats(a + result.0, x) == repeats(b + result.1, x) }
+  claim every x: F64 { repeats(result.0, x) == 0 or repeats(result.1, x) == 0 }
 
   var for_a = List<F64>(), for_b = List<F64>(), i = 0, j = 0
   while i < a.size or j < b.size {
@@ -41,6 +82,10 @@ fn missing_knots(a: [F64], b: [F64]) -> (List<F64>, List<F64>) {
       repeats(a[..i], x) + repeats(for_a, x) == repeats(b[..j], x) + repeats(for_b, x)
     }
 
+    // A knot is only added to one list once the other has no more copies of it.
+    invariant every knot in for_a { i == a.size or knot < a[i] }
+    invariant every knot in for_b { j == b.size or knot < b[j] }
+    invariant every x: F64 { repeats(for_a, x) == 0 or repeats(for_b, x) == 0 }
     decreases a.size - i + b.size - j
 
     if j == b.size or (i < a.size and a[i] < b[j]) {
@@ -59,6 +104,20 @@ fn missing_knots(a: [F64], b: [F64]) -> (List<F64>, List<F64>) {
 }
 
 spec fn repeats(knots: [F64], x: F64) -> Int { knots.count(knot => knot == x) }
+
+proof fn clamped_by_repeats(curve: Curve) {
+  spec (knots, order, count) = (curve.knots, curve.degree + 1, curve.controls.size)
+
+  require knots[0] == curve.start(), knots[knots.size - 1] == curve.end()
+
+  claim curve.is_clamped()
+    == (repeats(knots, curve.start()) == order and repeats(knots, curve.end()) == order)
+
+  prove repeats(knots[..order], curve.start()) == order
+  prove repeats(knots[count..], curve.end()) == order
+  prove (repeats(knots[order..], curve.start()) == 0) == (curve.start() < knots[order])
+  prove (repeats(knots[..count], curve.end()) == 0) == (knots[count - 1] < curve.end())
+}
 
 proof fn same_repeats_are_equal(a: [F64], b: [F64]) {
   require are_knots(a), are_knots(b), every x: F64 { repeats(a, x) == repeats(b, x) }

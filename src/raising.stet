@@ -8,10 +8,12 @@ part of nurbs
 pub fn Curve.raise_degree(self, steps: Size = 1) -> Curve {
   claim result.degree == @degree + steps
   claim result.has_domain(@start(), @end()) and result.is_clamped()
+  claim result.has_raised_knots_of(self)
 
   var curve = @clamp()
   for done in 0..steps {
     invariant curve.degree == @degree + done
+    invariant curve.has_domain(@start(), @end()) and curve.has_raised_knots_of(self)
 
     curve = curve.raise_once()
   }
@@ -23,6 +25,7 @@ fn Curve.raise_once(self) -> Curve {
   proved require @is_clamped()
   claim result.degree == @degree + 1
   claim result.has_domain(@start(), @end()) and result.is_clamped()
+  claim result.has_raised_knots_of(self)
 
   degree = @degree + 1
   inner = with_each_once_more(@knots[degree..@controls.size])
@@ -35,11 +38,17 @@ fn with_each_once_more(knots: [F64]) -> List<F64> {
   proved require are_knots(knots)
   claim are_knots(result)
   claim every knot in result { knots[0] <= knot <= knots[knots.size - 1] }
+  claim every x: F64 {
+    repeats(result, x) == repeats(knots, x) + Int(repeats(knots, x) > 0)
+  }
 
   var more = List<F64>()
   for i, knot in knots {
     invariant are_knots(more)
       and every earlier in more { i > 0 and knots[0] <= earlier <= knots[i - 1] }
+    invariant every x: F64 {
+      repeats(more, x) == repeats(knots[..i], x) + Int(repeats(knots[..i], x) > 0)
+    }
 
     if i == 0 or knots[i - 1] < knot { more.push(knot) }
     more.push(knot)
@@ -74,4 +83,15 @@ fn Curve.raised_control(self, raised_knots: [F64]) -> ControlPoint {
   }
 
   mean[@degree]
+}
+
+// How often x has to be a knot of this curve when it's written with a degree at least its own.
+spec fn Curve.repeats_at_degree(self, degree: Int, x: F64) -> Int {
+  if repeats(@knots, x) == 0 { 0 } else { repeats(@knots, x) + degree - @degree }
+}
+
+spec fn Curve.has_raised_knots_of(self, original: Curve) -> Bool {
+  every x: F64 {
+    if @start() < x < @end() { repeats(@knots, x) == original.repeats_at_degree(@degree, x) }
+  }
 }

@@ -10,6 +10,9 @@ pub fn Curve.split(self, u: F64) -> (Curve, Curve) fails Problem {
   }
 
   claim if succeeds { result.0.degree == @degree and result.1.degree == @degree }
+  claim if succeeds {
+    result.0.has_inner_knots_of(self) and result.1.has_inner_knots_of(self)
+  }
 
   // Clamping first lets both pieces work out the point at u from the same numbers.
   whole = @clamp()
@@ -23,6 +26,8 @@ pub fn Curve.trim(self, start: F64, end: F64) -> Curve fails Problem {
     result.has_domain(start, end) and result.degree == @degree and result.is_clamped()
   }
 
+  claim if succeeds { result.has_inner_knots_of(self) }
+
   if not @covers(start) { fail :outside_domain(start) }
   if not @covers(end) { fail :outside_domain(end) }
   if start >= end { fail :empty_range }
@@ -33,6 +38,7 @@ pub fn Curve.trim(self, start: F64, end: F64) -> Curve fails Problem {
 // it starts and ends on a control point.
 pub fn Curve.clamp(self) -> Curve {
   claim result.has_domain(@start(), @end()) and result.degree == @degree and result.is_clamped()
+  claim result.has_inner_knots_of(self)
 
   @piece(@start(), @end())
 }
@@ -40,6 +46,7 @@ pub fn Curve.clamp(self) -> Curve {
 fn Curve.piece(self, start: F64, end: F64) -> Curve {
   proved require @start() <= start < end <= @end()
   claim result.has_domain(start, end) and result.degree == @degree and result.is_clamped()
+  claim result.has_inner_knots_of(self)
 
   first = @span_after(start)
   last = @span_before(end)
@@ -57,6 +64,13 @@ fn Curve.piece(self, start: F64, end: F64) -> Curve {
   }
 
   Curve { degree: @degree, controls, knots }
+}
+
+// Whether each knot strictly inside this curve's domain is repeated as often as in the original.
+spec fn Curve.has_inner_knots_of(self, original: Curve) -> Bool {
+  every x: F64 {
+    if @start() < x < @end() { repeats(@knots, x) == repeats(original.knots, x) }
+  }
 }
 
 spec fn Curve.is_clamped(self) -> Bool {

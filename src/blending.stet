@@ -12,6 +12,9 @@ const blend_error = 8 * F64.epsilon()
 
 // Returns the control point for u on the way from a, at the parameter low, to b, at high.
 fn blend(a: ControlPoint, b: ControlPoint, low: F64, high: F64, u: F64) -> ControlPoint {
+  claim if u <= low { identical(result, a) } else if u >= high { identical(result, b) }
+  claim if a == b { result == a }
+
   if u <= low { return a }
   if u >= high { return b }
 

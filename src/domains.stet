@@ -12,6 +12,8 @@ pub fn Curve.with_domain(self, start: F64, end: F64) -> Curve fails Problem {
     result.has_domain(start, end) and result.degree == @degree and result.is_clamped()
   }
 
+  claim if succeeds { identical(result.controls, @clamp().controls) }
+
   if not (start < end) { fail :empty_range }
   curve = @clamp()
   if start == @start() and end == @end() { return curve }

@@ -9,11 +9,13 @@ pub fn Curve.raise_degree(self, steps: Size = 1) -> Curve {
   claim result.degree == @degree + steps
   claim result.has_domain(@start(), @end()) and result.is_clamped()
   claim result.has_raised_knots_of(self)
+  claim result.has_ends_of(@clamp())
 
   var curve = @clamp()
   for done in 0..steps {
     invariant curve.degree == @degree + done
     invariant curve.has_domain(@start(), @end()) and curve.has_raised_knots_of(self)
+    invariant curve.has_ends_of(@clamp())
 
     curve = curve.raise_once()
   }
@@ -26,11 +28,23 @@ fn Curve.raise_once(self) -> Curve {
   claim result.degree == @degree + 1
   claim result.has_domain(@start(), @end()) and result.is_clamped()
   claim result.has_raised_knots_of(self)
+  claim result.has_ends_of(self)
 
   degree = @degree + 1
   inner = with_each_once_more(@knots[degree..@controls.size])
   knots = List.filled(degree + 1, @start()) + inner + List.filled(degree + 1, @end())
+  prove are_knots(knots)
+  prove every knot in inner { @start() < knot < @end() }
+  prove @start() < knots[degree + 1] and knots[inner.size + degree] < @end()
+  prove every x: F64 {
+    if @start() < x < @end() { repeats(knots, x) == @repeats_at_degree(degree, x) }
+  }
+
+  prove knots[inner.size + degree] == @knots[@controls.size - 1]
   controls = List.filled_by(inner.size + degree + 1, i => @raised_control(knots[i..=i + degree]))
+  prove controls.size == inner.size + degree + 1
+  prove controls[0] == @controls[0]
+  prove controls[controls.size - 1] == @last_control()
   Curve { degree, controls, knots }
 }
 
@@ -38,6 +52,7 @@ fn with_each_once_more(knots: [F64]) -> List<F64> {
   proved require are_knots(knots)
   claim are_knots(result)
   claim every knot in result { knots[0] <= knot <= knots[knots.size - 1] }
+  claim result.last() == knots.last()
   claim every x: F64 {
     repeats(result, x) == repeats(knots, x) + Int(repeats(knots, x) > 0)
   }
@@ -66,15 +81,40 @@ fn Curve.raised_control(self, raised_knots: [F64]) -> ControlPoint {
   require raised_knots.size == @degree + 2
   proved require @covers(raised_knots[0])
 
+  spec is_first = @is_clamped() and every knot in raised_knots { knot == @start() }
+  spec is_last = @is_clamped()
+    and raised_knots[0] == @knots[@controls.size - 1]
+    and every knot in raised_knots[1..] { knot == @end() }
+
+  claim if is_first { result == @controls[0] }
+  claim if is_last { result == @last_control() }
+
   span = @span_after(raised_knots[0])
   knots = @knots[span - @degree..]
   var whole = copy @controls[span - @degree..=span]
   var mean = copy whole
   order = @degree + 1
   for level in 1..order {
+    invariant if is_first {
+      whole[level - 1] == @controls[0] and mean[level - 1] == @controls[0]
+    }
+
+    invariant if is_last {
+      whole[@degree] == @last_control() and mean[@degree] == @last_control()
+    }
+
     (u, next_u) = (raised_knots[order - level], raised_knots[order - level + 1])
     runs = F64(level + 1)
     for i in reverse level..order {
+      invariant if is_first {
+        at = if i > level { level - 1 } else { level }
+        whole[at] == @controls[0] and mean[at] == @controls[0]
+      }
+
+      invariant if is_last {
+        whole[@degree] == @last_control() and mean[@degree] == @last_control()
+      }
+
       (low, high) = (knots[i], knots[i + order - level])
       whole[i] = blend(whole[i - 1], whole[i], low, high, next_u)
       earlier = blend(mean[i - 1], mean[i], low, high, u)
@@ -88,6 +128,10 @@ fn Curve.raised_control(self, raised_knots: [F64]) -> ControlPoint {
 // How often x has to be a knot of this curve when it's written with a degree at least its own.
 spec fn Curve.repeats_at_degree(self, degree: Int, x: F64) -> Int {
   if repeats(@knots, x) == 0 { 0 } else { repeats(@knots, x) + degree - @degree }
+}
+
+spec fn Curve.has_ends_of(self, original: Curve) -> Bool {
+  @controls[0] == original.controls[0] and @last_control() == original.last_control()
 }
 
 spec fn Curve.has_raised_knots_of(self, original: Curve) -> Bool {

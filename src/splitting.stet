@@ -39,6 +39,7 @@ pub fn Curve.trim(self, start: F64, end: F64) -> Curve fails Problem {
 pub fn Curve.clamp(self) -> Curve {
   claim result.has_domain(@start(), @end()) and result.degree == @degree and result.is_clamped()
   claim result.has_inner_knots_of(self)
+  claim if @is_clamped() { identical(result.controls, @controls) }
 
   @piece(@start(), @end())
 }
@@ -47,6 +48,7 @@ fn Curve.piece(self, start: F64, end: F64) -> Curve {
   proved require @start() <= start < end <= @end()
   claim result.has_domain(start, end) and result.degree == @degree and result.is_clamped()
   claim result.has_inner_knots_of(self)
+  claim if @is_clamped() and @has_domain(start, end) { identical(result.controls, @controls) }
 
   first = @span_after(start)
   last = @span_before(end)
@@ -57,7 +59,11 @@ fn Curve.piece(self, start: F64, end: F64) -> Curve {
 
   // This is de Boor's algorithm in a mirror, which leaves the curve that begins at start.
   for level in 1..order {
+    invariant if @is_clamped() and @has_domain(start, end) { identical(controls, @controls) }
+
     for i in 0..order - level {
+      invariant if @is_clamped() and @has_domain(start, end) { identical(controls, @controls) }
+
       low = @knots[first - @degree + i + level]
       controls[i] = blend(controls[i], controls[i + 1], low, knots[i + order], start)
     }

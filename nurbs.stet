@@ -32,7 +32,14 @@ pub fn point(x: F64, y: F64, z: F64 = 0.0) -> Point { Vec3 { x, y, z } }
 // Unlike a vector's length, this doesn't overflow or vanish on the way. hypot is much slower than
 // a square root, so it's kept for the distances that need it.
 fn distance(a: Point, b: Point) -> F64 {
-  gap = a - b
+  spec x = (a.x - b.x).abs()
+  spec y = (a.y - b.y).abs()
+  spec z = (a.z - b.z).abs()
+  spec sum = x * x + y * y + z * z
+
+  claim if 1e-280 < sum < 1e280 { result == sum.sqrt() }
+
+  gap = (a - b).abs()
   squared = gap.length_squared()
   if 1e-280 < squared < 1e280 or a == b { return squared.sqrt() }
   gap.x.hypot(gap.y).hypot(gap.z)

@@ -9,7 +9,7 @@ pub fn Curve.raise_degree(self, steps: Size = 1) -> Curve {
   claim result.degree == @degree + steps
   claim result.has_domain(@start(), @end()) and result.is_clamped()
   claim result.has_raised_knots_of(self)
-  claim result.has_ends_of(@clamp())
+  claim result.has_ends_of(@clamp()) and if @is_clamped() { result.has_ends_of(self) }
 
   var curve = @clamp()
   for done in 0..steps {

@@ -58,6 +58,59 @@ test "a gap is closed if it fits the tolerance, and otherwise refused with its p
   expect join([], 0) fails :no_curves
 }
 
+test "a gap is measured in space, at any scale, and the refusal gives its size" {
+  scale = F64(1).ldexp(each(0, -1070, -500, 500, 1000))
+  (step, length) =
+    each((point(3, 0), 3.0), (point(0, -3), 3.0), (point(0, 0, 3), 3.0), (point(2, -3, 6), 7.0))
+  lines = [bezier([point(-1, 0), point(0, 0)]), bezier([step * scale, point(1, 0)])]
+  size = length * scale
+  expect join(lines, 0) fails :gap(1, found) and found.is_near(size, 1e-15 * size)
+}
+
+test "a gap between any two curves is refused unless it fits, to the last digit" (seed: u64) {
+  var rng = random.new(seed)
+  (first, second) = (model.random_curve(edit rng), model.random_curve(edit rng))
+  expected = (model.position(first, first.end()) - model.position(second, second.start())).length()
+  _ = join([first, second], expected * rng.float() / 2) catch :gap(position, size) {
+    expect position == 1 and size.is_near(expected, model.rounding)
+    expect join([first, second], size) succeeds
+    expect join([first, second], size.nextafter(0)) fails :gap(1, _)
+    return
+  }
+
+  panic("a gap of {expected} was closed")
+}
+
+test "closing gaps moves no curve of a chain by more than the tolerance" (seed: u64) {
+  var rng = random.new(seed)
+
+  // The next test has a chain whose degrees are all 0.
+  var curves: List<Curve> = [model.random_curve(edit rng).raise_degree()]
+  for _ in 0..3 {
+    (last, other) = (curves[curves.size - 1], model.random_curve(edit rng))
+    gap = point(rng.float(), rng.float(), rng.float()) * 0.1 - 0.05
+    offset = model.position(last, last.end()) + gap - model.position(other, other.start())
+    knots = other.knots.map(knot => last.end() + (knot - other.start()))
+    curves.push(
+      Curve.new(other.degree, other.points().map(p => p + offset), other.weights(), knots)
+    )
+  }
+
+  joined = join(curves, 0.1)
+  expect joined.end() == curves[3].end()
+  for curve in curves {
+    for u in model.parameters(curve).filter(u => u < curve.end()) {
+      expect is_near(model.position(joined, u), model.position(curve, u), 0.1)
+    }
+  }
+}
+
+test "single points can't creep away from where they were, one small gap at a time" {
+  dots = [0.0, 0.25, 0.5].map(x => bezier([point(x, 0)]))
+  expect join(dots, 0.25) fails :gap(2, size) and size == 0.5
+  expect join(dots, 0.5).points() == [point(0, 0)]
+}
+
 test "a join that floats can't hold is refused" {
   ends = [point(0, 0), point(1, 0)]
   back = Curve.new(1, ends.reversed(), [1, 1e200], [0, 0, 1, 1])

@@ -14,7 +14,7 @@
 6. Every point of an arc is on its circle, apart from rounding.
 
 ## Other rules that a user would notice
-- A description's counts are checked first, then its points, its weights and its knots. The first flaw is the one reported.
+- A description's counts are checked first, then its points, its weights and its knots. The first flaw is the one reported, but a knot that isn't finite comes before one that decreases.
 - A positive weight below 2.2e-308 (a subnormal float) is refused as too small.
 - A curve isn't moved to a domain where rounding its knots would change its shape by more than about a billionth of its control polygon's size, or than the rounding of its coordinates if that's more. Knots that differed stay different.
 - Joining closes a gap by moving the later curve's first control point, and scales that curve's weights to match. If every curve has degree 0, that can move a whole curve, and the next gap is measured from where it has moved to.

@@ -117,6 +117,10 @@ pub fn Curve.new(degree: Int, points: [Point], weights: [F64], knots: [F64]) -> 
     fails Invalid {
   claim succeeds == describes_curve(degree, points, weights, knots)
   claim if fails Invalid(invalid) { is_true_of(invalid, degree, points, weights, knots) }
+  claim if fails Invalid(invalid) {
+    passes_checks_before(invalid.flaw, degree, points, weights, knots)
+  }
+
   claim if succeeds {
     result.degree == degree
       and identical(result.knots, knots)
@@ -180,12 +184,16 @@ spec fn are_knots(values: [F64]) -> Bool {
   is_ascending(values) and every value in values { value.is_finite() }
 }
 
+spec fn are_weights(values: [F64]) -> Bool {
+  every weight in values { F64.smallest_normal() <= weight < F64.infinity() }
+}
+
 spec fn describes_curve(degree: Int, points: [Point], weights: [F64], knots: [F64]) -> Bool {
   0 <= degree < points.size
     and weights.size == points.size
     and knots.size == points.size + degree + 1
     and (every p in points { p.x.is_finite() and p.y.is_finite() and p.z.is_finite() })
-    and (every weight in weights { F64.smallest_normal() <= weight < F64.infinity() })
+    and are_weights(weights)
     and are_knots(knots)
     and knots[degree] < knots[points.size]
 }
@@ -207,14 +215,35 @@ spec fn is_true_of(
     :wrong_knot_count => knots.size != knot_count and at == min(knots.size, knot_count)
     :point_not_finite => at < points.size
       and every i in 0..=at { points[i].is_finite() == (i < at) }
-    :weight_not_positive => at < weights.size
-      and not (0.0 < weights[at] < F64.infinity())
-      and every weight in weights[..at] { weight > 0.0 }
-    :weight_too_small => at < weights.size and 0.0 < weights[at] < F64.smallest_normal()
+    :weight_not_positive =>
+      at < weights.size and not (0.0 < weights[at] < F64.infinity()) and are_weights(weights[..at])
+    :weight_too_small =>
+      at < weights.size and 0.0 < weights[at] < F64.smallest_normal() and are_weights(weights[..at])
     :knot_not_finite => at < knots.size and every i in 0..=at { knots[i].is_finite() == (i < at) }
     :decreasing_knot =>
       0 < at < knots.size and knots[at] < knots[at - 1] and is_ascending(knots[..at])
     :empty_domain =>
       0 <= degree < at < knots.size and at == points.size and knots[degree] == knots[at]
+  }
+}
+
+// Counts are checked first, then points, weights and knots.
+spec fn passes_checks_before(
+  flaw: Flaw,
+  degree: Int,
+  points: [Point],
+  weights: [F64],
+  knots: [F64],
+) -> Bool {
+  has_counts = 0 <= degree < points.size
+    and weights.size == points.size
+    and knots.size == points.size + degree + 1
+  has_points = has_counts and every p in points { p.is_finite() }
+  match flaw {
+    :negative_degree | :too_few_points | :wrong_weight_count | :wrong_knot_count => true
+    :point_not_finite => has_counts
+    :weight_not_positive | :weight_too_small => has_points
+    :knot_not_finite | :decreasing_knot => has_points and are_weights(weights)
+    :empty_domain => has_points and are_weights(weights) and are_knots(knots)
   }
 }

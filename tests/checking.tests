@@ -81,6 +81,13 @@ test "points and knots have to be finite" {
   }
 }
 
+test "a knot that isn't finite is reported before an earlier one that decreases" {
+  expect Curve.new(2, points, weights, [0, 2, 1, 2, 2, F64.nan(), 2]) fails Invalid {
+    flaw: :knot_not_finite,
+    position: 5,
+  }
+}
+
 test "a curve needs a domain" {
   expect Curve.new(2, points, weights, [0, 0, 1, 1, 1, 2, 2]) fails Invalid {
     flaw: :empty_domain,

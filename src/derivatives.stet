@@ -13,7 +13,9 @@ type Homogeneous = Vec4<F64>
 // At an end of the domain there's only one side, and that's the one used.
 pub fn Curve.derivatives(self, u: F64, order: Size, side: Side = :after) -> List<Point>
     fails Problem {
-  claim if not @covers(u) { fails }
+  claim (fails :outside_domain(_)) == not @covers(u)
+  claim if fails :outside_domain(refused) { identical(refused, u) }
+  claim if @covers(u) and order == 0 { succeeds }
   claim if succeeds { result.size == order + 1 and result.all(p => p.is_finite()) }
 
   if not @covers(u) { fail :outside_domain(u) }

@@ -9,6 +9,7 @@ const stack_points = 8
 pub fn Curve.position(self, u: F64) -> Point fails Problem {
   claim succeeds == @covers(u)
   claim if succeeds { result.is_finite() }
+  claim if fails :outside_domain(refused) { identical(refused, u) }
 
   if not @covers(u) { fail :outside_domain(u) }
   @evaluate(@span_after(u), u).position

@@ -1,5 +1,5 @@
-import nurbs { Curve, point }
-import random
+import nurbs { Curve, Side, point }
+import random { Rng }
 import ./model { bezier, is_near }
 
 test "a parabola's derivatives end at the second" {
@@ -26,6 +26,47 @@ test "derivatives agree with the definition" (seed: u64) {
       expect is_near(found[k + 1], expected, 1e-6 * (1 + expected.length()))
     }
   }
+}
+
+// Whole knots and mild weights, on which the model loses few digits.
+fn mild_curve(edit rng: Rng) -> Curve {
+  degree = rng.below(7)
+  count = degree + 1 + rng.below(5)
+  var knots: List<F64> = [0]
+  for k in 0..count + degree { knots.push(knots[k] + F64(rng.between(Int(k == degree), 2))) }
+  points = List.filled_by(count, _ => point(rng.normal(), rng.normal(), rng.normal()))
+  Curve.new(degree, points, List.filled_by(count, _ => 1 + rng.float()), knots)
+}
+
+test "high derivatives are right to 11 digits, on both sides of each knot" (seed: u64) {
+  var rng = random.new(seed)
+  curve = mild_curve(edit rng)
+  for span in curve.degree..curve.controls.size {
+    (low, high) = (curve.knots[span], curve.knots[span + 1])
+    if low == high { continue }
+    inside = low + 0.3 * (high - low)
+    for (u, side) in [
+      (low, Side.after),
+      (inside, Side.after),
+      (inside, Side.before),
+      (high, Side.before),
+    ] {
+      found = curve.derivatives(u, 8, side)
+      var size = 1.0
+      for k, expected in model.derivatives_on_span(curve, span, u, 8) {
+        size = max(size * F64(max(k, 1)), expected.length())
+        expect is_near(found[k], expected, 1e-11 * size)
+      }
+    }
+  }
+}
+
+test "scaling all of the weights changes no derivative" {
+  points = [point(1e9, 0), point(1e9, 1e9), point(0, 1e9)]
+  (weights, knots) = ([1.0, 0.75, 2.0], [0.0, 0.0, 0.0, 1.0, 1.0, 1.0])
+  power = each(-1020, 1020)
+  scaled = Curve.new(2, points, List.filled_by(3, i => weights[i].ldexp(power)), knots)
+  expect scaled.derivatives(0.5, 3) == Curve.new(2, points, weights, knots).derivatives(0.5, 3)
 }
 
 test "a corner has a derivative on each side, and an end has only one" {

@@ -19,6 +19,26 @@ test "positions agree with the definition" (seed: u64) {
   for u in model.parameters(curve) { expect is_near(curve.position(u), model.position(curve, u)) }
 }
 
+test "samples are evenly spaced over any domain, and include both ends" (seed: u64) {
+  var rng = random.new(seed)
+  curve = model.random_curve(edit rng)
+  segments = rng.between(1, 9)
+  samples = curve.sample(segments)
+  expect samples[0] == curve.position(curve.start())
+  expect samples[segments] == curve.position(curve.end())
+  for i in 1..segments {
+    u = curve.start() + (curve.end() - curve.start()) * F64(i) / F64(segments)
+    expect is_near(samples[i], model.position(curve, u), 1e-9)
+  }
+}
+
+test "a heavy point's small share keeps its digits, at either end of a span" {
+  // The share is 1e-12, and the point is 1e12 times as heavy, so the curve is halfway there.
+  ends = [point(0, 0), point(2, 0)]
+  expect is_near(Curve.new(1, ends, [1, 1e12], [0, 0, 3, 3]).position(3e-12), point(1, 0), 1e-11)
+  expect is_near(Curve.new(1, ends, [1e12, 1], [-3, -3, 0, 0]).position(-3e-12), point(1, 0), 1e-11)
+}
+
 test "a clamped curve starts and ends exactly on its end points" {
   points = [point(0.1, 0.7), point(1, 1), point(0.3, 1.9)]
   curve = Curve.new(2, points, [0.3, 1, 0.7], [0.1, 0.1, 0.1, 0.7, 0.7, 0.7])

@@ -65,6 +65,8 @@ test "a heavy point counts even when its share is too small for a float" {
   // At this parameter the second point's share is 1e-400, and it's 1e400 times as heavy.
   line = Curve.new(1, [point(0, 0), point(2, 0)], [1e-200, 1e200], [0, 0, 1e200, 1e200])
   expect line.position(1e-200).x.is_near(1, 1e-15)
+  mirrored = Curve.new(1, line.points(), line.weights().reversed(), [-1e200, -1e200, 0, 0])
+  expect mirrored.position(-1e-200).x.is_near(1, 1e-15)
 }
 
 test "extreme numbers can be simplified" (seed: u64) {

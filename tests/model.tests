@@ -78,6 +78,27 @@ pub fn derivatives(curve: Curve, u: F64) -> [Point; 3] {
   [c1, c2, c3]
 }
 
+// The position and its derivatives on one span, from dividing the power series of A by that of w.
+pub fn derivatives_on_span(curve: Curve, span: Int, u: F64, order: Int) -> List<Point> {
+  var found = List<Point>(), quotient = List<Point>(), divisor = List<F64>(), factorial = 1.0
+  for k in 0..=order {
+    factorial *= F64(max(k, 1))
+    var a = point(0, 0), w = 0.0
+    for i, control in curve.controls {
+      influence = basis_derivative(curve.knots, i, curve.degree, span, u, k) * control.weight
+      a += control.position * (influence / factorial)
+      w += influence / factorial
+    }
+
+    divisor.push(w)
+    for j in 0..k { a -= quotient[j] * divisor[k - j] }
+    quotient.push(a / divisor[0])
+    found.push(quotient[k] * factorial)
+  }
+
+  found
+}
+
 // Each distinct knot of the domain, and three parameters inside each span.
 pub fn parameters(curve: Curve) -> List<F64> {
   var found = List<F64>()

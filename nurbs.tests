@@ -49,3 +49,9 @@ test "each span is within its own drift after a pass, however far a weight's eff
     }
   }
 }
+
+test "a move isn't lost when it's added to a far larger drift" {
+  curve = model.bezier([point(0, 0), point(1e-9, 0)]).insert_knot(0.3)
+  var thinned = Thinned { curve, drifts: [1, 1, 1] }
+  expect thinned.remove_if_within(2, 2) is some(cost) and cost > 1.0
+}

@@ -49,6 +49,17 @@ test "a full turn closes exactly, even if its sweep was rounded" {
   expect curve.controls.size == 9 and curve.position(0) == curve.position(1)
 }
 
+test "a full turn goes the way of its sweep" {
+  sign = each(1.0, -1.0)
+  expect arc(origin, 1, 0, sign * tau).position(0.25) == point(0, sign)
+}
+
+test "an arc has a piece for each quarter turn or part of one" {
+  quarters = each(1..=4)
+  sweep = (F64(quarters) - each(0.0, 0.999)) * each(pi, -pi) / 2
+  expect arc(origin, 1, 0.3, sweep).controls.size == 2 * quarters + 1
+}
+
 test "only a sweep within 1e-14 of a full turn counts as one" {
   sign = each(1.0, -1.0)
   for sweep in [tau - 0.9e-14, tau + 0.9e-14] {

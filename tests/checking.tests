@@ -1,4 +1,4 @@
-import nurbs { Curve, Invalid, Point, point }
+import nurbs { Curve, Invalid, Point, Problem, point }
 
 const points: List<Point> = [point(0, 0), point(1, 2), point(3, 2, 1), point(4, 0)]
 const weights: List<F64> = [1, 2, 0.5, 1]
@@ -97,3 +97,16 @@ test "a curve needs a domain" {
 
 expect "{Invalid { flaw: :decreasing_knot, position: 4 }}"
   == "a knot is less than the one before it (at position 4)"
+
+fn message(problem: Problem) -> Text { "{problem}" }
+
+test message {
+  :outside_domain(2.5)    => "the parameter 2.5 is outside the curve's domain"
+  :out_of_range           => "the result needs a number that is too large or too small"
+  :empty_range            => "a curve's domain has to end after it starts"
+  :knots_too_coarse       => "the new domain has too few digits for the curve's knots"
+  :bad_tolerance          => "the tolerance is negative or isn't a number"
+  :no_curves              => "there are no curves to join"
+  :not_an_inner_knot(0.4) => "0.4 isn't a knot inside the curve's domain"
+  :exceeds_tolerance(0.5) => "removing the knot could move the curve by 0.5"
+}

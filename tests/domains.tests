@@ -54,6 +54,15 @@ test "the shape may change by a billionth of its size, and no more" {
   expect with_excess(points, [1, 1, 1, 1], 5.1e-9).with_domain(1e9, 1e9 + 1) fails :knots_too_coarse
 }
 
+test "the limit applies to every edge that a knot divides, at any degree" {
+  degree = each(2..=5)
+  edge = each(2..=degree)
+  points = List.filled_by(degree + 2, i => point(if i < edge { 0.0 } else { 1.0 }, 0))
+  knots = List.filled(degree + 1, 0.0) + [0.5 + 1.1e-9] + List.filled(degree + 1, 1.0)
+  curve = Curve.new(degree, points, List.filled(degree + 2, 1.0), knots)
+  expect curve.with_domain(1e9, 1e9 + 1) fails :knots_too_coarse
+}
+
 test "a knot's rounding counts when it changes a weight, though no point slides" {
   // The last span is a conic. Its ends stay where they are, and its first weight sets its bulge.
   points = [point(1, 0), point(1, 0), point(1, 1), point(0, 1)]
@@ -81,6 +90,11 @@ test "a tiny curve far from the origin isn't refused for its points' own roundin
   var rng = random.new(seed)
   points = List.filled_by(4, _ => point(1e12 + rng.float(), rng.float()))
   expect with_excess(points, [1, 1, 1, 1], 1e-5 * rng.float()).with_domain(1e12, 1e12 + 1) succeeds
+}
+
+test "a curve far from the origin is allowed no more than its points' own rounding" {
+  points = [point(1e6, 0), point(1e6, 0), point(1e6, 1), point(1e6, 1)]
+  expect with_excess(points, [1, 1, 1, 1], 1e-8).with_domain(1e9, 1e9 + 1) fails :knots_too_coarse
 }
 
 test "however coarse the domain, a curve that's moved there has kept its shape" (seed: u64) {

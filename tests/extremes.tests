@@ -88,11 +88,32 @@ test "the bound on a removal holds exactly for extreme numbers" (seed: u64) {
   expect exact.is_within(removal.curve, finer, u, removal.error_bound)
 }
 
+test "the bound on simplifying holds exactly for extreme numbers" (seed: u64) {
+  var rng = random.new(seed)
+  curve = extreme_curve(edit rng)
+  simple = curve.simplify(number(edit rng).abs())
+  if simple.curve == curve { return }
+  u = number(edit rng).clamp(curve.start(), curve.end().nextafter(curve.start()))
+  expect exact.is_within(simple.curve, curve, u, simple.error_bound)
+}
+
 test "extreme numbers are joined or refused" (seed: u64) {
   var rng = random.new(seed)
   (a, b) = (extreme_curve(edit rng), extreme_curve(edit rng))
   joined = nurbs.join([a, b], F64.infinity()) catch :out_of_range | :knots_too_coarse { return }
   expect_inside(joined, a.points() + b.points())
+}
+
+test "moved knots differ just where they did, however extreme the numbers" (seed: u64) {
+  var rng = random.new(seed)
+  (curve, other) = (extreme_curve(edit rng).clamp(), extreme_curve(edit rng))
+  moved = curve.with_domain(other.start(), other.end()) catch :out_of_range | :knots_too_coarse {
+    return
+  }
+
+  for i in 1..curve.knots.size {
+    expect (moved.knots[i - 1] < moved.knots[i]) == (curve.knots[i - 1] < curve.knots[i])
+  }
 }
 
 test "extreme numbers are matched or refused" (seed: u64) {

@@ -116,6 +116,10 @@ test "a join that floats can't hold is refused" {
   back = Curve.new(1, ends.reversed(), [1, 1e200], [0, 0, 1, 1])
   expect join([Curve.new(1, ends, [1, 1e200], [0, 0, 1, 1]), back], 0) fails :out_of_range
   expect join([Curve.new(1, ends, [1, 1], [0, 0, 1e20, 1e20]), back], 0) fails :knots_too_coarse
+
+  // The scaled weight would be a normal float, but the scale has only three digits.
+  heavy = Curve.new(1, ends.reversed(), [1e20, 1e20], [0, 0, 1, 1])
+  expect join([Curve.new(1, ends, [1, 1e-300], [0, 0, 1, 1]), heavy], 0) fails :out_of_range
 }
 
 expect "{nurbs.Problem.gap(2, 0.25)}" == "curve 2 starts 0.25 from the end of the one before it"

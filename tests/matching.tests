@@ -23,6 +23,12 @@ test "any two curves get the same degree and knots, and keep their shapes" (seed
   expect make_compatible(a, b) == (a, b)
 }
 
+test "knots that differ by their last digit aren't merged" {
+  (parabola, close) = (bezier([point(0, 0), point(1, 2), point(2, 0)]), 0.3.nextafter(1))
+  (a, _) = make_compatible(parabola.insert_knot(0.3), parabola.insert_knot(close))
+  expect a.knots == [0.0, 0.0, 0.0, 0.3, close, 1.0, 1.0, 1.0]
+}
+
 test "0 and -0 are the same knot" {
   points = [point(0, 0), point(1, 1), point(2, 0)]
   a = Curve.new(1, points, [1, 1, 1], [-1, -1, 0.0, 1, 1])

@@ -42,6 +42,20 @@ test "removing a knot that's needed never moves the curve by more than the bound
   }
 }
 
+test "a refusal gives the bound that a looser tolerance gets" (seed: u64) {
+  var rng = random.new(seed)
+  curve = model.random_curve(edit rng)
+  u = model.random_parameter(edit rng, curve)
+  removal = curve.remove_knot(u, F64.infinity()) catch :exceeds_tolerance(_)
+      | :not_an_inner_knot(_) {
+    return
+  }
+
+  if removal.error_bound == 0.0 { return }
+  expect curve.remove_knot(u, removal.error_bound.nextafter(0)) fails :exceeds_tolerance(bound)
+    and bound == removal.error_bound
+}
+
 test "a change of weights alone counts toward the bound" {
   // The shape is a straight line either way, but its points are reached at other parameters.
   curve = Curve.new(1, [point(0, 0), point(1, 0), point(2, 0)], [1, 9, 1], [0, 0, 1, 2, 2])

@@ -35,8 +35,6 @@ pub fn join(curves: [Curve], tolerance: F64) -> Curve fails Problem {
 
   var joined = curves[0].raise_degree(degree - curves[0].degree)
   for position in 1..curves.size {
-    invariant joined.is_clamped() and joined.degree == degree
-    invariant joined.start() == curves[0].start()
     invariant if has_plain_gaps {
       joined.last_control().position == curves[position - 1].last_control().position
         and gaps_fit(curves, position, tolerance)
@@ -50,7 +48,6 @@ pub fn join(curves: [Curve], tolerance: F64) -> Curve fails Problem {
     curve = curves[position]
     next = curve.starting_at(joined.end()).raise_degree(degree - curve.degree)
     gap = distance(joined.last_control().position, next.controls[0].position)
-    prove if are_clamped { next.has_ends_of(curve) }
     prove if has_plain_gaps { identical(gap, gap_before(curves, position)) } by {
       same_points_same_distance(
         joined.last_control().position,

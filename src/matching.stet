@@ -48,7 +48,6 @@ fn share_knots(a: Curve, b: Curve) -> (Curve, Curve) {
 
   // Both curves had as many knots at each end, so none was added there.
   proof clamped_by_repeats(a)
-  proof clamped_by_repeats(b)
   prove every knot in matched.0.knots { a.start() <= knot <= a.end() }
   proof clamped_by_repeats(matched.0)
   prove repeats(b.knots, a.start()) == repeats(b.knots, b.start())
@@ -77,6 +76,8 @@ fn missing_knots(a: [F64], b: [F64]) -> (List<F64>, List<F64>) {
   while i < a.size or j < b.size {
     invariant 0 <= i <= a.size and 0 <= j <= b.size
     invariant is_ascending(for_a) and every knot in for_a { j > 0 and b[0] <= knot <= b[j - 1] }
+
+    // The same goes for the other list.
     invariant is_ascending(for_b) and every knot in for_b { i > 0 and a[0] <= knot <= a[i - 1] }
     invariant every x: F64 {
       repeats(a[..i], x) + repeats(for_a, x) == repeats(b[..j], x) + repeats(for_b, x)
@@ -116,6 +117,8 @@ proof fn clamped_by_repeats(curve: Curve) {
   prove repeats(knots[..order], curve.start()) == order
   prove repeats(knots[count..], curve.end()) == order
   prove (repeats(knots[order..], curve.start()) == 0) == (curve.start() < knots[order])
+
+  // The same goes for the other end.
   prove (repeats(knots[..count], curve.end()) == 0) == (knots[count - 1] < curve.end())
 }
 

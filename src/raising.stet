@@ -14,7 +14,6 @@ pub fn Curve.raise_degree(self, steps: Size = 1) -> Curve {
   var curve = @clamp()
   for done in 0..steps {
     invariant curve.degree == @degree + done
-    invariant curve.has_domain(@start(), @end()) and curve.has_raised_knots_of(self)
     invariant curve.has_ends_of(@clamp())
 
     curve = curve.raise_once()

@@ -62,8 +62,6 @@ fn Curve.piece(self, start: F64, end: F64) -> Curve {
     invariant if @is_clamped() and @has_domain(start, end) { identical(controls, @controls) }
 
     for i in 0..order - level {
-      invariant if @is_clamped() and @has_domain(start, end) { identical(controls, @controls) }
-
       low = @knots[first - @degree + i + level]
       controls[i] = blend(controls[i], controls[i + 1], low, knots[i + order], start)
     }

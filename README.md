@@ -52,19 +52,31 @@ An error bound is on the distance between the two curves at any one parameter, a
 A cubic with a million control points took about half a second or less to sample, refine, raise, cut up or join, and 4 seconds to simplify. A position takes time in proportion to the square of the degree, and so does each control point in each step of raising.
 
 ## What's proved
-- A description is accepted exactly when it's valid, and the curve holds just what was given. A refusal names a flaw that's really at its position.
-- Every curve that any call returns has matching counts, finite points, positive weights, knots that never decrease and a domain that isn't empty. For arcs, moved knots and blends that might not be numbers, that rests on a check in each call.
+The proofs are about counts, knots, end points and refusals. None says where the rest of a curve lies.
+- A description is accepted exactly when it's valid, and the curve holds just what was given. A refusal names a flaw that's really at its position, and counts come before points, points before weights and weights before knots.
+- Every curve that any call returns has matching counts, finite points, positive weights, knots that never decrease and a domain that isn't empty. In part, that rests on the checks below.
+- A position is given exactly when its parameter is in the domain.
 - Inserting a knot succeeds anywhere in the domain. It adds that knot and exactly one control point, and keeps the degree and the domain. Refining does the same for each knot.
-- Splitting succeeds anywhere strictly inside the domain, and the two pieces' domains meet there. Raising gives the degree that was asked for, on the same domain.
-- Two curves that were made compatible have the same knots and the higher of their degrees. That can't fail if their domains were the same.
-- A removal's error bound is never above the tolerance. `remove_knot` removes one copy of its knot and one control point.
-- Simplifying always comes to an end.
+- Splitting succeeds anywhere strictly inside the domain, and the two pieces' domains meet there. Inside its own domain, a piece has just the knots that the whole had.
+- Raising gives the degree that was asked for, on the same domain, and repeats each inner knot once more for each step. A clamped curve keeps its first and last control points, and `with_domain` keeps all of them.
+- Two curves that were made compatible have the same knots and the higher of their degrees. Each inner knot is repeated as often as one of them needs at that degree, once the second is on the first's domain, and there are no others. That can't fail if their domains were the same.
+- A join has the highest of its curves' degrees. If the curves are clamped, and not all of degree 0, it never closes a gap that's over the tolerance, and a refused gap is the first such one, with its size. Nothing but a gap can stop clamped curves whose domains and weights already meet, given a valid tolerance. A gap is proved to be the distance in x, y and z only for sizes between about 1e-140 and 1e140.
+- A removal's error bound is never above the tolerance. `remove_knot` removes one copy of its knot and one control point, and leaves the other knots as they were. With a valid tolerance, it refuses an inner knot only by giving a bound, and if that's finite, it succeeds with that as the tolerance.
+- Simplifying always comes to an end. Each knot that's left was one of the curve's, and only those strictly inside the domain can go.
+- `arc` refuses its center, radius or angles exactly when one is invalid, and otherwise any curve that it returns is quadratic, over 0 to 1.
 - No index is out of range, and no integer overflows. `sample(0)` is a caller's mistake, and panics.
 
+## What's checked on every call
+- A blend of two points is a number, moved knots are in order, and an arc's weights and knots are valid. If one weren't, the call would panic. No test has made that happen.
+- Moving a curve to another domain, as joining and matching may, estimates how far rounding its knots would change its shape, and refuses if that's too far.
+
 ## What's only tested
-No proof says where a curve's points are. These are tested against the textbook's definition, on random curves of degree 0 to 5 and a few of higher degree:
-- Positions and derivatives are right, and arcs lie on their circles.
-- Inserting, splitting, raising, joining and matching keep the shape, apart from rounding.
-- A curve never moves further than its error bound. Bounds as small as rounding are checked in exact fractions.
-- Unneeded knots really are removed, and a join refuses a gap that's too wide.
+These are tested against the textbook's definition, on random curves of degree 0 to 5 and a few of higher degree:
+- Positions and derivatives up to the eighth are right, on both sides of a knot, and arcs lie on their circles.
+- Inserting, splitting, raising, joining and matching keep the shape, apart from rounding and the gaps that a join closes.
+- A curve never moves further than its error bound. Each term of the bound has curves on which it alone matters, and each span is checked during simplifying. Bounds as small as rounding are checked in exact fractions.
+- Unneeded knots really are removed, and simplifying leaves none that would fit the rest of the tolerance.
+- The estimate for a new domain is close, a usable domain is accepted, and knots that differed stay different.
+- The limits in NOTES.md on a changed shape, a full turn and parallel axes are each tried from both sides.
+- A join measures the gaps that its proof leaves out, and succeeds when it has to move knots or scale weights.
 - Numbers from 5e-324 to 1.8e308 give a result or a refusal, and no panic.

@@ -55,6 +55,13 @@ test "a curve of degree 0 steps at each knot" {
   expect steps.sample(4).map(p => p.x) == [1.0, 1.0, 2.0, 2.0, 2.0]
 }
 
+test "a sample that falls on a jump is the point after it" {
+  points = List.filled_by(22, i => point(F64(i), 0))
+  steps = Curve.new(0, points, List.filled(22, 1.0), List.filled_by(23, k => F64(k)))
+  expect steps.sample(22)[15].x == 15.0
+  expect steps.sample(22)[..22] == points
+}
+
 test "any degree can be evaluated" {
   degree = each(7, 8, 200)
   line = bezier(List.filled_by(degree + 1, i => point(F64(i) / F64(degree), 3)))

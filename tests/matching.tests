@@ -35,3 +35,12 @@ test "0 and -0 are the same knot" {
   b = Curve.new(1, points, [1, 1, 1], [-1, -1, -0.0, 1, 1])
   expect make_compatible(a, b) == (a, b)
 }
+
+test "one curve on two domains is matched as it is, and keeps its derivatives" {
+  points = List.filled_by(11, i => point(F64(i), F64(i % 2)))
+  whole: List<F64> = [0, 0, 1, 2, 3, 4, 5, 6, 7, 8, 9, 10, 10]
+  tenths = Curve.new(1, points, List.filled(11, 1.0), whole.map(knot => knot / 10))
+  (a, b) = make_compatible(tenths, Curve.new(1, points, tenths.weights(), whole))
+  expect b.derivatives(0.3, 1)[1].x.is_near(10, 1e-12)
+  expect a == tenths and b == tenths
+}

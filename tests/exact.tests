@@ -37,6 +37,12 @@ fn ramp(from: F64, to: F64, low: F64, high: F64) -> Fraction {
   exactly(to).minus(exactly(from)).over(exactly(high).minus(exactly(low)))
 }
 
+// The float that's nearest to being as far from start to end as x is from low to high.
+pub fn rescaled(x: F64, low: F64, high: F64, start: F64, end: F64) -> F64 {
+  place = exactly(start).plus(ramp(low, x, low, high).times(exactly(end).minus(exactly(start))))
+  place.top.divide_to_float(place.bottom) else panic("{x} is outside its range")
+}
+
 // For a u before the end of the domain.
 fn basis(knots: [F64], i: Int, degree: Int, u: F64) -> Fraction {
   var total = Fraction { top: Integer.from_int(0), bottom: Integer.from_int(1) }

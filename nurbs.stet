@@ -8,6 +8,7 @@ pub module
 must only panic explicitly
 
 part src/blending
+part src/rescaling
 part src/evaluation
 part src/derivatives
 part src/insertion

@@ -18,13 +18,11 @@ pub fn Curve.with_domain(self, start: F64, end: F64) -> Curve fails Problem {
   curve = @clamp()
   if start == @start() and end == @end() { return curve }
 
-  scale = (end - start) / (@end() - @start())
-  if not (start.is_finite() and end.is_finite() and 0.0 < scale < F64.infinity()) {
-    fail :out_of_range
-  }
+  if not (start.is_finite() and end.is_finite()) { fail :out_of_range }
 
   inner = curve.knots[@degree + 1..curve.controls.size]
-  moved = spread_out(inner.map(knot => start + (knot - @start()) * scale), inner, start, end)
+  nearest = inner.map(knot => rescale(knot, @start(), @end(), start, end))
+  moved = spread_out(nearest, inner, start, end)
   if not moved.all(knot => start < knot < end) { fail :knots_too_coarse }
 
   knots = List.filled(@degree + 1, start) + moved + List.filled(@degree + 1, end)

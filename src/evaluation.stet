@@ -22,13 +22,9 @@ pub fn Curve.sample(self, segments: Size) -> List<Point> {
   claim result.size == segments + 1
 
   List.filled_by(segments + 1, i => {
-    u = interpolate(@start(), @end(), F64(segments - i) / F64(segments), F64(i) / F64(segments))
+    u = rescale(F64(i), 0, F64(segments), @start(), @end())
     @evaluate(@span_after(u), u).position
   })
-}
-
-fn interpolate(a: F64, b: F64, share_a: F64, share_b: F64) -> F64 {
-  keep_between(a * share_a + b * share_b, a, b)
 }
 
 // Span k runs from knots[k] to knots[k + 1], and depends on the controls from k - degree to k.

@@ -24,6 +24,8 @@ fn Fraction.minus(self, other: Fraction) -> Fraction {
   @plus(Fraction { top: other.top.neg(), bottom: other.bottom })
 }
 
+fn Fraction.abs(self) -> Fraction { Fraction { top: @top.abs(), bottom: @bottom } }
+
 fn Fraction.times(self, other: Fraction) -> Fraction {
   Fraction { top: @top.mul(other.top), bottom: @bottom.mul(other.bottom) }
 }
@@ -37,10 +39,23 @@ fn ramp(from: F64, to: F64, low: F64, high: F64) -> Fraction {
   exactly(to).minus(exactly(from)).over(exactly(high).minus(exactly(low)))
 }
 
-// The float that's nearest to being as far from start to end as x is from low to high.
+// The number that's as far from start to end as x is from low to high.
+fn place(x: F64, low: F64, high: F64, start: F64, end: F64) -> Fraction {
+  exactly(start).plus(ramp(low, x, low, high).times(exactly(end).minus(exactly(start))))
+}
+
+// The float that's nearest to that place.
 pub fn rescaled(x: F64, low: F64, high: F64, start: F64, end: F64) -> F64 {
-  place = exactly(start).plus(ramp(low, x, low, high).times(exactly(end).minus(exactly(start))))
-  place.top.divide_to_float(place.bottom) else panic("{x} is outside its range")
+  exact = place(x, low, high, start, end)
+  exact.top.divide_to_float(exact.bottom) else panic("{x} is outside its range")
+}
+
+// Whether no float is nearer to that place than `found` is, to 30 digits of start and end.
+pub fn is_nearest(found: F64, x: F64, low: F64, high: F64, start: F64, end: F64) -> Bool {
+  exact = place(x, low, high, start, end)
+  least = exactly(rescaled(x, low, high, start, end)).minus(exact).abs()
+  slack = exactly(max(start.abs(), end.abs())).times(exactly(1e-30))
+  least.plus(slack).minus(exactly(found).minus(exact).abs()).top.sign() >= 0
 }
 
 // For a u before the end of the domain.

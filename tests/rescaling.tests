@@ -1,5 +1,5 @@
-// A parameter that's off by its last digit can be on the wrong side of a knot, so these tests allow
-// no error at all. Round numbers matter most, since those are the ones that coincide.
+// A parameter that's off by its last digit can be on the wrong side of a knot, so these tests want
+// the nearest float. Round numbers matter most, since those are the ones that coincide.
 import nurbs { Curve, point }
 import random { Rng }
 import ./exact
@@ -22,13 +22,35 @@ fn polyline(corners: [F64]) -> Curve {
   Curve.new(1, points, List.filled(points.size, 1.0), knots)
 }
 
+fn expect_nearest_knots(curve: Curve, start: F64, end: F64) {
+  for i, knot in curve.with_domain(start, end).knots {
+    expect exact.is_nearest(knot, curve.knots[i], curve.start(), curve.end(), start, end)
+  }
+}
+
 test "each moved knot is the float that's nearest to its place" (seed: u64) {
   var rng = random.new(seed)
   curve = polyline(ascending(edit rng, 12))
   domain = ascending(edit rng, 2)
-  for i, knot in curve.with_domain(domain[0], domain[1]).knots {
-    expect knot == exact.rescaled(curve.knots[i], curve.start(), curve.end(), domain[0], domain[1])
-  }
+  expect_nearest_knots(curve, domain[0], domain[1])
+}
+
+test "a knot whose place is halfway between two floats takes one of them" {
+  curve = polyline([-1.739640899248717e-123, 1.210184973390412e-123, 4.160010846029541e-123])
+  expect_nearest_knots(curve, -23.500774497990868, -21.759976387028583)
+  expect_nearest_knots(polyline([-0.7, 0.1, 4.1]), 0, 0.4)  // This is 3e-34 from halfway.
+}
+
+test "a knot whose place is 0 lands on it exactly" {
+  (before, after) = (F64(each(1..=12)), F64(each(1..=12)))
+  curve = polyline([0, 7 * before, 7 * (before + after)])
+  expect curve.with_domain(-before, after) == polyline([-before, 0, after])
+}
+
+test "a curve can be moved between the narrowest and the widest domains" {
+  (narrow, wide) = ([-5e-324, 0.0, 5e-324], [-F64.max_value(), 0.0, F64.max_value()])
+  expect polyline(narrow).with_domain(wide[0], wide[2]) == polyline(wide)
+  expect polyline(wide).with_domain(narrow[0], narrow[2]) == polyline(narrow)
 }
 
 test "each sample is at the float that's nearest to its place" (seed: u64) {

@@ -1,0 +1,51 @@
+// Carrying a parameter from one range to another.
+//
+// A parameter that's off by its last digit can miss a knot, as 3 * 0.1 misses 0.3. Then a sample is
+// on the wrong side of a jump, or two matched curves get a sliver of a span. So this works with
+// twice a float's digits, and rounds just once.
+
+part of nurbs
+
+// Returns the float that's nearest to being as far from start to end as x is from low to high.
+// Before it's rounded, that place is right to about 30 digits of the larger of start and end.
+fn rescale(x: F64, low: F64, high: F64, start: F64, end: F64) -> F64 {
+  claim if start <= end { start <= result <= end }
+
+  if x <= low { return start }
+  if x >= high { return end }
+
+  (from, to) = (working_power(low, high), working_power(start, end))
+  before = exact_sum(x.ldexp(from), -low.ldexp(from))
+  after = exact_sum(high.ldexp(from), -x.ldexp(from))
+  total = after.times(start.ldexp(to)).plus(before.times(end.ldexp(to)))
+  keep_between(total.over(before.plus(after)).ldexp(-to), start, end)
+}
+
+// The power of 2 that brings a range's larger end to about 2^500. That's as far above the smallest
+// floats as it can go, if two such numbers are to be multiplied.
+fn working_power(low: F64, high: F64) -> Int { 500 - max(low.abs(), high.abs()).frexp().1 }
+
+// A number that's kept as a float and what rounding it to that float left out.
+type Precise { rounded: F64, rest: F64 }
+
+// This is Knuth's two-sum.
+fn exact_sum(a: F64, b: F64) -> Precise {
+  rounded = a + b
+  from_b = rounded - a
+  Precise { rounded, rest: (a - (rounded - from_b)) + (b - from_b) }
+}
+
+fn Precise.plus(self, other: Precise) -> Precise {
+  sum = exact_sum(@rounded, other.rounded)
+  exact_sum(sum.rounded, sum.rest + (@rest + other.rest))
+}
+
+fn Precise.times(self, factor: F64) -> Precise {
+  rounded = @rounded * factor
+  exact_sum(rounded, @rounded.mul_add(factor, -rounded) + @rest * factor)
+}
+
+fn Precise.over(self, divisor: Precise) -> F64 {
+  guess = @rounded / divisor.rounded
+  guess + @plus(divisor.times(-guess)).rounded / divisor.rounded
+}

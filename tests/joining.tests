@@ -111,6 +111,20 @@ test "single points can't creep away from where they were, one small gap at a ti
   expect join(dots, 0.5).points() == [point(0, 0)]
 }
 
+test "a long path of quarter circles can be joined" {
+  // Each one's last weight is twice its first, or half.
+  weights: List<F64> = each([1, 1, 2], [2, 1, 1])
+  quarters = List.filled_by(1100, i => {
+    points = [point(1, 0), point(1, 1), point(0, 1)].map(p => p + point(-1, 1) * F64(i))
+    Curve.new(2, points, weights, [0, 0, 0, 1, 1, 1])
+  })
+
+  path = join(quarters, 0)
+  for i, quarter in quarters {
+    expect is_near(path.position(F64(i) + 0.5), quarter.position(0.5), 1e-12)
+  }
+}
+
 test "a join that floats can't hold is refused" {
   ends = [point(0, 0), point(1, 0)]
   back = Curve.new(1, ends.reversed(), [1, 1e200], [0, 0, 1, 1])

@@ -25,8 +25,8 @@ pub fn join(curves: [Curve], tolerance: F64) -> Curve fails Problem {
     identical(size, gap_before(curves, at)) and gaps_fit(curves, at, tolerance)
   }
 
-  // If no knots have to be moved and no weights scaled, only a gap can be in the way.
-  spec line_up = are_clamped and every i in 1..curves.size { curves[i - 1].leads_into(curves[i]) }
+  // If no knots have to be moved, only a gap can be in the way, whatever the weights are.
+  spec line_up = every i in 1..curves.size { curves[i - 1].end() == curves[i].start() }
 
   claim if line_up and curves.size > 0 and tolerance >= 0.0 { succeeds or fails :gap(_, _) }
 
@@ -40,10 +40,7 @@ pub fn join(curves: [Curve], tolerance: F64) -> Curve fails Problem {
         and gaps_fit(curves, position, tolerance)
     }
 
-    invariant if line_up {
-      joined.end() == curves[position - 1].end()
-        and joined.last_control().weight == curves[position - 1].last_control().weight
-    }
+    invariant if line_up { joined.end() == curves[position - 1].end() }
 
     curve = curves[position]
     next = curve.starting_at(joined.end()).raise_degree(degree - curve.degree)
@@ -73,10 +70,6 @@ spec fn gap_before(curves: [Curve], i: Int) -> F64 {
 // Whether the gaps between the first `count` curves are all within the tolerance.
 spec fn gaps_fit(curves: [Curve], count: Int, tolerance: F64) -> Bool {
   every i in 1..min(count, curves.size) { gap_before(curves, i) <= tolerance }
-}
-
-spec fn Curve.leads_into(self, next: Curve) -> Bool {
-  @end() == next.start() and @last_control().weight == next.controls[0].weight
 }
 
 // Points can be equal and yet differ in the sign of a zero.

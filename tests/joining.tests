@@ -125,6 +125,24 @@ test "a long path of quarter circles can be joined" {
   }
 }
 
+test "curves that meet are joined and keep their shapes, whatever their weights" (seed: u64) {
+  var rng = random.new(seed)
+  var curves = List<Curve>(), corner = point(0, 0)
+  for i in 0..6 {
+    degree = rng.between(1, 3)
+    points = [corner] + List.filled_by(degree, _ => point(rng.float(), rng.float()))
+    weights = points.map(_ => (1 + rng.float()).ldexp(rng.between(-1022, 1022)))
+    knots = List.filled(degree + 1, F64(i)) + List.filled(degree + 1, F64(i + 1))
+    curves.push(Curve.new(degree, points, weights, knots))
+    corner = points[degree]
+  }
+
+  joined = join(curves, 0)
+  for curve in curves {
+    for u in model.parameters(curve) { expect is_near(joined.position(u), curve.position(u)) }
+  }
+}
+
 test "a join that floats can't hold is refused" {
   ends = [point(0, 0), point(1, 0)]
   back = Curve.new(1, ends.reversed(), [1, 1e200], [0, 0, 1, 1])

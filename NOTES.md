@@ -18,7 +18,7 @@
 - A positive weight below 2.2e-308 (a subnormal float) is refused as too small.
 - A moved knot, and a sample's parameter, is the float that's nearest to its place, which is worked out to 30 digits of the domain's ends. So a knot at 3 of 0 to 10 lands on 0.3 of 0 to 1.
 - A curve isn't moved to a domain where rounding its knots would change its shape by more than about a billionth of its control polygon's size, or than the rounding of its coordinates if that's more. Knots that differed stay different, by taking neighboring floats if they have to.
-- Joining closes a gap by moving the later curve's first control point, and scales that curve's weights to match. If every curve has degree 0, that can move a whole curve, and the next gap is measured from where it has moved to.
+- Joining closes a gap by moving the later curve's first control point, and scales that curve's weights to match. If floats can't hold the scaled weights, the curve keeps its own, and the joint has two control points at one position and its knot degree + 1 times. If every curve has degree 0, that can move a whole curve, and the next gap is measured from where it has moved to.
 - Matching two curves never merges knots that differ, however close they are.
 - Only a knot strictly inside the domain can be removed. `clamp` drops the surplus ones at the ends.
 - Simplifying removes the cheapest knots first, and stops when none fits what's left of the tolerance. That isn't always the fewest knots possible.

@@ -60,7 +60,7 @@ The proofs are about counts, knots, end points and refusals. None says where the
 - Splitting succeeds anywhere strictly inside the domain, and the two pieces' domains meet there. Inside its own domain, a piece has just the knots that the whole had.
 - Raising gives the degree that was asked for, on the same domain, and repeats each inner knot once more for each step. A clamped curve keeps its first and last control points, and `with_domain` keeps all of them.
 - Two curves that were made compatible have the same knots and the higher of their degrees. Each inner knot is repeated as often as one of them needs at that degree, once the second is on the first's domain, and there are no others. That can't fail if their domains were the same.
-- A join has the highest of its curves' degrees. If the curves are clamped, and not all of degree 0, it never closes a gap that's over the tolerance, and a refused gap is the first such one, with its size. Nothing but a gap can stop clamped curves whose domains and weights already meet, given a valid tolerance. A gap is proved to be the distance in x, y and z only for sizes between about 1e-140 and 1e140.
+- A join has the highest of its curves' degrees. If the curves are clamped, and not all of degree 0, it never closes a gap that's over the tolerance, and a refused gap is the first such one, with its size. Nothing but a gap can stop curves whose domains already meet, given a valid tolerance. A gap is proved to be the distance in x, y and z only for sizes between about 1e-140 and 1e140.
 - A removal's error bound is never above the tolerance. `remove_knot` removes one copy of its knot and one control point, and leaves the other knots as they were. With a valid tolerance, it refuses an inner knot only by giving a bound, and if that's finite, it succeeds with that as the tolerance.
 - Simplifying always comes to an end. Each knot that's left was one of the curve's, and only those strictly inside the domain can go.
 - `arc` refuses its center, radius or angles exactly when one is invalid, and otherwise any curve that it returns is quadratic, over 0 to 1.

@@ -98,34 +98,35 @@ fn Curve.starting_at(self, start: F64) -> Curve fails Problem {
 
 fn Curve.last_control(self) -> ControlPoint { @controls[@controls.size - 1] }
 
-// The two curves come to share this one's last control point.
-fn Curve.append(edit self, next: Curve) fails Problem {
+// The two curves come to share this one's last control point, if next's weights can be scaled to
+// match. Scales multiply along a path, so they can run out of floats. Then next keeps its own
+// weights, and starts on a control point of its own at the same position.
+fn Curve.append(edit self, next: Curve) {
   proved require @is_clamped() and next.is_clamped()
   proved require next.degree == @degree and next.start() == @end()
   claim @is_clamped() and @degree == old @degree and @start() == (old self).start()
-  claim if succeeds { @end() == next.end() } else { fails :out_of_range }
-  claim if succeeds and @degree > 0 { @last_control().position == next.last_control().position }
-  claim if (old self).last_control().weight == next.controls[0].weight {
-    succeeds and @last_control().weight == next.last_control().weight
-  }
+  claim @end() == next.end()
+  claim if @degree > 0 { @last_control().position == next.last_control().position }
 
-  (weight, next_weight) = (@last_control().weight, next.controls[0].weight)
-  if weight == next_weight {
-    @controls.extend(next.controls[1..])
+  (last, first) = (@last_control(), next.controls[0])
+  if scale_weights(next.controls[1..], last.weight / first.weight) is some(scaled) {
+    @controls.extend(scaled)
+    @knots.truncate(@knots.size - 1)
   } else {
-    @controls.append(scale_weights(next.controls[1..], weight / next_weight))
+    @controls.push(ControlPoint { position: last.position, weight: first.weight })
+    @controls.extend(next.controls[1..])
   }
 
-  @knots.truncate(@knots.size - 1)
   @knots.extend(next.knots[@degree + 1..])
 }
 
-// Scaling all of a curve's weights leaves it as it was.
-fn scale_weights(controls: [ControlPoint], scale: F64) -> List<ControlPoint> fails Problem {
-  if not is_weight(scale) { fail :out_of_range }
+// Scaling all of a curve's weights leaves it as it was. Returns none if that would lose digits.
+fn scale_weights(controls: [ControlPoint], scale: F64) -> List<ControlPoint>? {
+  if not (is_weight(scale) and controls.all(control => is_weight(control.weight * scale))) {
+    return none
+  }
+
   controls.map(control => {
-    weight = control.weight * scale
-    if not is_weight(weight) { fail Problem.out_of_range }
-    ControlPoint { position: control.position, weight }
+    ControlPoint { position: control.position, weight: control.weight * scale }
   })
 }

@@ -143,15 +143,23 @@ test "curves that meet are joined and keep their shapes, whatever their weights"
   }
 }
 
-test "a join that floats can't hold is refused" {
+test "a curve whose weights can't be scaled keeps them, and its gap is still closed" {
+  // In the second case the scaled weight would be a normal float, but the scale has three digits.
+  (last, weights) = each((1e200, [1.0, 1e200]), (1e-300, [1e20, 1e20]))
+  out = Curve.new(1, [point(0, 0), point(1, 0)], [1, last], [0, 0, 1, 1])
+  back = Curve.new(1, [point(1, 0.25), point(0, 0)], weights, [0, 0, 1, 1])
+  joined = join([out, back], 0.25)
+  expect joined.points() == [point(0, 0), point(1, 0), point(1, 0), point(0, 0)]
+  expect joined.weights() == [1.0, last, weights[0], weights[1]]
+  expect joined.knots == [0.0, 0.0, 1.0, 1.0, 2.0, 2.0]
+}
+
+test "a join whose parameters floats can't hold is refused" {
   ends = [point(0, 0), point(1, 0)]
   back = Curve.new(1, ends.reversed(), [1, 1e200], [0, 0, 1, 1])
-  expect join([Curve.new(1, ends, [1, 1e200], [0, 0, 1, 1]), back], 0) fails :out_of_range
   expect join([Curve.new(1, ends, [1, 1], [0, 0, 1e20, 1e20]), back], 0) fails :knots_too_coarse
-
-  // The scaled weight would be a normal float, but the scale has only three digits.
-  heavy = Curve.new(1, ends.reversed(), [1e20, 1e20], [0, 0, 1, 1])
-  expect join([Curve.new(1, ends, [1, 1e-300], [0, 0, 1, 1]), heavy], 0) fails :out_of_range
+  wide = Curve.new(1, ends, [1, 1], [0, 0, 1e308, 1e308])
+  expect join([wide, wide], 1) fails :out_of_range
 }
 
 expect "{nurbs.Problem.gap(2, 0.25)}" == "curve 2 starts 0.25 from the end of the one before it"

@@ -47,6 +47,8 @@ A curve never changes, so each call returns a new one. Read it back by `degree`,
 
 `Curve.new` fails with an `Invalid`, which has a `flaw` and a `position`. Arcs fail with a `BadArc`, and the rest with a `Problem`, such as a parameter outside the domain. Each prints as a sentence.
 
+Knots are never snapped together. If you cut or insert within rounding of a knot, or match two curves whose knots differ only by rounding, you get a sliver of a span. Positions on it are right, but derivatives aren't, so pass the knot's own value from `curve.knots`.
+
 An error bound is on the distance between the two curves at any one parameter, and includes rounding. So give even an unneeded knot some tolerance, such as 1e-12 of the largest coordinate, and more if the weights are far apart. The bound errs on the high side, most of all where weights differ.
 
 A cubic with a million control points took about half a second or less to sample, refine, raise, cut up or join, and 4 seconds to simplify. A position takes time in proportion to the square of the degree, and so does each control point in each step of raising.
@@ -75,8 +77,9 @@ These are tested against the textbook's definition, on random curves of degree 0
 - Positions and derivatives up to the eighth are right, on both sides of a knot, and arcs lie on their circles.
 - Inserting, splitting, raising, joining and matching keep the shape, apart from rounding and the gaps that a join closes.
 - A curve never moves further than its error bound. Each term of the bound has curves on which it alone matters, and each span is checked during simplifying. Bounds as small as rounding are checked in exact fractions.
-- Unneeded knots really are removed, and simplifying leaves none that would fit the rest of the tolerance.
+- An inserted knot can be removed again, and simplifying leaves none that would fit the rest of the tolerance. It undoes 1,000 insertions in a cubic, but at higher degrees rounding can keep some.
+- Moved knots and samples land on the nearest float, by comparison with exact fractions.
 - The estimate for a new domain is close, a usable domain is accepted, and knots that differed stay different.
 - The limits in NOTES.md on a changed shape, a full turn and parallel axes are each tried from both sides.
-- A join measures the gaps that its proof leaves out, and succeeds when it has to move knots or scale weights.
-- Numbers from 5e-324 to 1.8e308 give a result or a refusal, and no panic.
+- A join measures the gaps that its proof leaves out, succeeds when it has to move knots, and keeps its curves' shapes whatever their weights.
+- Numbers from 5e-324 to 1.8e308 give a result or a refusal, and no panic. Near those limits, a derivative can be refused because a step on the way to it overflows.

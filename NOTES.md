@@ -1,13 +1,7 @@
 # Notes
 
 ## Open questions about the spec
-- **What is the position of a mismatched count?** It's taken to be the first place in the list that is missing or extra. Positions count from 0.
-- **Which knot list do two curves share when their domains differ?** The second curve is moved onto the first one's domain.
-- **How is "how far the curve moved" measured?** Between the two curves' points at the same parameter, which is never less than the distance between their shapes.
 - **Should a parameter that's within rounding of a knot count as that knot?** It doesn't, so inserting, cutting or matching there makes a sliver of a span. The shape is right, but derivatives on the sliver are noise: a cubic with a knot at 0.3 that's split at `0.1 + 0.2` can end with a tangent of 0. Matching makes slivers when the second curve's knots were already rounded, as 15/22 is, and it's moved onto whole numbers. The alternative is to snap to the knot, so that a piece's domain or a new knot isn't quite what was asked for.
-- **Should `join` stretch a piece whose domain is too short for its place?** Pieces keep their widths, so a quadratic with inner knots on 0 to 0.001 can be refused as `knots_too_coarse` after a curve that ends at 100,000. The caller can give it a wider domain first.
-- **Should `join` keep weights near 1?** Scales multiply along a path, so 1,000 arcs with the weights 1, 1, 2 end with a weight of 1e301, which another program may not cope with. Starting afresh sooner would mean more joints whose knot is repeated degree + 1 times, which some programs refuse.
-- **Must `simplify` undo any refinement?** It removes knots one at a time, and at high degrees their rounding errors grow until they use up the tolerance. At 1e-9 on a curve of size 1, a cubic lost all of 1,000 added knots, but degree 7 kept about 30 and degree 25 about 430. Fitting a new curve could do better.
 
 ## Rules that must always hold
 1. A bad description never becomes a curve. Decreasing knots, mismatched counts and weights that aren't positive are refused with their position, and no operation makes such a curve.
@@ -19,12 +13,14 @@
 
 ## Other rules that a user would notice
 - A description's counts are checked first, then its points, its weights and its knots. The first flaw is the one reported, but a knot that isn't finite comes before one that decreases.
+- A wrong count's position is the first place in the list that is missing or extra. Positions count from 0.
 - A positive weight below 2.2e-308 (a subnormal float) is refused as too small.
 - A moved knot, and a sample's parameter, is the float that's nearest to its place, which is worked out to 30 digits of the domain's ends. So a knot at 3 of 0 to 10 lands on 0.3 of 0 to 1.
 - A curve isn't moved to a domain where rounding its knots would change its shape by more than about a billionth of its control polygon's size, or than the rounding of its coordinates if that's more. Knots that differed stay different, by taking neighboring floats if they have to.
 - Joining closes a gap by moving the later curve's first control point, and scales that curve's weights to match. If floats can't hold the scaled weights, the curve keeps its own, and the joint has two control points at one position and its knot degree + 1 times. If every curve has degree 0, that can move a whole curve, and the next gap is measured from where it has moved to.
+- Joining never stretches a piece. Each keeps the width of its domain.
 - Matching two curves never merges knots that differ, however close they are.
 - Only a knot strictly inside the domain can be removed. `clamp` drops the surplus ones at the ends.
-- Simplifying removes the cheapest knots first, and stops when none fits what's left of the tolerance. That isn't always the fewest knots possible.
+- Simplifying removes the cheapest knots first, and stops when none fits what's left of the tolerance. That isn't always the fewest knots possible, and it needn't undo every refinement.
 - A sweep within 1e-14 of a full turn makes a closed circle, and a larger one is refused.
 - An arc's two axes are refused as parallel if the sine of the angle between them is below 1e-12.

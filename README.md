@@ -41,13 +41,15 @@ A curve never changes, so each call returns a new one. Read it back by `degree`,
 | `curve.clamp()`, `with_domain(start, end)` | The same shape with clamped knots, on its own domain or another. |
 | `curve.raise_degree(steps)` | The same curve, clamped, with a higher degree. |
 | `join(curves, tolerance)` | One curve through them all. Each has to start within the tolerance of where the last ended. |
-| `make_compatible(a, b)` | Both curves with the same degree and knots, on a's domain. |
+| `make_compatible(a, b)` | Both curves with the same degree and knots. b is moved to a's domain. |
 | `curve.remove_knot(u, tolerance)` | A `Removal`, which is the `curve` without that knot and an `error_bound`. |
 | `curve.simplify(tolerance)` | A `Removal` of all the knots that fit the tolerance together. |
 
 `Curve.new` fails with an `Invalid`, which has a `flaw` and a `position`. Arcs fail with a `BadArc`, and the rest with a `Problem`, such as a parameter outside the domain. Each prints as a sentence.
 
 Knots are never snapped together. If you cut or insert within rounding of a knot, or match two curves whose knots differ only by rounding, you get a sliver of a span. Positions on it are right, but derivatives aren't, so pass the knot's own value from `curve.knots`.
+
+A join shifts each piece's domain and never stretches it, so a short piece far along a path can be refused as `knots_too_coarse`, as one on 0 to 0.001 can after a curve that ends at 100,000. Give it a wider domain first. A join also scales each piece's weights to match the last, so a long path's weights can get far from 1: 1,000 arcs with the weights 1, 1, 2 end with 1e301.
 
 An error bound is on the distance between the two curves at any one parameter, and includes rounding. So give even an unneeded knot some tolerance, such as 1e-12 of the largest coordinate, and more if the weights are far apart. The bound errs on the high side, most of all where weights differ.
 

@@ -1,0 +1,75 @@
+// Cuts that miss a knot by rounding.
+import nurbs { Curve, Point, point }
+import ./model { is_near }
+
+// Its one inner knot is 0.3 past the start, and its tangent there is (6.9, 0.3).
+fn cubic(start: F64 = 0.0) -> Curve {
+  points = [point(100, 0), point(101, 2), point(103, 3), point(106, 1), point(110, 0)]
+  knots = List.filled(4, start) + [start + 0.3] + List.filled(4, start + 1)
+  Curve.new(3, points, List.filled(5, 1.0), knots)
+}
+
+const before_knot = [point(100, 0), point(101, 2), point(101.6, 2.3), point(102.29, 2.33)]
+const after_knot = [point(102.29, 2.33), point(103.9, 2.4), point(106, 1), point(110, 0)]
+
+fn expect_points(curve: Curve, points: [Point]) {
+  expect curve.controls.size == points.size
+  for i, p in points { expect is_near(curve.controls[i].position, p, 1e-9) }
+}
+
+fn tangent(curve: Curve, u: F64) -> Point { curve.derivatives(u, 1)[1] }
+
+fn split_sizes(curve: Curve, u: F64) -> (Int, Int) {
+  (left, right) = curve.split(u)
+  (left.controls.size, right.controls.size)
+}
+
+test "a split that misses a knot by its last digit keeps the tangent" {
+  u = 0.1 + 0.2
+  (left, right) = cubic().split(u)
+  expect is_near(tangent(left, u), point(6.9, 0.3), 1e-9)
+  expect is_near(tangent(right, u), point(6.9, 0.3), 1e-9)
+  expect_points(left, before_knot)
+  expect_points(right, after_knot)
+  expect left.end() == 0.30000000000000004 and right.start() == 0.30000000000000004
+  expect nurbs.join([left, right], 0) succeeds
+}
+
+test "a trim that misses a knot by its last digit keeps the tangent" {
+  piece = cubic().trim(0.7 - 0.4, 1)
+  expect piece.start() == 0.29999999999999993
+  expect is_near(tangent(piece, piece.start()), point(6.9, 0.3), 1e-9)
+  expect_points(piece, after_knot)
+}
+
+test "a knot stays if both ends of a trim are near it" {
+  (start, end) = (0.7 - 0.4, 0.1 + 0.2)
+  expect cubic().trim(start, end).knots == List.filled(4, start) + [0.3] + List.filled(4, end)
+  expect cubic().trim(start, 0.3).knots == List.filled(4, start) + List.filled(4, 0.3)
+  expect cubic().trim(0.3, end).knots == List.filled(4, 0.3) + List.filled(4, end)
+}
+
+test "a cut is near a knot only within 1e-12 of the domain's larger end" {
+  expect split_sizes(cubic(), 0.3 + 9e-13) == (4, 4)
+  expect split_sizes(cubic(), 0.3 + 2e-12) == (5, 4)
+}
+
+test "a cut is near a knot only within a billionth of the narrower span" {
+  expect split_sizes(cubic(1000), 1000.3 + 1e-10) == (4, 4)
+  expect split_sizes(cubic(1000), 1000.3 + 5e-10) == (5, 4)
+}
+
+test "a narrow span that the curve was given can be cut in two" {
+  points = [point(0, 0), point(1, 0), point(1, 4), point(2, 4)]
+  curve = Curve.new(1, points, [1, 1, 1, 1], [0, 0, 0.5, 0.5 + F64(1).ldexp(-44), 1, 1])
+  (left, right) = curve.split(0.5 + F64(1).ldexp(-45))
+  expect_points(left, [point(0, 0), point(1, 0), point(1, 2)])
+  expect_points(right, [point(1, 2), point(1, 4), point(2, 4)])
+}
+
+test "inserting, refining and removing use exactly the value that they're given" {
+  finer = cubic().insert_knot(0.1 + 0.2)
+  expect finer.controls.size == 6 and finer.knots[4..6] == [0.3, 0.30000000000000004]
+  expect cubic().refine([0.1 + 0.2]) == finer
+  expect cubic().remove_knot(0.1 + 0.2, F64.infinity()) fails :not_an_inner_knot(_)
+}

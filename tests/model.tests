@@ -203,3 +203,37 @@ pub fn position_in_span(curve: Curve, span: Int, t: F64) -> Point {
 
   sum / total
 }
+
+// The distinct knots that are strictly inside the domain.
+pub fn inner_knots(curve: Curve) -> List<F64> {
+  var found = curve.knots.filter(knot => curve.start() < knot < curve.end())
+  found.dedup()
+  found
+}
+
+// The most that a value may differ from this inner knot and still be near it.
+pub fn near_limit(curve: Curve, knot: F64) -> F64 {
+  var limit = 1e-12 * max(curve.start().abs(), curve.end().abs())
+  for other in curve.knots {
+    if other != knot { limit = min(limit, 1e-9 * (other - knot).abs()) }
+  }
+
+  limit
+}
+
+// A value on either side of an inner knot, within this fraction of the limit, or else next to it.
+pub fn random_miss(edit rng: Rng, curve: Curve, knot: F64, fraction: F64) -> F64 {
+  if rng.chance(0.2) { return knot.nextafter(knot + 2 * rng.float() - 1) }
+  knot + near_limit(curve, knot) * fraction * (2 * rng.float() - 1)
+}
+
+pub fn with_knots(curve: Curve, knots: [F64]) -> Curve {
+  Curve.new(curve.degree, curve.points(), curve.weights(), knots)
+}
+
+// A random curve whose domain is near 0, or so far off that it's the spans that limit what's near.
+pub fn random_shifted_curve(edit rng: Rng) -> Curve {
+  curve = random_curve(edit rng)
+  shift = [0.0, 1000.0, -1000.0][rng.below(3)]
+  with_knots(curve, curve.knots.map(knot => knot + shift))
+}

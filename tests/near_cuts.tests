@@ -1,5 +1,6 @@
 // Cuts that miss a knot by rounding.
 import nurbs { Curve, Point, point }
+import random
 import ./model { is_near }
 
 // Its one inner knot is 0.3 past the start, and its tangent there is (6.9, 0.3).
@@ -72,4 +73,45 @@ test "inserting, refining and removing use exactly the value that they're given"
   expect finer.controls.size == 6 and finer.knots[4..6] == [0.3, 0.30000000000000004]
   expect cubic().refine([0.1 + 0.2]) == finer
   expect cubic().remove_knot(0.1 + 0.2, F64.infinity()) fails :not_an_inner_knot(_)
+}
+
+// Checks a piece against the one that was cut exactly at the knots.
+fn expect_like(piece: Curve, start: F64, end: F64, exact: Curve) {
+  order = exact.degree + 1
+  inner = exact.knots[order..exact.controls.size]
+  expect piece.knots == List.filled(order, start) + inner + List.filled(order, end)
+  for i, p in exact.points() { expect is_near(piece.controls[i].position, p, 1e-8) }
+  for (u, exact_u) in [(start, exact.start()), (end, exact.end())] {
+    expected = tangent(exact, exact_u)
+    expect is_near(tangent(piece, u), expected, 1e-8 * (1 + expected.length()))
+  }
+}
+
+// A tenth of the limit is too little to change any shape by more than is allowed.
+test "any split near a knot is like one at that knot, and its pieces meet" (seed: u64) {
+  var rng = random.new(seed)
+  curve = model.random_shifted_curve(edit rng)
+  for knot in model.inner_knots(curve) {
+    u = model.random_miss(edit rng, curve, knot, 0.1)
+    (left, right) = curve.split(u)
+    (exact_left, exact_right) = curve.split(knot)
+    expect_like(left, curve.start(), u, exact_left)
+    expect_like(right, u, curve.end(), exact_right)
+    if curve.knots.count(other => other == knot) <= curve.degree {
+      expect left.position(u) == right.position(u)
+    }
+  }
+}
+
+test "any trim near two knots is like one at those knots" (seed: u64) {
+  var rng = random.new(seed)
+  curve = model.random_shifted_curve(edit rng)
+  knots = model.inner_knots(curve)
+  for i, low in knots {
+    for high in knots[i + 1..] {
+      start = model.random_miss(edit rng, curve, low, 0.1)
+      end = model.random_miss(edit rng, curve, high, 0.1)
+      expect_like(curve.trim(start, end), start, end, curve.trim(low, high))
+    }
+  }
 }

@@ -12,6 +12,7 @@ part src/rescaling
 part src/evaluation
 part src/derivatives
 part src/insertion
+part src/near_knots
 part src/splitting
 part src/raising
 part src/arcs

@@ -55,3 +55,31 @@ test "a move isn't lost when it's added to a far larger drift" {
   var thinned = Thinned { curve, drifts: [1, 1, 1] }
   expect thinned.remove_if_within(2, 2) is some(cost) and cost > 1.0
 }
+
+// A long curve that keeps crossing its own width, with weights far apart, so that some knots stay.
+fn scribble(edit rng: random.Rng) -> Curve {
+  (degree, count) = (rng.between(2, 4), 40)
+  points = List.filled_by(count, i => point(if i == 0 { 0.0 } else { 2 * rng.float() - 1 }, 0))
+  weights = List.filled_by(count, _ => (14 * rng.float()).exp())
+  var knots = List.filled(degree + 1, 1e4)
+  for _ in 0..count {
+    knots.push(knots[knots.size - 1] + if rng.chance(0.4) { 0.0 } else { 0.5 + rng.float() })
+  }
+
+  Curve.new(degree, points, weights, knots)
+}
+
+test "a trim decides from its surroundings just as it would from the whole curve" (seed: u64) {
+  var rng = random.new(seed)
+  curve = scribble(edit rng)
+  whole = curve.clamp()
+  for knot in model.inner_knots(curve) {
+    cut = knot + model.near_limit(curve, knot) * if rng.chance(0.5) { 0.99 } else { -0.99 }
+    moved = whole.knots.map(other => if other == knot { cut } else { other })
+    fits = whole.keeps_shape_with(moved, whole.leeway())
+    expected = if fits { model.with_knots(whole, moved) } else { whole }
+    (start, end) = (cut - 0.25, cut + 0.25)
+    expect curve.trim(start, cut) == expected.piece(start, cut)
+    expect curve.trim(cut, end) == expected.piece(cut, end)
+  }
+}

@@ -26,7 +26,7 @@ pub fn Curve.with_domain(self, start: F64, end: F64) -> Curve fails Problem {
   if not moved.all(knot => start < knot < end) { fail :knots_too_coarse }
 
   knots = List.filled(@degree + 1, start) + moved + List.filled(@degree + 1, end)
-  if not curve.keeps_shape_with(knots) { fail :knots_too_coarse }
+  if not curve.keeps_shape_with(knots, curve.leeway()) { fail :knots_too_coarse }
   Curve { degree: @degree, controls: curve.controls, knots }
 }
 
@@ -55,28 +55,46 @@ fn spread_out(take moved: List<F64>, original: [F64], start: F64, end: F64) -> L
   moved
 }
 
-// Knots affect the shape only through the ratios in which they divide each edge of the control
-// polygon, so this looks at how far those points of division would slide. Their weights count too,
-// as in a removal's bound, since a point that's beside a heavy one hardly slides at any ratio.
-fn Curve.keeps_shape_with(self, knots: [F64]) -> Bool {
-  require knots.size == @knots.size
+// A clamped curve's size, and how far moving its knots may change its shape.
+type Leeway { size: F64, allowed: F64 }
 
-  anchor = @controls[0].position
+fn Curve.leeway(self) -> Leeway { @leeway_from(@controls[0].position) }
+
+// The size is how far the control points get from the anchor.
+fn Curve.leeway_from(self, anchor: Point) -> Leeway {
   var size = 0.0
   for control in @controls { size = max(size, capped(distance(anchor, control.position))) }
 
   // A tiny curve far from the origin can't be held to less than two blends' own rounding.
   allowed = max_distortion * size + 2 * blend_error * capped(distance(anchor, point(0, 0)))
-  for i in 1..@controls.size {
+  Leeway { size, allowed }
+}
+
+// Knots affect the shape only through the ratios in which they divide each edge of the control
+// polygon, so this looks at how far those points of division would slide. Their weights count too,
+// as in a removal's bound, since a point that's beside a heavy one hardly slides at any ratio.
+fn Curve.keeps_shape_with(self, knots: [F64], leeway: Leeway) -> Bool {
+  require knots.size == @knots.size
+
+  @keeps_shape_around(0, knots.size, knots, leeway)
+}
+
+// Looks at just the edges that knots[first..past] bear on.
+fn Curve.keeps_shape_around(self, first: Size, past: Size, knots: [F64], leeway: Leeway) -> Bool {
+  require knots.size == @knots.size
+
+  for i in max(first - @degree, 1)..min(past, @controls.size) {
+    if knots[i..=i + @degree] == @knots[i..=i + @degree] { continue }
+
     (a, b) = (@controls[i - 1], @controls[i])
     for k in i + 1..i + @degree {
       before = blend(a, b, @knots[i], @knots[i + @degree], @knots[k])
       after = blend(a, b, knots[i], knots[i + @degree], knots[k])
-      room = allowed - distance(before.position, after.position)
+      room = leeway.allowed - distance(before.position, after.position)
       weight_change = (after.weight - before.weight).abs() / max(before.weight, after.weight)
 
       // No reach is over twice the size, so it seldom has to be measured.
-      if weight_change * 2 * size <= room { continue }
+      if weight_change * 2 * leeway.size <= room { continue }
       if weight_change * capped(@reach(i)) > room { return false }
     }
   }

@@ -43,6 +43,13 @@ fn many_points(count: Int) {
 
   check_shape(timed("join them", () => nurbs.join(pieces, 1e-12)), samples, 1e-12)
 
+  near_pieces = timed("cut just beside each knot", () => {
+    cuts = curve.knots[3..=count].map(knot => knot.nextafter(0.5))
+    List.filled_by(cuts.size - 1, i => curve.trim(cuts[i], cuts[i + 1]))
+  })
+
+  if near_pieces.any(piece => piece.controls.size != 4) { panic("a piece has a sliver") }
+
   other = wave(count / 2, 2)
   (matched, _) = timed("match another curve", () => nurbs.make_compatible(curve, other))
   check_shape(matched, samples, 1e-12)

@@ -32,6 +32,12 @@ test "a cut that just misses a knot leaves a curve that can be moved" {
   expect is_near(piece.with_domain(100, 101).position(100.5), curve.position(0.45))
 }
 
+test "a curve with a sliver at each end can be moved" {
+  curve = zigzag(3, [0, 0, 0, 0, 0.3, 0.6, 1, 1, 1, 1])
+  piece = curve.trim(0.3, 0.6).refine([0.3.nextafter(1), 0.6.nextafter(0)])
+  expect is_near(piece.with_domain(100, 101).position(100.5), curve.position(0.45))
+}
+
 test "a domain that's too coarse for the knots is refused" {
   curve = zigzag(2, [0, 0, 0, 0.3, 1, 1, 1])
   expect curve.with_domain(1e15, 1e15 + 1) fails :knots_too_coarse

@@ -237,3 +237,18 @@ pub fn random_shifted_curve(edit rng: Rng) -> Curve {
   shift = [0.0, 1000.0, -1000.0][rng.below(3)]
   with_knots(curve, curve.knots.map(knot => knot + shift))
 }
+
+// A quadratic of size 1 that starts at 1000, with a knot at 1000.5 + miss for each of `misses`, the
+// next 1 later, and so on. Moving one of those by d changes the shape by an estimated 4 * d, so it
+// can move 2.5e-10, which is half of what's near.
+pub fn touchy(misses: [F64]) -> Curve {
+  var points: List<Point> = [point(0, 0)], weights: List<F64> = [1]
+  var knots = List.filled(3, 1000.0)
+  for i, miss in misses {
+    points.extend([point(0, 1), point(1, 0), point(-1, 0)])
+    weights.extend([1e-6, 1, 1])
+    knots.extend([1000.5 + F64(i) + miss, 1001 + F64(i), 1001 + F64(i)])
+  }
+
+  Curve.new(2, points, weights, knots + [1000 + F64(misses.size)])
+}

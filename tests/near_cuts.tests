@@ -115,3 +115,47 @@ test "any trim near two knots is like one at those knots" (seed: u64) {
     }
   }
 }
+
+test "a cut beyond the limit leaves every knot where it was" (seed: u64) {
+  var rng = random.new(seed)
+  curve = model.random_shifted_curve(edit rng)
+  for knot in model.inner_knots(curve) {
+    miss = 1.01 * model.near_limit(curve, knot)
+    expect curve.split(knot + miss).0.knots.has(knot)
+    expect curve.trim(knot - miss, curve.end()).knots.has(knot)
+  }
+}
+
+test "what's near goes by the whole curve's domain, and includes the limit itself" {
+  knots = [-1.0] + List.filled_by(21, k => F64(k - 1)) + [1000.0, 1000.0]
+  points = List.filled_by(22, i => point(F64(i), F64(i % 2)))
+  curve = Curve.new(1, points, List.filled(22, 1.0), knots)
+  expect curve.trim(-1e-9, 1).controls.size == 2
+  expect curve.trim((-1e-9).nextafter(-1), 1).controls.size == 3
+}
+
+test "a knot stays if giving way would change the shape by more than a new domain may" {
+  (side, curve) = (each(1.0, -1.0), model.touchy([0]))
+  expect model.touchy([side * 2.4e-10]).with_domain(1e9, 1e9 + 1) succeeds
+  expect split_sizes(curve, 1000.5 + side * 2.4e-10) == (3, 3)
+  expect model.touchy([side * 2.6e-10]).with_domain(1e9, 1e9 + 1) fails :knots_too_coarse
+  expect split_sizes(curve, 1000.5 + side * 2.6e-10) == if side > 0.0 { (4, 3) } else { (3, 4) }
+}
+
+test "a knot that stays doesn't hold back the one at the other end" {
+  curve = model.touchy([0, 0])
+  expect model.inner_knots(curve.trim(1000.5 - 3e-10, 1001.5 + 2e-10)) == [1000.5, 1001]
+  expect model.inner_knots(curve.trim(1000.5 - 2e-10, 1001.5 + 3e-10)) == [1001, 1001.5]
+}
+
+test "the limit on the shape goes by the whole curve's size, once it's clamped" {
+  curve = model.touchy(List.filled(20, 0.0))
+  (points, far) = (curve.points(), point(-2, 0))
+  expect curve.trim(1000, 1000.5 + 3e-10).controls.size == 4
+  larger = Curve.new(2, points[..points.size - 1] + [far], curve.weights(), curve.knots)
+  expect larger.trim(1000, 1000.5 + 3e-10).controls.size == 3
+
+  // This point has no influence on the curve.
+  padded = Curve.new(2, points + [far], curve.weights() + [1.0], curve.knots + [curve.end()])
+  expect padded.trim(1000, 1000.5 + 3e-10).controls.size == 4
+}

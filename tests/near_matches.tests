@@ -1,5 +1,7 @@
 // Matching curves whose knots differ by rounding.
 import nurbs { Curve, Point, make_compatible, point }
+import random
+import ./model { is_near }
 
 fn clamped(degree: Int, points: [Point], inner: [F64], end: F64 = 1.0) -> Curve {
   knots = List.filled(degree + 1, 0.0) + inner + List.filled(degree + 1, end)
@@ -25,4 +27,35 @@ test "it's the second curve's knot that gives way, and only if it's near" {
 
   (a, b) = make_compatible(first, clamped(1, points, [0.33333333]))
   expect a.controls.size == 4 and b.controls.size == 4
+}
+
+// A tenth of the limit is too little to change any shape by more than is allowed.
+test "any match of knots that are near is like one of knots that are equal" (seed: u64) {
+  var rng = random.new(seed)
+  second = model.random_shifted_curve(edit rng)
+  start = [0.0, -0.5, 100.0][rng.below(3)]
+  moved = second.with_domain(start, start + 1 + 4 * rng.float())
+
+  // The first curve has a degree of its own, and a knot near some of the second's.
+  var first = model.bezier(List.filled_by(1 + rng.below(6), _ => point(rng.float(), rng.float())))
+  first = first.with_domain(moved.start(), moved.end())
+  var knots = copy moved.knots
+  for knot in model.inner_knots(moved) {
+    if rng.chance(0.3) { continue }
+    value = model.random_miss(edit rng, moved, knot, 0.1)
+    first = first.refine(List.filled(1 + rng.below(3), value))
+    knots = knots.map(other => if other == knot { value } else { other })
+  }
+
+  (a, b) = make_compatible(first, second)
+  expect model.inner_knots(b) == model.inner_knots(model.with_knots(moved, knots))
+  expect (a, b) == make_compatible(first, model.with_knots(moved, knots))
+}
+
+test "even spans are matched without a new knot, however many and however rounded" {
+  (spans, end) = (each(1..=100), each(3.0, 0.7, 22.0))
+  points = List.filled_by(spans + 3, i => point(F64(i), F64(i % 2)))
+  first = clamped(3, points, List.filled_by(spans - 1, k => F64(k + 1) * (end / F64(spans))), end)
+  second = clamped(3, points, List.filled_by(spans - 1, k => F64(k + 1) / F64(spans)))
+  expect make_compatible(first, second).0.controls.size == points.size
 }

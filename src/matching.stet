@@ -3,7 +3,7 @@
 part of nurbs
 
 // Returns both curves, clamped, with the higher of their degrees and the same knots. The second is
-// moved to the first one's domain.
+// moved to the first one's domain, where its knots give way to any of the first's that are near.
 pub fn make_compatible(a: Curve, b: Curve) -> (Curve, Curve) fails Problem {
   claim if succeeds {
     result.0.degree == max(a.degree, b.degree)
@@ -13,16 +13,103 @@ pub fn make_compatible(a: Curve, b: Curve) -> (Curve, Curve) fails Problem {
       and result.0.is_clamped()
   }
 
+  claim if b.has_domain(a.start(), a.end()) { succeeds }
+
   // There's no knot that neither curve needs.
-  claim if b.has_domain(a.start(), a.end()) { succeeds and result.0.has_just_the_knots_for(a, b) }
+  claim if b.lined_up_with(a) returns lined_up {
+    succeeds and result.0.has_just_the_knots_for(a, lined_up)
+  }
+
+  claim if b.has_domain(a.start(), a.end()) and b.misses_no_knot_of(a) {
+    succeeds and result.0.has_just_the_knots_for(a, b)
+  }
+
   claim if b.with_domain(a.start(), a.end()) returns moved {
-    succeeds and result.0.has_just_the_knots_for(a, moved)
+    succeeds and if moved.misses_no_knot_of(a) { result.0.has_just_the_knots_for(a, moved) }
   }
 
   degree = max(a.degree, b.degree)
   first = a.raise_degree(degree - a.degree)
-  second = b.with_domain(a.start(), a.end()).raise_degree(degree - b.degree)
+  second = b.lined_up_with(a).raise_degree(degree - b.degree)
   share_knots(first, second)
+}
+
+// Moves this curve to the other's domain, and lets each knot give way to the closest of the
+// other's.
+fn Curve.lined_up_with(self, other: Curve) -> Curve fails Problem {
+  claim if succeeds {
+    result.has_domain(other.start(), other.end()) and result.degree == @degree
+  }
+
+  claim if @with_domain(other.start(), other.end()) returns moved {
+    succeeds
+      and identical(result.controls, moved.controls)
+      and result.has_spans_of(moved)
+      and (if moved.misses_no_knot_of(other) { identical(result, moved) })
+      and every i, knot in moved.knots {
+        closest = other.closest_knot(knot)
+        result.knots[i] == knot
+          or (result.knots[i] == closest and moved.is_near_knot(closest, knot))
+      }
+  }
+
+  spec is_lined_up = @has_domain(other.start(), other.end()) and @misses_no_knot_of(other)
+
+  claim if is_lined_up { succeeds and result.has_inner_knots_of(self) }
+
+  moved = @with_domain(other.start(), other.end())
+  prove if is_lined_up { moved.misses_no_knot_of(other) } by {
+    clamping_misses_no_knot(self, moved, other)
+  }
+
+  wanted = moved.knots.map(knot => {
+    closest = other.closest_knot(knot)
+    if closest != knot and moved.is_near(closest, knot) { closest } else { knot }
+  })
+
+  if wanted == moved.knots { return moved }
+
+  // The move may have changed the shape already, and the two changes share one limit.
+  original = @clamp()
+  moved.give_way(wanted, original, original.leeway())
+}
+
+// On a tie, this returns the lower.
+fn Curve.closest_knot(self, u: F64) -> F64 {
+  proved require @covers(u)
+  claim any knot in @knots { identical(knot, result) }
+  claim if result <= u {
+    every knot in @knots { knot <= result or (knot > u and u - result <= knot - u) }
+  } else {
+    every knot in @knots { knot >= result or (knot <= u and result - u < u - knot) }
+  }
+
+  span = @span_after(u)
+  (low, high) = (@knots[span], @knots[span + 1])
+  if u - low <= high - u { low } else { high }
+}
+
+// Whether each knot of the other curve that's near one of this curve's is equal to it.
+spec fn Curve.misses_no_knot_of(self, other: Curve) -> Bool {
+  every value in other.knots {
+    every knot: F64 {
+      if @is_near_knot(value, knot) { value == knot }
+    }
+  }
+}
+
+proof fn clamping_misses_no_knot(curve: Curve, clamped: Curve, other: Curve) {
+  require clamped.has_domain(curve.start(), curve.end()), clamped.has_inner_knots_of(curve)
+  require curve.misses_no_knot_of(other)
+  claim clamped.misses_no_knot_of(other)
+
+  prove every value in other.knots {
+    every knot: F64 {
+      clamped.is_near_knot(value, knot) == curve.is_near_knot(value, knot)
+    }
+  } by {
+    clamping_keeps_nearness(curve, clamped, value, knot)
+  }
 }
 
 // Gives each curve the knots that only the other has.

@@ -54,6 +54,12 @@ fn many_points(count: Int) {
   (matched, _) = timed("match another curve", () => nurbs.make_compatible(curve, other))
   check_shape(matched, samples, 1e-12)
 
+  stretched = curve.with_domain(0, 3)
+  (_, lined_up) =
+    timed("match knots that differ by rounding", () => { nurbs.make_compatible(curve, stretched) })
+
+  if lined_up != curve { panic("matching changed the curve") }
+
   simple = timed("simplify", () => curve.simplify(1e-3))
   Console.print("  {simple.curve.controls.size} points are left, within {simple.error_bound}")
   check_shape(simple.curve, samples, simple.error_bound + 1e-12)

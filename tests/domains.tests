@@ -106,7 +106,6 @@ test "a curve far from the origin is allowed no more than its points' own roundi
 test "however coarse the domain, a curve that's moved there has kept its shape" (seed: u64) {
   var rng = random.new(seed)
   curve = model.random_curve(edit rng).clamp()
-  size = curve.points().map(p => (p - curve.controls[0].position).length()).max() else 0.0
   for digits in 0..14 {
     start = F64(10).powi(digits)
     moved = curve.with_domain(start, start + 1) catch :knots_too_coarse {
@@ -114,17 +113,7 @@ test "however coarse the domain, a curve that's moved there has kept its shape" 
       continue
     }
 
-    for span in curve.degree..curve.controls.size {
-      if curve.knots[span] == curve.knots[span + 1] { continue }
-      for t in [0.0, 0.001, 0.5, 0.999] {
-        expected = model.position_in_span(curve, span, t)
-        expect is_near(
-          model.position_in_span(moved, span, t),
-          expected,
-          5e-9 * size + model.rounding,
-        )
-      }
-    }
+    model.expect_within_limit(moved, curve)
   }
 }
 

@@ -23,10 +23,14 @@ test "any two curves get the same degree and knots, and keep their shapes" (seed
   expect make_compatible(a, b) == (a, b)
 }
 
-test "knots that differ by their last digit aren't merged" {
+test "knots that differ by their last digit are merged only between the two curves" {
   (parabola, close) = (bezier([point(0, 0), point(1, 2), point(2, 0)]), 0.3.nextafter(1))
   (a, _) = make_compatible(parabola.insert_knot(0.3), parabola.insert_knot(close))
-  expect a.knots == [0.0, 0.0, 0.0, 0.3, close, 1.0, 1.0, 1.0]
+  expect a.knots == [0.0, 0.0, 0.0, 0.3, 1.0, 1.0, 1.0]
+
+  (one, both) = (parabola.insert_knot(0.3), parabola.refine([0.3, close]))
+  expect make_compatible(one, both).0.knots == [0.0, 0.0, 0.0, 0.3, close, 1.0, 1.0, 1.0]
+  expect make_compatible(both, one).0.knots == [0.0, 0.0, 0.0, 0.3, close, 1.0, 1.0, 1.0]
 }
 
 test "0 and -0 are the same knot" {

@@ -227,6 +227,19 @@ pub fn random_miss(edit rng: Rng, curve: Curve, knot: F64, fraction: F64) -> F64
   knot + near_limit(curve, knot) * fraction * (2 * rng.float() - 1)
 }
 
+// Checks that a curve whose knots have moved has the same shape in each span. The limit of a
+// billionth of its size is on an estimate, so this allows a few times that.
+pub fn expect_within_limit(moved: Curve, curve: Curve) {
+  size = curve.points().map(p => (p - curve.controls[0].position).length()).max() else 0.0
+  for span in curve.degree..curve.controls.size {
+    if curve.knots[span] == curve.knots[span + 1] { continue }
+    for t in [0.0, 0.001, 0.5, 0.999] {
+      expected = position_in_span(curve, span, t)
+      expect is_near(position_in_span(moved, span, t), expected, 5e-9 * size + rounding)
+    }
+  }
+}
+
 pub fn with_knots(curve: Curve, knots: [F64]) -> Curve {
   Curve.new(curve.degree, curve.points(), curve.weights(), knots)
 }

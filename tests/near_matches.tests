@@ -59,3 +59,78 @@ test "even spans are matched without a new knot, however many and however rounde
   second = clamped(3, points, List.filled_by(spans - 1, k => F64(k + 1) / F64(spans)))
   expect make_compatible(first, second).0.controls.size == points.size
 }
+
+fn polyline(inner: [F64]) -> Curve {
+  clamped(1, List.filled_by(inner.size + 2, i => point(F64(i), F64(i % 2))), inner)
+}
+
+// The second curve's corners are its only points with a whole number as x.
+fn corners_after_match(first: [F64], second: [F64]) -> List<F64> {
+  (_, b) = make_compatible(polyline(first), polyline(second))
+  model.inner_knots(b).filter(knot => b.position(knot).x == b.position(knot).x.round())
+}
+
+test "a knot takes the closest that's near, and the lower on a tie" {
+  step = F64(1).ldexp(-44)
+  expect corners_after_match([0.5 - 2 * step, 0.5 + step], [0.5]) == [0.5 + step]
+  expect corners_after_match([0.5 - step, 0.5 + 2 * step], [0.5]) == [0.5 - step]
+  expect corners_after_match([0.5 - step, 0.5 + step], [0.5]) == [0.5 - step]
+  expect corners_after_match([0.5 - step, 0.5, 0.5 + step], [0.5]) == [0.5]
+}
+
+test "what's near goes by the second curve's spans, and never by an end of the domain" {
+  (narrow, miss) = (0.5 + 1e-6, 0.5 - 1e-13)
+  expect corners_after_match([miss, narrow], [0.5]) == [miss]
+  expect corners_after_match([miss], [0.5, narrow]) == [0.5, narrow]
+  expect corners_after_match([], [1e-13, 1 - 1e-13]) == [1e-13, 1 - 1e-13]
+}
+
+test "a knot stays if it would change the shape too much, and the others still give way" {
+  first = model.touchy([2.4e-10, 2.6e-10, -2.4e-10, -2.6e-10])
+  (a, _) = make_compatible(first, model.touchy([0, 0, 0, 0]))
+  expect a.knots == (first.knots + [1001.5, 1003.5]).sorted()
+}
+
+test "knots that can't give way alone do so if together they keep the shape" {
+  inner: List<F64> = [1000.5, 1001, 1009]
+  points = [point(0, 0), point(0, 1), point(0, 1), point(1, 0), point(-1, 0), point(-1, 0)]
+  (start, end) = (List.filled(3, 1000.0), List.filled(3, 1010.0))
+  second = Curve.new(2, points, [1e-6, 1e-6, 1e-6, 1, 1, 1], start + inner + end)
+  alone = model.with_knots(second, start + [inner[0] + 4e-10] + inner[1..] + end)
+  expect make_compatible(alone, second).0.controls.size == 7
+  together = model.with_knots(second, start + inner.map(knot => knot + 4e-10) + end)
+  expect make_compatible(together, second) == (together, together)
+}
+
+test "moving to the domain and giving way share one limit on the shape" {
+  // Floats are 1.2e-10 apart here. The move takes 0.5e-10 off the knot, and giving way 2.3e-10.
+  first = model.touchy([-2.3e-10]).with_domain(1e6, 1e6 + 1)
+  expect make_compatible(first, model.touchy([0])).0.controls.size == 4
+  expect make_compatible(first, model.touchy([0.5e-10])).0.controls.size == 5
+}
+
+test "however far its knots give way, the second curve keeps its shape" (seed: u64) {
+  var rng = random.new(seed)
+  second = model.random_shifted_curve(edit rng).clamp()
+  var knots = copy second.knots
+  for knot in model.inner_knots(second) {
+    value = model.random_miss(edit rng, second, knot, 0.99)
+    knots = knots.map(other => if other == knot { value } else { other })
+  }
+
+  first = model.with_knots(second, knots)
+  (a, b) = make_compatible(first, second)
+  stayed = b.knots.filter(knot => not first.knots.has(knot))
+  expect a == first.refine(stayed)
+
+  // Each knot either stayed or took the first curve's value, and then the rest were inserted.
+  taken = List.filled_by(knots.size, i => if stayed.has(second.knots[i]) {
+    second.knots[i]
+  } else {
+    knots[i]
+  })
+
+  lined_up = model.with_knots(second, taken)
+  expect b == lined_up.refine(knots.filter(knot => not taken.has(knot)))
+  model.expect_within_limit(lined_up, second)
+}

@@ -49,10 +49,11 @@ pub fn Curve.trim(self, start: F64, end: F64) -> Curve fails Problem {
   if not @covers(end) { fail :outside_domain(end) }
   if start >= end { fail :empty_range }
 
-  (at_start, at_end) = (@knot_missed_by(start, end), @knot_missed_by(end, start))
+  (first, last) = (@span_after(start), @span_before(end))
+  (at_start, at_end) = (@knot_missed_by(start, first, end), @knot_missed_by(end, last, start))
   prove if at_start is some(knot) { @is_near_knot(start, knot) != @is_near_knot(end, knot) }
   prove if at_end is some(knot) { @is_near_knot(start, knot) != @is_near_knot(end, knot) }
-  if at_start is none and at_end is none { return @piece(start, end) }
+  if at_start is none and at_end is none { return @piece_of_spans(first, last, start, end) }
 
   nearby = @surroundings(start, end)
   wanted = nearby.knots.map(knot => {
@@ -83,8 +84,8 @@ pub fn Curve.trim(self, start: F64, end: F64) -> Curve fails Problem {
 }
 
 // Returns the knot that this end of a trim is near but not on, unless the other end is near it too.
-fn Curve.knot_missed_by(self, cut: F64, other_end: F64) -> F64? {
-  proved require @covers(cut)
+fn Curve.knot_missed_by(self, cut: F64, span: Size, other_end: F64) -> F64? {
+  proved require @is_span_of(span, cut)
   claim every x: F64 {
     if result == x { @is_near_knot(cut, x) and not @is_near_knot(other_end, x) }
   } by {
@@ -94,7 +95,6 @@ fn Curve.knot_missed_by(self, cut: F64, other_end: F64) -> F64? {
     }
   }
 
-  span = @span_after(cut)
   for knot in @knots[span..=span + 1] {
     if knot != cut and @is_near(cut, knot) and not @is_near(other_end, knot) { return knot }
   }
@@ -136,8 +136,17 @@ fn Curve.piece(self, start: F64, end: F64) -> Curve {
   claim result.has_inner_knots_of(self)
   claim if @is_clamped() and @has_domain(start, end) { identical(result.controls, @controls) }
 
-  first = @span_after(start)
-  last = @span_before(end)
+  @piece_of_spans(@span_after(start), @span_before(end), start, end)
+}
+
+fn Curve.piece_of_spans(self, first: Size, last: Size, start: F64, end: F64) -> Curve {
+  proved require @start() <= start < end <= @end()
+  proved require @is_span_of(first, start) and start < @knots[first + 1]
+  proved require @is_span_of(last, end) and @knots[last] < end
+  claim result.has_domain(start, end) and result.degree == @degree and result.is_clamped()
+  claim result.has_inner_knots_of(self)
+  claim if @is_clamped() and @has_domain(start, end) { identical(result.controls, @controls) }
+
   order = @degree + 1
   knots = List.filled(order, start) + @knots[first + 1..last + 1] + List.filled(order, end)
   var controls = copy @controls[first - @degree..=last]

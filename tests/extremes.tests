@@ -3,6 +3,7 @@
 import nurbs { Curve, Point, point }
 import random { Rng }
 import ./exact
+import ./model
 
 const sizes: List<F64> = [
   0,
@@ -121,6 +122,21 @@ test "extreme numbers are matched or refused" (seed: u64) {
   (a, b) = (extreme_curve(edit rng), extreme_curve(edit rng))
   (_, matched) = nurbs.make_compatible(a, b) catch :out_of_range | :knots_too_coarse { return }
   expect_inside(matched, b.points())
+}
+
+test "extreme numbers can be cut and matched beside their knots" (seed: u64) {
+  var rng = random.new(seed)
+  curve = extreme_curve(edit rng).clamp()
+  for knot in model.inner_knots(curve) {
+    u = model.random_miss(edit rng, curve, knot, 1.0)
+    if not (curve.start() < u < curve.end()) { continue }
+
+    (left, right) = curve.split(u)
+    expect_inside(left, curve.points())
+    expect_inside(right, curve.points())
+    line = model.bezier([point(0, 0), point(1, 0)]).with_domain(curve.start(), curve.end())
+    expect_inside(nurbs.make_compatible(line.insert_knot(u), curve).1, curve.points())
+  }
 }
 
 test "an arc of extreme numbers is built or refused" (seed: u64) {

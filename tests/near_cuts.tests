@@ -159,3 +159,21 @@ test "the limit on the shape goes by the whole curve's size, once it's clamped" 
   padded = Curve.new(2, points + [far], curve.weights() + [1.0], curve.knots + [curve.end()])
   expect padded.trim(1000, 1000.5 + 3e-10).controls.size == 4
 }
+
+test "a ten-span cubic has the right tangents at each multiple of 0.1" {
+  knots = List.filled_by(17, k => F64((k - 3).clamp(0, 10)) / 10)
+  points = List.filled_by(13, i => point(F64(i), F64(i % 3)))
+  curve = Curve.new(3, points, List.filled(13, 1.0), knots)
+  pieces = List.filled_by(10, i => curve.trim(F64(i) * 0.1, F64(i + 1) * 0.1))
+  for i, piece in pieces {
+    expect_like(piece, F64(i) * 0.1, F64(i + 1) * 0.1, curve.trim(knots[i + 3], knots[i + 4]))
+  }
+
+  expect nurbs.join(pieces, 1e-13) succeeds
+}
+
+test "a knot at 0 gives way whichever signs its copies have" {
+  points = List.filled_by(5, i => point(F64(i), F64(i % 2)))
+  curve = Curve.new(2, points, List.filled(5, 1.0), [-1, -1, -1, -0.0, 0.0, 1, 1, 1])
+  expect split_sizes(curve, each(5e-324, -5e-324, 0.1 + 0.2 - 0.3)) == (3, 3)
+}

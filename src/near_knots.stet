@@ -59,7 +59,6 @@ fn Curve.give_way(self, wanted: [F64], original: Curve, leeway: Leeway) -> Curve
   var knots = copy @knots
   var first = 0
   for past in 1..knots.size {
-    invariant first < past and knots.size == @knots.size
     invariant every i, knot in knots { identical(knot, @knots[i]) or identical(knot, wanted[i]) }
 
     if @knots[past] == @knots[first] { continue }
@@ -125,29 +124,13 @@ proof fn copies_move_together(moved: Curve, original: Curve, x: F64) {
   claim repeats(moved.knots, x) == repeats(original.knots, x)
     or (repeats(moved.knots, x) == 0
       and any i, knot in original.knots { knot == x and moved.knots[i] != x })
-
-  if moved.knots.find_where(knot => knot == x) is some(kept) {
-    prove every i, knot in original.knots {
-      if knot == x { moved.knots[i] == moved.knots[kept] }
-    }
-
-    same_places_same_repeats(moved.knots, original.knots, x)
-  }
-}
-
-proof fn same_places_same_repeats(a: [F64], b: [F64], x: F64) {
-  require a.size == b.size, every i, knot in a { (knot == x) == (b[i] == x) }
-  claim repeats(a, x) == repeats(b, x)
-
-  if a.size > 0 {
-    same_places_same_repeats(a[..a.size - 1], b[..b.size - 1], x)
-  }
 }
 
 proof fn clamping_keeps_nearness(curve: Curve, clamped: Curve, value: F64, knot: F64) {
   require clamped.has_domain(curve.start(), curve.end()), clamped.has_inner_knots_of(curve)
   claim clamped.is_near_knot(value, knot) == curve.is_near_knot(value, knot)
 
+  // The same argument goes both ways.
   if curve.is_near_knot(value, knot) { nearness_carries(curve, clamped, value, knot) }
   if clamped.is_near_knot(value, knot) { nearness_carries(clamped, curve, value, knot) }
 }

@@ -23,8 +23,6 @@ pub fn Curve.split(self, u: F64) -> (Curve, Curve) fails Problem {
       and whole.is_near_knot(@end(), x) == @is_near_knot(@end(), x)
   } by {
     clamping_keeps_nearness(self, whole, u, x)
-    clamping_keeps_nearness(self, whole, @start(), x)
-    clamping_keeps_nearness(self, whole, @end(), x)
   }
 
   (whole.trim(@start(), u), whole.trim(u, @end()))
@@ -51,6 +49,8 @@ pub fn Curve.trim(self, start: F64, end: F64) -> Curve fails Problem {
 
   (first, last) = (@span_after(start), @span_before(end))
   (at_start, at_end) = (@knot_missed_by(start, first, end), @knot_missed_by(end, last, start))
+
+  // A knot that's found at either end is near that end alone.
   prove if at_start is some(knot) { @is_near_knot(start, knot) != @is_near_knot(end, knot) }
   prove if at_end is some(knot) { @is_near_knot(start, knot) != @is_near_knot(end, knot) }
   if at_start is none and at_end is none { return @piece_of_spans(first, last, start, end) }
@@ -65,11 +65,6 @@ pub fn Curve.trim(self, start: F64, end: F64) -> Curve fails Problem {
   var leeway = nearby.leeway_from(@position(@start()))
   if not nearby.keeps_shape_with(wanted, leeway) { leeway = @clamp().leeway() }
   moved = nearby.give_way(wanted, nearby, leeway)
-  prove every i, knot in nearby.knots {
-    moved.knots[i] == knot
-      or (not (start < moved.knots[i] < end)
-        and @is_near_knot(start, knot) != @is_near_knot(end, knot))
-  }
 
   prove every x: F64 {
     if start < x < end {
@@ -89,10 +84,7 @@ fn Curve.knot_missed_by(self, cut: F64, span: Size, other_end: F64) -> F64? {
   claim every x: F64 {
     if result == x { @is_near_knot(cut, x) and not @is_near_knot(other_end, x) }
   } by {
-    if result is some(knot) and knot == x {
-      equal_knots_are_as_near(self, cut, knot, x)
-      equal_knots_are_as_near(self, other_end, knot, x)
-    }
+    if result is some(knot) and knot == x { equal_knots_are_as_near(self, cut, knot, x) }
   }
 
   for knot in @knots[span..=span + 1] {

@@ -1,15 +1,18 @@
 # Notes
 
 ## Open questions about the spec
-- **Should a parameter that's within rounding of a knot count as that knot?** It doesn't, so inserting, cutting or matching there makes a sliver of a span. The shape is right, but derivatives on the sliver are noise: a cubic with a knot at 0.3 that's split at `0.1 + 0.2` can end with a tangent of 0. Matching makes slivers when the second curve's knots were already rounded, as 15/22 is, and it's moved onto whole numbers. The alternative is to snap to the knot, so that a piece's domain or a new knot isn't quite what was asked for.
+- **Should a knot also stay if giving way would move the point at some parameter a long way?** It doesn't. The limit is the one for a new domain, which compares shapes span by span, so a polyline's knot always gives way. Beside a jump, or between weights that are very far apart, the position at one parameter can then change by more than a billionth. A trim there starts or ends where a cut at the knot would.
 
 ## Rules that must always hold
 1. A bad description never becomes a curve. Decreasing knots, mismatched counts and weights that aren't positive are refused with their position, and no operation makes such a curve.
 2. The positions and derivatives that I get are those of the curve that I described.
 3. Inserting a knot adds exactly one control point, and changes the shape only by rounding.
-4. Refining, splitting, joining, raising the degree and giving two curves a common form leave the shape alone.
+4. Refining, splitting, joining, raising the degree and giving two curves a common form leave the shape alone. Where knots move or give way, that's within the limit for moving a curve.
 5. A knot is removed only when the error bound fits my tolerance, and the curve never moves further than that bound.
 6. Every point of an arc is on its circle, apart from rounding.
+7. Cutting or matching near a knot makes no sliver there, unless both ends of a trim are near it, or giving way would change the shape by more than the limit.
+8. Pieces have exactly the domains that I asked for, and matched curves have identical knots.
+9. When nothing is near a knot, cutting and matching use exactly the values that they're given.
 
 ## Other rules that a user would notice
 - A description's counts are checked first, then its points, its weights and its knots. The first flaw is the one reported, but a knot that isn't finite comes before one that decreases.
@@ -19,7 +22,8 @@
 - A curve isn't moved to a domain where rounding its knots would change its shape by more than about a billionth of its control polygon's size, or than the rounding of its coordinates if that's more. Knots that differed stay different, by taking neighboring floats if they have to.
 - Joining closes a gap by moving the later curve's first control point, and scales that curve's weights to match. If floats can't hold the scaled weights, the curve keeps its own, and the joint has two control points at one position and its knot degree + 1 times. If every curve has degree 0, that can move a whole curve, and the next gap is measured from where it has moved to.
 - Joining never stretches a piece. Each keeps the width of its domain.
-- Matching two curves never merges knots that differ, however close they are.
+- The limit on giving way goes by the size of the whole curve, clamped, and not by that of the piece. In matching, the move to the first curve's domain counts toward it.
+- If a call's near knots can't all give way within that limit, they're tried one at a time from the lowest, and any that would go over it stays. It doesn't try another value.
 - Only a knot strictly inside the domain can be removed. `clamp` drops the surplus ones at the ends.
 - Simplifying removes the cheapest knots first, and stops when none fits what's left of the tolerance. That isn't always the fewest knots possible, and it needn't undo every refinement.
 - A sweep within 1e-14 of a full turn makes a closed circle, and a larger one is refused.

@@ -47,13 +47,26 @@ A curve never changes, so each call returns a new one. Read it back by `degree`,
 
 `Curve.new` fails with an `Invalid`, which has a `flaw` and a `position`. Arcs fail with a `BadArc`, and the rest with a `Problem`, such as a parameter outside the domain. Each prints as a sentence.
 
-Knots are never snapped together. If you cut or insert within rounding of a knot, or match two curves whose knots differ only by rounding, you get a sliver of a span. Positions on it are right, but derivatives aren't, so pass the knot's own value from `curve.knots`.
+A computed parameter seldom hits a knot's last digit, so cutting and matching let a knot give way to a value that's *near* it: all of the knot's copies take that value. The knot has to be strictly inside the domain, and the two may differ by no more than both of these:
+- 1e-12 times the larger in size of the domain's two ends;
+- a billionth of the narrower of the two nonempty spans beside the knot.
+
+So splitting at `0.1 + 0.2` gives the pieces of a cut at the knot 0.3, on exactly the domains that you asked for. In matching, the second curve's knots give way, going by its own spans once it's moved. Each takes the closest of the first curve's, or the lower on a tie. The first curve's knots never move, and knots that differ within one curve stay different.
+
+A sliver of a span has the right positions, but its derivatives are noise. One can still arise:
+- from `insert_knot` or `refine`, which use exactly the value that they're given, as `remove_knot` does;
+- from a miss that's over either limit, as it can be beside a very narrow span, or a cut just inside an end of the domain;
+- when both ends of a trim are near the same knot, which then stays;
+- when giving way would change the shape by more than `with_domain` may, which is about a billionth of the curve's size, so the knot stays;
+- when a curve has one already, which matching passes on to the other.
+
+To avoid making one, pass the knot's own value from `curve.knots`.
 
 A join shifts each piece's domain and never stretches it, so a short piece far along a path can be refused as `knots_too_coarse`, as one on 0 to 0.001 can after a curve that ends at 100,000. Give it a wider domain first. A join also scales each piece's weights to match the last, so a long path's weights can get far from 1: 1,000 arcs with the weights 1, 1, 2 end with 1e301.
 
 An error bound is on the distance between the two curves at any one parameter, and includes rounding. So give even an unneeded knot some tolerance, such as 1e-12 of the largest coordinate, and more if the weights are far apart. The bound errs on the high side, most of all where weights differ.
 
-A cubic with a million control points took about half a second or less to sample, refine, raise, cut up or join, and 4 seconds to simplify. A position takes time in proportion to the square of the degree, and so does each control point in each step of raising.
+A cubic with a million control points took about half a second or less to sample, refine, raise, cut up or join, 2 seconds to cut up just beside each knot, and 4 to simplify. A short trim doesn't read the rest of the curve, unless giving way would change the shape by nearly the limit or more. A position takes time in proportion to the square of the degree, and so does each control point in each step of raising.
 
 ## What's proved
 The proofs are about counts, knots, end points and refusals. None says where the rest of a curve lies.
@@ -61,9 +74,9 @@ The proofs are about counts, knots, end points and refusals. None says where the
 - Every curve that any call returns has matching counts, finite points, positive weights, knots that never decrease and a domain that isn't empty. In part, that rests on the checks below.
 - A position is given exactly when its parameter is in the domain.
 - Inserting a knot succeeds anywhere in the domain. It adds that knot and exactly one control point, and keeps the degree and the domain. Refining does the same for each knot.
-- Splitting succeeds anywhere strictly inside the domain, and the two pieces' domains meet there. Inside its own domain, a piece has just the knots that the whole had.
+- Splitting succeeds anywhere strictly inside the domain, and the two pieces' domains meet there. Inside its own domain, a piece has just the knots that the whole had, except that all copies of a knot may be gone if it's near just one of the piece's ends. If no knot is near just one end, a trim is a plain cut.
 - Raising gives the degree that was asked for, on the same domain, and repeats each inner knot once more for each step. A clamped curve keeps its first and last control points, and `with_domain` keeps all of them.
-- Two curves that were made compatible have the same knots and the higher of their degrees. Each inner knot is repeated as often as one of them needs at that degree, once the second is on the first's domain, and there are no others. That can't fail if their domains were the same.
+- Two curves that were made compatible have the same knots and the higher of their degrees. Each inner knot is repeated as often as one of them needs at that degree, once the second is on the first's domain and its knots have given way, and there are no others. A knot gives way only to the first curve's closest, and only if that's near. Matching can't fail if the second curve can be moved to that domain, or is already on it.
 - A join has the highest of its curves' degrees. If the curves are clamped, and not all of degree 0, it never closes a gap that's over the tolerance, and a refused gap is the first such one, with its size. Nothing but a gap can stop curves whose domains already meet, given a valid tolerance. A gap is proved to be the distance in x, y and z only for sizes between about 1e-140 and 1e140.
 - A removal's error bound is never above the tolerance. `remove_knot` removes one copy of its knot and one control point, and leaves the other knots as they were. With a valid tolerance, it refuses an inner knot only by giving a bound, and if that's finite, it succeeds with that as the tolerance.
 - Simplifying always comes to an end. Each knot that's left was one of the curve's, and only those strictly inside the domain can go.
@@ -72,12 +85,14 @@ The proofs are about counts, knots, end points and refusals. None says where the
 
 ## What's checked on every call
 - A blend of two points is a number, moved knots are in order, and an arc's weights and knots are valid. If one weren't, the call would panic. No test has made that happen.
-- Moving a curve to another domain, as joining and matching may, estimates how far rounding its knots would change its shape, and refuses if that's too far.
+- Moving a curve to another domain, as joining and matching may, estimates how far rounding its knots would change its shape, and refuses if that's too far. The same estimate decides whether a knot gives way.
+- When knots give way, the domain's ends stay, a knot's copies move together, and knots that differed stay different and in order. If they didn't, the call would panic. No test has made that happen.
 
 ## What's only tested
 These are tested against the textbook's definition, on random curves of degree 0 to 5 and a few of higher degree:
 - Positions and derivatives up to the eighth are right, on both sides of a knot, and arcs lie on their circles.
-- Inserting, splitting, raising, joining and matching keep the shape, apart from rounding and the gaps that a join closes.
+- Inserting, splitting, raising, joining and matching keep the shape, apart from rounding, knots that give way and the gaps that a join closes.
+- A near knot does give way, so that a cut has the points and tangents of one at the knot, and a match adds no knot there. The shape stays within its limit, and a knot that would take it over stays without holding back the others.
 - A curve never moves further than its error bound. Each term of the bound has curves on which it alone matters, and each span is checked during simplifying. Bounds as small as rounding are checked in exact fractions.
 - An inserted knot can be removed again, and simplifying leaves none that would fit the rest of the tolerance. It undoes 1,000 insertions in a cubic, but at higher degrees rounding can keep some.
 - Moved knots and samples land on the nearest float, by comparison with exact fractions.

@@ -1,7 +1,7 @@
 # Notes
 
 ## Open questions about the spec
-- **Should a knot also stay if giving way would move the point at some parameter a long way?** It doesn't. The limit is the one for a new domain, which compares shapes span by span, so a polyline's knot always gives way. Beside a jump, or between weights that are very far apart, the position at one parameter can then change by more than a billionth. A trim there starts or ends where a cut at the knot would.
+None.
 
 ## Rules that must always hold
 1. A bad description never becomes a curve. Decreasing knots, mismatched counts and weights that aren't positive are refused with their position, and no operation makes such a curve.
@@ -13,6 +13,8 @@
 7. Cutting or matching near a knot makes no sliver there, unless both ends of a trim are near it, or giving way would change the shape by more than the limit.
 8. Pieces have exactly the domains that I asked for, and matched curves have identical knots.
 9. When nothing is near a knot, cutting and matching use exactly the values that they're given.
+10. No parameter gives a point that's closer to mine, by more than the slack, than the closest point that I get. The slack is the limit for moving a curve.
+11. Lengths are the curve's true ones, within the slack or a billionth of themselves if that's more. So refining a curve, raising it or cutting it up doesn't change the total.
 
 ## Other rules that a user would notice
 - A description's counts are checked first, then its points, its weights and its knots. The first flaw is the one reported, but a knot that isn't finite comes before one that decreases.
@@ -24,7 +26,12 @@
 - Joining never stretches a piece. Each keeps the width of its domain.
 - The limit on giving way goes by the size of the whole curve, clamped, and not by that of the piece. In matching, the move to the first curve's domain counts toward it.
 - If a call's near knots can't all give way within that limit, they're tried one at a time from the lowest, and any that would go over it stays. It doesn't try another value.
+- The limit compares shapes span by span, so a polyline's knot always gives way. Beside a jump, or between weights that are very far apart, the position at one parameter can then change by more than a billionth.
 - Only a knot strictly inside the domain can be removed. `clamp` drops the surplus ones at the ends.
 - Simplifying removes the cheapest knots first, and stops when none fits what's left of the tolerance. That isn't always the fewest knots possible, and it needn't undo every refinement.
 - A sweep within 1e-14 of a full turn makes a closed circle, and a larger one is refused.
 - An arc's two axes are refused as parallel if the sine of the angle between them is below 1e-12.
+- A curve jumps at a knot only if its two sides are different points. A knot that's repeated degree + 1 times between equal points is no jump.
+- A point far from the curve doesn't widen the slack, or what counts as a tie. Both go by the curve's own coordinates.
+- A curve that's too long for a float still has parameters at lengths, and equal parts. An infinite length on it is refused as `out_of_range`, since the refusal can't give its length.
+- Where floats are coarse and two are equally good, the lower is given.

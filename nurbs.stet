@@ -21,6 +21,8 @@ part src/joining
 part src/matching
 part src/removal
 part src/simplifying
+part src/beziers
+part src/lengths
 
 import math { pi, tau }
 import vectors { Vec2, Vec3, Vec4, vec2 }
@@ -96,6 +98,7 @@ pub type Problem =
   | gap(Size, F64)  // The curve at this position starts this far from the end of the one before.
   | not_an_inner_knot(F64)
   | exceeds_tolerance(F64)  // The bound, which is infinite if no curve without the knot was found.
+  | reversed_range
 
 pub Problem is Shown {
   fn text(self) -> Text {
@@ -109,6 +112,7 @@ pub Problem is Shown {
       :gap(position, size) => "curve {position} starts {size} from the end of the one before it"
       :not_an_inner_knot(u) => "{u} isn't a knot inside the curve's domain"
       :exceeds_tolerance(bound) => "removing the knot could move the curve by {bound}"
+      :reversed_range => "the second parameter is less than the first"
     }
   }
 }

@@ -265,3 +265,50 @@ pub fn touchy(misses: [F64]) -> Curve {
 
   Curve.new(2, points, weights, knots + [1000 + F64(misses.size)])
 }
+
+// A billionth of the clamped curve's size. This is the one helper that uses the package, to clamp.
+pub fn slack(curve: Curve) -> F64 {
+  points = curve.clamp().points()
+  1e-9 * (points.map(p => (p - points[0]).length()).max() else panic("there's a point"))
+}
+
+// Fractions of a span that crowd toward its ends, where heavy weights put most of the movement.
+pub fn crowded_fractions() -> List<F64> {
+  inner = List.filled_by(41, i => 1 / (1 + (F64(20 - i) * 0.83).exp()))
+  [0.0] + inner + [1.0]
+}
+
+// The length from start to end, as the limit of inscribed polylines.
+pub fn length(curve: Curve, start: F64, end: F64) -> F64 {
+  var total = 0.0
+  fractions = crowded_fractions()
+  for span in curve.degree..curve.controls.size {
+    (low, high) = (curve.knots[span], curve.knots[span + 1])
+    if not (max(low, start) < min(high, end)) { continue }
+
+    cuts = fractions.map(t => t.clamp((start - low) / (high - low), (end - low) / (high - low)))
+    for i in 1..cuts.size {
+      if cuts[i - 1] < cuts[i] { total += inscribed(curve, span, cuts[i - 1], cuts[i]) }
+    }
+  }
+
+  total
+}
+
+// Extrapolates from polylines of 1, 2, 4 and 8 chords, and halves the range until that settles.
+fn inscribed(curve: Curve, span: Int, from: F64, to: F64) -> F64 {
+  points = List.filled_by(9, i => position_in_span(curve, span, from + (to - from) * F64(i) / 8))
+  var lengths = [8, 4, 2, 1].map(step => {
+    List.filled_by(8 / step, i => (points[(i + 1) * step] - points[i * step]).length()).sum()
+  })
+
+  for gain in [3.0, 15.0] {
+    lengths = List.filled_by(lengths.size - 1, i => {
+      lengths[i + 1] + (lengths[i + 1] - lengths[i]) / gain
+    })
+  }
+
+  if (lengths[1] - lengths[0]).abs() <= 1e-11 { return lengths[1] }
+  middle = (from + to) / 2
+  inscribed(curve, span, from, middle) + inscribed(curve, span, middle, to)
+}

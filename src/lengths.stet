@@ -1,0 +1,148 @@
+// Lengths along a curve.
+//
+// A stretch is no shorter than its chord and no longer than its control polygon. Each span is cut
+// until those two agree, as they do around a cusp, or until it's smooth enough to integrate.
+
+part of nurbs
+
+// A stretch is straight if its polygon and chord differ by this fraction of the longest chord that
+// it was cut from. That's far inside the promised billionth, since a span's errors add up.
+const straightness = 1e-13
+
+// Two integration rules may differ by this many times as much. The better one's error is far less.
+const rule_disagreement = 100.0
+
+// In the working scale, this is nothing beside a curve's rounding, and its square is still a float.
+const negligible = 1e-100
+
+// These are the nodes and weights for the first half of 0 to 1, and the second half mirrors them.
+// Gauss's rule gives the answer. Lobatto's checks it, and sees what happens right at the ends.
+const gauss_rule: List<(F64, F64)> = [
+  (0.009219682876640375, 0.023587668193255914),
+  (0.04794137181476257, 0.05346966299765921),
+  (0.11504866290284765, 0.08003916427167311),
+  (0.2063410228566913, 0.10158371336153296),
+  (0.3160842505009099, 0.1167462682691774),
+  (0.43738329574426554, 0.12457352290670139),
+]
+
+const lobatto_rule: List<(F64, F64)> = [
+  (0.0, 0.011111111111111112),
+  (0.04023304591677059, 0.06665299542553506),
+  (0.13061306744724746, 0.11244467103156322),
+  (0.26103752509477773, 0.1460213418398419),
+  (0.4173605211668065, 0.16376988059194872),
+]
+
+// Returns the whole curve's length. A jump adds nothing to it.
+pub fn Curve.length(self) -> F64 fails Problem { @length_between(@start(), @end()) }
+
+pub fn Curve.length_between(self, start: F64, end: F64) -> F64 fails Problem {
+  if not @covers(start) { fail :outside_domain(start) }
+  if not @covers(end) { fail :outside_domain(end) }
+  if start > end { fail :reversed_range }
+  if start == end { return 0.0 }
+
+  (first, last) = (@span_after(start), @span_before(end))
+  scale = working_scale(largest_coordinate(@controls[first - @degree..=last]))
+  var total = Precise { rounded: 0, rest: 0 }
+  for span in first..last + 1 {
+    (low, high) = (max(start, @knots[span]), min(end, @knots[span + 1]))
+    total = total.plus(Precise { rounded: @length_in_span(span, low, high, scale), rest: 0 })
+  }
+
+  length = total.rounded / scale
+  if not length.is_finite() { fail :out_of_range }
+  length
+}
+
+fn Curve.length_in_span(self, span: Size, low: F64, high: F64, scale: F64) -> F64 {
+  require @degree <= span < @controls.size
+
+  if low == high { 0.0 } else { @bezier(span, low, high, scale).length(negligible) }
+}
+
+fn Bezier.length(take self, least_tolerance: F64) -> F64 {
+  var length = 0.0
+  @measure(least_tolerance, stretch => length += stretch.length)
+  length
+}
+
+// A stretch that's straight, or smooth, or has no float inside it to cut at.
+type Measured { bezier: Bezier, length: F64, is_straight: Bool }
+
+// Cuts this into stretches that can be measured, and visits each in order.
+fn Bezier.measure(take self, least_tolerance: F64, visit: fn(take Measured)) {
+  var waiting: List<(Bezier, F64)> = [(self, least_tolerance)]
+  while waiting.pop() is some((bezier, inherited)) {
+    chord = bezier.chord()
+    tolerance = max(inherited, straightness * chord)
+    if bezier.polygon_length() - chord <= tolerance {
+      visit(Measured { bezier, length: chord, is_straight: true })
+    } else if bezier.smooth_length(rule_disagreement * tolerance) is some(length) {
+      visit(Measured { bezier, length, is_straight: false })
+    } else if bezier.middle() is some(u) {
+      waiting.push((bezier.after(u), tolerance))
+      waiting.push((bezier.before(u), tolerance))
+    } else {
+      // The shape doesn't depend on the parameters, so it's measured on ones that can be cut.
+      length = Bezier { ..bezier, low: 0, high: 1 }.length(tolerance)
+      visit(Measured { bezier, length, is_straight: false })
+    }
+  }
+}
+
+fn Bezier.chord(self) -> F64 { distance(@first().position, @last().position) }
+
+fn Bezier.polygon_length(self) -> F64 {
+  var length = 0.0
+  for i in 1..@controls.size {
+    length += distance(@controls[i - 1].position, @controls[i].position)
+  }
+
+  length
+}
+
+// Returns none unless integrating can be trusted. Two rules can agree and both be wrong, if the
+// stretch turns back or darts ahead between their nodes, so those are ruled out first.
+fn Bezier.smooth_length(self, tolerance: F64) -> F64? {
+  if @chord() <= negligible or not @has_even_weights() { return none }
+
+  across = @last().position - @first().position
+  for i in 1..@controls.size {
+    if (@controls[i].position - @controls[i - 1].position).dot(across) < 0.0 { return none }
+  }
+
+  length = @integrate(gauss_rule)
+  if (length - @integrate(lobatto_rule)).abs() <= tolerance { length } else { none }
+}
+
+// Integrates the speed by one rule. The weights have to be even.
+fn Bezier.integrate(self, rule: [(F64, F64)]) -> F64 {
+  controls = @controls.map(control => {
+    weight = control.weight / @first().weight
+    Vec4.of((control.position - @first().position) * weight, weight)
+  })
+
+  var scratch = copy controls, length = 0.0
+  for (t, weight) in rule {
+    length += weight * (speed(controls, t, edit scratch) + speed(controls, 1 - t, edit scratch))
+  }
+
+  length
+}
+
+// The speed at t, from 0 to 1, which the last two points of de Casteljau's algorithm give.
+fn speed(controls: [Homogeneous], t: F64, edit scratch: [Homogeneous]) -> F64 {
+  require scratch.size == controls.size
+
+  if controls.size < 2 { return 0.0 }
+  scratch.copy_from(controls)
+  for size in reverse 2..controls.size {
+    for i in 0..size { scratch[i] = scratch[i] * (1 - t) + scratch[i + 1] * t }
+  }
+
+  (a, b) = (scratch[0], scratch[1])
+  weight = a.w * (1 - t) + b.w * t
+  F64(controls.size - 1) * (b.xyz() * a.w - a.xyz() * b.w).length() / (weight * weight)
+}

@@ -1,0 +1,58 @@
+// Curves with known lengths and closest points, which several files of tests share.
+import nurbs { Curve, Point, point }
+import ./model
+
+// The known numbers are given to this much.
+pub const digits = 5e-8
+
+pub fn plain(degree: Int, points: [Point], knots: [F64]) -> Curve {
+  Curve.new(degree, points, List.filled(points.size, 1.0), knots)
+}
+
+pub fn cubic() -> Curve {
+  points = [point(100, 0), point(101, 2), point(103, 3), point(106, 1), point(110, 0)]
+  plain(3, points, [0, 0, 0, 0, 0.3, 1, 1, 1, 1])
+}
+
+pub fn circle() -> Curve { nurbs.circle(point(0, 0), 5) }
+pub fn parabola() -> Curve { model.bezier([point(-2, 4), point(0, -4), point(2, 4)]) }
+
+// It stands still at its corner, from 1 to 2.
+pub fn elbow() -> Curve {
+  plain(1, [point(0, 0), point(3, 0), point(3, 0), point(3, 4)], [0, 0, 1, 2, 3, 3])
+}
+
+pub fn dashes() -> Curve {
+  plain(1, [point(0, 0), point(1, 0), point(5, 0), point(6, 0)], [0, 0, 1, 1, 2, 2])
+}
+
+pub fn dots() -> Curve { plain(0, [point(0, 0), point(5, 0)], [0, 1, 2]) }
+
+pub fn cusp() -> Curve {
+  model.bezier([point(0, 0), point(1, 1), point(0, 1), point(1, 0)])
+}
+
+pub fn doubling_back() -> Curve { model.bezier([point(0, 0), point(3, 0), point(1, 0)]) }
+
+pub fn unclamped() -> Curve {
+  plain(3, [point(0, 0), point(6, 0), point(12, 0), point(18, 0)], [0, 1, 2, 3, 4, 5, 6, 7])
+}
+
+pub fn peak(weight: F64) -> Curve {
+  Curve.new(2, [point(0, 0), point(1, 1), point(2, 0)], [1, weight, 1], [0, 0, 0, 1, 1, 1])
+}
+
+pub fn lopsided(first: F64, last: F64) -> Curve {
+  Curve.new(1, [point(0, 0), point(3, 4)], [first, last], [0, 0, 1, 1])
+}
+
+// Its parameters are 0.125 apart, so they reach only whole values of x.
+pub fn coarse() -> Curve {
+  plain(1, [point(0, 0), point(8, 0)], [1e15, 1e15, 1e15 + 1, 1e15 + 1])
+}
+
+pub fn vast() -> Curve { model.bezier([point(-1e308, 0), point(1e308, 0)]) }
+
+pub fn moved(curve: Curve, scale: F64, shift: Point) -> Curve {
+  Curve.new(curve.degree, curve.points().map(p => p * scale + shift), curve.weights(), curve.knots)
+}

@@ -23,6 +23,7 @@ part src/removal
 part src/simplifying
 part src/beziers
 part src/lengths
+part src/spacing
 
 import math { pi, tau }
 import vectors { Vec2, Vec3, Vec4, vec2 }
@@ -99,6 +100,8 @@ pub type Problem =
   | not_an_inner_knot(F64)
   | exceeds_tolerance(F64)  // The bound, which is infinite if no curve without the knot was found.
   | reversed_range
+  | bad_length
+  | beyond_end(F64)  // The curve is only this long.
 
 pub Problem is Shown {
   fn text(self) -> Text {
@@ -113,6 +116,8 @@ pub Problem is Shown {
       :not_an_inner_knot(u) => "{u} isn't a knot inside the curve's domain"
       :exceeds_tolerance(bound) => "removing the knot could move the curve by {bound}"
       :reversed_range => "the second parameter is less than the first"
+      :bad_length => "the length is negative or isn't a number"
+      :beyond_end(length) => "the curve is only {length} long"
     }
   }
 }

@@ -46,6 +46,14 @@ fn Curve.span_before(self, u: F64) -> Size {
   @degree + @knots[@degree + 1..@controls.size].partition_point(knot => knot < u)
 }
 
+// Whether the curve's two sides at u are different points.
+fn Curve.jumps_at(self, u: F64) -> Bool {
+  if not (@start() < u < @end()) { return false }
+
+  (before, after) = (@span_before(u), @span_after(u))
+  after - before > @degree and @controls[before].position != @controls[after - @degree].position
+}
+
 spec fn Curve.is_span_of(self, span: Int, u: F64) -> Bool {
   @degree <= span < @controls.size
     and @knots[span] <= u <= @knots[span + 1]

@@ -1,0 +1,111 @@
+import nurbs { Curve, point }
+import random
+import ./model
+import ./samples { digits }
+
+test "the parameter at a length is the known one" {
+  expect samples.cubic().parameter_at_length(5).is_near(0.500372903, digits)
+  expect samples.elbow().parameter_at_length(5) == 2.5
+  expect samples.dashes().parameter_at_length(1.5) == 1.5
+}
+
+test "a length is found however far apart the weights are" {
+  line = samples.lopsided(1, each(1e9, 1e30, 1e300))
+  expect model.is_near(line.position(line.parameter_at_length(2.5)), point(1.5, 2))
+  peak = samples.peak(each(1e20, 1e200))
+  expect model.is_near(peak.position(peak.parameter_at_length(F64(0.5).sqrt())), point(0.5, 0.5))
+}
+
+test "where the curve stands still, the lowest parameter is given" {
+  expect samples.elbow().parameter_at_length(3) == 1.0
+
+  // It stands still from 1 to 2, between two jumps.
+  points = [0.0, 0.3, 2.0, 2.0, 4.0, 5.0].map(x => point(x, 0))
+  curve = samples.plain(1, points, [0, 0, 1, 1, 2, 2, 3, 3])
+  expect curve.parameter_at_length(each(0.3, 0.1 + 0.2)) == 1.0
+}
+
+test "a place within a tenth of the slack of a knot is the lowest such knot" {
+  curve = samples.elbow()
+  side = each(-1.0, 1.0)
+  expect curve.parameter_at_length(3 + side * 4.9e-10) == 1.0
+  expect not curve.knots.has(curve.parameter_at_length(3 + side * 5.1e-10))
+  expect curve.parameter_at_length(4.9e-10) == 0.0
+  expect curve.parameter_at_length(7 - 4.9e-10) == 3.0
+}
+
+test "a knot doesn't pull across a jump" {
+  points = [0.0, 1.0, 1.0, 5.0, 6.0].map(x => point(x, 0))
+  curve = samples.plain(1, points, [0, 0, 1, 2, 2, 3, 3])
+  expect curve.parameter_at_length(1 - 1e-10) == 1.0
+  expect curve.parameter_at_length(1 + 1e-10) == 2.0
+
+  // With the same point on both sides, there's no jump.
+  unbroken = samples.plain(1, [0.0, 1.0, 1.0, 1.0, 6.0].map(x => point(x, 0)), curve.knots)
+  expect unbroken.parameter_at_length(1 + 1e-10) == 1.0
+}
+
+test "0 is the start and the whole is the end, even if the curve stands still there" {
+  curve = samples.plain(1, [0.0, 0.0, 1.0, 1.0].map(x => point(x, 0)), [0, 0, 1, 2, 3, 3])
+  expect curve.parameter_at_length(0) == 0.0
+  expect curve.parameter_at_length(1) == 3.0
+  expect curve.parameter_at_length(1 - 1e-12) == 2.0
+  expect samples.dots().parameter_at_length(0) == 0.0
+}
+
+fn length_in_refusal(curve: Curve, length: F64) -> F64? {
+  _ = curve.parameter_at_length(length) catch :beyond_end(whole) { return whole }
+  none
+}
+
+test "a length may be over the whole by its limit, and no more" {
+  curve = samples.elbow()
+  expect curve.parameter_at_length(each(7.0, 7 + 1e-10, 7 + 6.9e-9)) == 3.0
+  expect length_in_refusal(curve, each(7 + 7.1e-9, 7.001, F64.infinity())) == 7.0
+
+  // Here the slack is more than a billionth of the length.
+  expect samples.dots().parameter_at_length(4.9e-9) == 2.0
+  expect length_in_refusal(samples.dots(), 5.1e-9) == 0.0
+}
+
+test "a negative length and NaN are refused" {
+  length = each(-1.0, -5e-324, -F64.infinity(), F64.nan())
+  expect samples.elbow().parameter_at_length(length) fails :bad_length
+}
+
+test "coarse floats give the nearest length that they can, or the lower of two" {
+  expect samples.coarse().parameter_at_length(each(3.7, 4.0, 4.5)) == 1e15 + 0.5
+  expect samples.coarse().parameter_at_length(0.4) == 1e15
+
+  // Every parameter after the start is all but at the end.
+  sudden = model.with_knots(samples.lopsided(1, 1e30), [1, 1, 2, 2])
+  expect sudden.parameter_at_length(2) == 1.0
+  expect sudden.parameter_at_length(3) == 2.0
+}
+
+test "a curve that's too long for a float still has a parameter at each length" {
+  expect samples.vast().parameter_at_length(1e308) == 0.5
+  expect samples.vast().parameter_at_length(F64.infinity()) fails :out_of_range
+}
+
+test "the textbook's length up to the parameter is the one asked for" (seed: u64) {
+  var rng = random.new(seed)
+  curve = model.random_curve(edit rng)
+  length = curve.length() * rng.float()
+  found = model.length(curve, curve.start(), curve.parameter_at_length(length))
+  expect found.is_near(length, max(model.slack(curve), 1e-9 * length))
+}
+
+test "the length up to a knot leads back to it, or to a lower one at the same length" (seed: u64) {
+  var rng = random.new(seed)
+  curve = model.random_curve(edit rng)
+  whole = curve.length()
+  if whole > 0.0 { expect curve.parameter_at_length(whole) == curve.end() }
+  for knot in model.inner_knots(curve) {
+    length = curve.length_between(curve.start(), knot)
+    if length == whole { continue }
+
+    u = curve.parameter_at_length(length)
+    expect curve.knots.has(u) and curve.length_between(u, knot) <= model.slack(curve) / 10
+  }
+}

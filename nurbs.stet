@@ -102,6 +102,7 @@ pub type Problem =
   | reversed_range
   | bad_length
   | beyond_end(F64)  // The curve is only this long.
+  | no_length
 
 pub Problem is Shown {
   fn text(self) -> Text {
@@ -118,6 +119,7 @@ pub Problem is Shown {
       :reversed_range => "the second parameter is less than the first"
       :bad_length => "the length is negative or isn't a number"
       :beyond_end(length) => "the curve is only {length} long"
+      :no_length => "the curve has no length to divide"
     }
   }
 }

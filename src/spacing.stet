@@ -24,6 +24,23 @@ pub fn Curve.parameter_at_length(self, length: F64) -> F64 fails Problem {
   @end()
 }
 
+// Returns the count + 1 parameters that divide the curve into parts of equal length.
+pub fn Curve.equal_parts(self, count: Size) -> List<F64> fails Problem {
+  require count >= 1
+
+  ruler = @ruler()
+  if ruler.whole() == 0.0 { fail :no_length }
+
+  lengths = List.filled_by(count - 1, i => ruler.whole() * F64(i + 1) / F64(count))
+  var found: List<F64> = [@start()]
+  for u in @parameters_at(ruler, lengths) {
+    // Two lengths that differ only by rounding can be found in the wrong order.
+    found.push(max(u, found[found.size - 1]))
+  }
+
+  found + [@end()]
+}
+
 // How far along a curve each of its knots is. The marks' lengths are multiplied by the scale, so
 // they can't overflow.
 type Ruler { scale: F64, slack: F64, marks: List<Mark> } where marks.size >= 1

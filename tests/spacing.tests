@@ -1,3 +1,4 @@
+import math { pi }
 import nurbs { Curve, point }
 import random
 import ./model
@@ -107,5 +108,55 @@ test "the length up to a knot leads back to it, or to a lower one at the same le
 
     u = curve.parameter_at_length(length)
     expect curve.knots.has(u) and curve.length_between(u, knot) <= model.slack(curve) / 10
+  }
+}
+
+test "twelve equal parts of a circle are 30 degrees each" {
+  circle = samples.circle()
+  found = circle.equal_parts(12)
+  expect [0, 3, 6, 9, 12].map(i => found[i]) == [0, 0.25, 0.5, 0.75, 1]
+  for i, u in found {
+    angle = F64(i) * pi / 6
+    expect model.is_near(circle.position(u), point(angle.cos(), angle.sin()) * 5, 1e-12)
+  }
+}
+
+test "equal parts run from the start to the end, past stops and jumps" {
+  curve = samples.plain(1, [0.0, 0.0, 1.0, 1.0].map(x => point(x, 0)), [0, 0, 1, 2, 3, 3])
+  expect curve.equal_parts(1) == [0, 3]
+  expect curve.equal_parts(2) == [0, 1.5, 3]
+  expect samples.elbow().equal_parts(7)[3..] == [1, 2.25, 2.5, 2.75, 3]
+  expect samples.dashes().equal_parts(4) == [0, 0.5, 1, 1.5, 2]
+}
+
+test "a curve of no length has no equal parts" {
+  expect samples.dots().equal_parts(each(1, 2)) fails :no_length
+  expect model.bezier(List.filled(4, point(0.1, 0.7))).equal_parts(3) fails :no_length
+}
+
+test "the largest and smallest curves have equal parts" {
+  expect samples.vast().equal_parts(4) == [0, 0.25, 0.5, 0.75, 1]
+  expect model.bezier([point(0, 0), point(5e-324, 0)]).equal_parts(2) == [0, 0.5, 1]
+}
+
+test "parts that are finer than the floats repeat their parameters" {
+  found = samples.coarse().equal_parts(24)
+  expect found == List.filled_by(25, i => 1e15 + F64((i + 1) / 3) / 8)
+}
+
+test "equal parts are at the parameters for their lengths" (seed: u64) {
+  var rng = random.new(seed)
+  curve = model.random_curve(edit rng)
+  (count, whole) = (rng.between(1, 40), curve.length())
+  if whole == 0.0 { return }
+
+  found = curve.equal_parts(count)
+  expect found.size == count + 1 and found.is_sorted()
+  expect found[0] == curve.start() and found[count] == curve.end()
+  for i, u in found {
+    length = whole * F64(i) / F64(count)
+    limit = max(model.slack(curve), 1e-9 * length)
+    expect curve.length_between(curve.start(), u).is_near(length, limit)
+    if 0 < i < count { expect u.is_near(curve.parameter_at_length(length), 1e-9) }
   }
 }

@@ -24,6 +24,8 @@ part src/simplifying
 part src/beziers
 part src/lengths
 part src/spacing
+part src/profiles
+part src/closest
 
 import math { pi, tau }
 import vectors { Vec2, Vec3, Vec4, vec2 }
@@ -103,6 +105,7 @@ pub type Problem =
   | bad_length
   | beyond_end(F64)  // The curve is only this long.
   | no_length
+  | bad_point
 
 pub Problem is Shown {
   fn text(self) -> Text {
@@ -120,6 +123,7 @@ pub Problem is Shown {
       :bad_length => "the length is negative or isn't a number"
       :beyond_end(length) => "the curve is only {length} long"
       :no_length => "the curve has no length to divide"
+      :bad_point => "the point isn't finite"
     }
   }
 }

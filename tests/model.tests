@@ -312,3 +312,35 @@ fn inscribed(curve: Curve, span: Int, from: F64, to: F64) -> F64 {
   middle = (from + to) / 2
   inscribed(curve, span, from, middle) + inscribed(curve, span, middle, to)
 }
+
+// The least distance from the target, by sampling each span and closing in on every dip.
+pub fn least_distance(curve: Curve, target: Point) -> F64 {
+  var least = F64.infinity()
+  fractions = (crowded_fractions() + List.filled_by(15, i => F64(i + 1) / 16.1)).sorted()
+  for span in curve.degree..curve.controls.size {
+    if curve.knots[span] == curve.knots[span + 1] { continue }
+
+    found = fractions.map(t => (position_in_span(curve, span, t) - target).length())
+    for i, distance in found {
+      (before, after) = (max(i - 1, 0), min(i + 1, found.size - 1))
+      least = min(least, distance)
+      if distance <= min(found[before], found[after]) and found[before] != found[after] {
+        least = min(least, dip(curve, span, target, fractions[before], fractions[after]))
+      }
+    }
+  }
+
+  least
+}
+
+fn dip(curve: Curve, span: Int, target: Point, from: F64, to: F64) -> F64 {
+  var low = from, high = to, least = F64.infinity()
+  for _ in 0..50 {
+    inner = [0.55 * low + 0.45 * high, 0.45 * low + 0.55 * high]
+    found = inner.map(t => (position_in_span(curve, span, t) - target).length())
+    if found[0] < found[1] { high = inner[1] } else { low = inner[0] }
+    least = min(least, min(found[0], found[1]))
+  }
+
+  least
+}

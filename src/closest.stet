@@ -1,0 +1,178 @@
+// The closest point on a curve.
+//
+// Near its lowest, a distance changes only in its last digits, so comparing distances would get the
+// place right to just half of a float's digits. So this follows the curve from its start, cutting
+// it into stretches that only fall or only rise, and compares just the places where a fall ends.
+
+part of nurbs
+
+// Two distances tie if they differ by this fraction of the coordinates that they came from.
+const tie_error = 4 * blend_error
+
+// The side is :before only for the point that arrives at a jump, which `position` doesn't give.
+pub data Closest { parameter: F64, side: Side, position: Point, distance: F64 }
+
+// Returns the place on the whole curve that's closest to the target, or the lowest of any that tie.
+pub fn Curve.closest_point(self, target: Point) -> Closest fails Problem {
+  if not target.is_finite() { fail :bad_point }
+
+  spot = @search(target, @slack())
+  (parameter, side) = (spot.parameter, @side_of(spot))
+  span = if side is :before { @span_before(parameter) } else { @span_after(parameter) }
+  position = @evaluate(span, parameter).position
+  found = Closest { parameter, side, position, distance: distance(position, target) }
+  if not found.distance.is_finite() { fail :out_of_range }
+  found
+}
+
+fn Curve.side_of(self, spot: Spot) -> Side {
+  if spot.parameter == @knots[spot.span + 1] and @jumps_at(spot.parameter) {
+    :before
+  } else {
+    :after
+  }
+}
+
+// A parameter in one span, and how much rounding there is in distances to that span.
+type Spot { span: Size, parameter: F64, rounding: F64 }
+
+type Candidate { spot: Spot, position: Point }
+
+// Positions and distances are multiplied by the scale. `bottom` is the lowest place since the
+// distance last rose, and `found` has every candidate that was at least tied when it was offered.
+type Search {
+  curve: read Curve,
+  target: Point,
+  scale: F64,
+  best: Candidate? = none,
+  found: List<Candidate> = [],
+  bottom: Spot? = none,
+}
+
+fn Curve.search(self, target: Point, slack: F64) -> Spot {
+  (first, last) = (@span_after(@start()), @span_before(@end()))
+  largest = largest_coordinate(@controls[first - @degree..=last])
+  scale = working_scale(max(largest, target.max_abs_component()))
+  var search = Search { curve: self, target: target * scale, scale }
+  for span in first..last + 1 {
+    (low, high) = (@knots[span], @knots[span + 1])
+    if low == high { continue }
+
+    var bezier = @bezier(span, low, high, scale)
+    position = bezier.origin
+    bezier.origin -= search.target
+
+    // A tie mustn't use up the slack, and the smallest floats have their own rounding.
+    size = max(position.max_abs_component(), largest_coordinate(bezier.controls))
+    size_from_target = min(bezier.origin.max_abs_component(), largest * scale)
+    rounding = min(tie_error * max(size, size_from_target), slack * scale / 2) + 2e-323 * scale
+    spot = Spot { span, parameter: low, rounding }
+    if span == first or @jumps_at(low) { search.restart_at(spot) }
+    search.follow(bezier, spot)
+  }
+
+  search.rise()
+  search.winner()
+}
+
+// A cut missed a stretch if it left nearly all of it. The next is then in the middle, so that bad
+// guesses can't shave it a float at a time.
+type Stretch { bezier: Bezier, was_missed: Bool }
+
+// Follows the distance along one span, which starts at this spot.
+fn Search.follow(edit self, take span: Bezier, spot: Spot) {
+  var waiting: List<Stretch> = [Stretch { bezier: span, was_missed: false }]
+  while waiting.pop() is some(stretch) {
+    bezier = stretch.bezier
+    profile = bezier.profile()
+    if @best is some(best) and profile.is_beyond(distance(best.position, @target) + spot.rounding) {
+      @rise()
+      continue
+    }
+
+    // Below this, the profile's own rounding would make up valleys without end.
+    noise = blend_error * F64(bezier.controls.size).powi(2) * profile.extent
+    if profile.is_level(min(noise, spot.rounding)) { continue }
+
+    end = Spot { ..spot, parameter: bezier.high }
+    match profile.trend() {
+      :falling => @bottom = end
+      :rising => @rise()
+      :hill => @restart_at(end)
+      trend => if stretch.cut_for(trend) is some(u) {
+        (share_after, share_before) = shares(bezier.low, bezier.high, u)
+        waiting.push(Stretch { bezier: bezier.after(u), was_missed: share_after > 0.9 })
+        waiting.push(Stretch { bezier: bezier.before(u), was_missed: share_before > 0.9 })
+      } else if are_apart(bezier.chord(), profile.base.sqrt(), spot.rounding) {
+        // No float lies between the two ends, so they're all that counts.
+        @restart_at(end)
+      } else if profile.ends_lower() {
+        @bottom = end
+      } else {
+        @rise()
+      }
+    }
+  }
+}
+
+// Returns where to cut a stretch that may hide a lowest place, or none if no float lies inside it.
+fn Stretch.cut_for(self, trend: Trend) -> F64? {
+  :valley(bottom) = trend else return @bezier.middle()
+  if @was_missed or not @bezier.has_even_weights() { return @bezier.middle() }
+
+  // Cutting well past a bottom that's near an end leaves it in a far shorter stretch.
+  fraction = if bottom < 0.05 {
+    2 * bottom
+  } else if bottom > 0.95 {
+    2 * bottom - 1
+  } else {
+    bottom
+  }
+
+  nearest_between(@bezier.parameter_at(fraction), @bezier.low, @bezier.high)
+}
+
+// Whether two places this far from each other, at this distance from the target, are separate.
+// Along a straight line, the distance ties with its lowest over only a fraction of that gap.
+fn are_apart(gap: F64, distance: F64, rounding: F64) -> Bool {
+  gap > 16 * (rounding * (distance + rounding)).sqrt()
+}
+
+fn Search.rise(edit self) {
+  spot = @bottom.take() else return
+  @offer(Candidate { spot, position: @curve.evaluate(spot.span, spot.parameter).position * @scale })
+}
+
+fn Search.restart_at(edit self, spot: Spot) {
+  @rise()
+  @bottom = spot
+}
+
+fn Search.offer(edit self, candidate: Candidate) {
+  var best = @best else candidate
+  if @excess(candidate.position, best.position) < 0.0 { best = candidate }
+  if @are_tied(candidate, best) { @found.push(candidate) }
+  @best = best
+}
+
+// How much further a is than b. Subtracting their distances would lose that, for a far target.
+fn Search.excess(self, a: Point, b: Point) -> F64 {
+  if a == b { return 0.0 }
+  (a - b).dot((a - @target) + (b - @target)) / (distance(a, @target) + distance(b, @target))
+}
+
+fn Search.are_tied(self, a: Candidate, b: Candidate) -> Bool {
+  @excess(a.position, b.position).abs() <= max(a.spot.rounding, b.spot.rounding)
+}
+
+// The lowest span comes first, so the side that arrives at a jump wins a tie.
+fn Search.winner(self) -> Spot {
+  best = @best else panic("the fall from the start ends somewhere")
+  var winner = best.spot
+  for candidate in @found {
+    is_lower = (candidate.spot.span, candidate.spot.parameter) < (winner.span, winner.parameter)
+    if is_lower and @are_tied(candidate, best) { winner = candidate.spot }
+  }
+
+  winner
+}

@@ -1,0 +1,176 @@
+import nurbs { Closest, Curve, Point, Side, point }
+import random { Rng }
+import ./model
+import ./samples { digits }
+
+fn expect_place(found: Closest, position: Point, distance: F64, side: Side = :after) {
+  expect model.is_near(found.position, position, digits)
+  expect found.distance.is_near(distance, digits) and found.side == side
+}
+
+test "a cubic can be cut at a click" {
+  curve = samples.cubic()
+  found = curve.closest_point(point(104, 4))
+  expect_place(found, point(103.508866131, 2.164285180), 1.900279289)
+  expect found.parameter.is_near(0.462592418, digits)
+
+  (left, right) = curve.split(found.parameter)
+  expect (left.length() + right.length()).is_near(curve.length(), 1e-12)
+}
+
+test "the point may be off the curve's plane, or very far away" {
+  circle = samples.circle()
+  expect_place(circle.closest_point(point(6, 8, 12)), point(3, 4), 13)
+  far = circle.closest_point(point(-3, -4) * each(1e8, 1e20, 1e300))
+  expect model.is_near(far.position, point(-3, -4))
+}
+
+test "an end, a corner or a cusp can be the closest" {
+  found = samples.unclamped().closest_point(point(0, 8))
+  expect_place(found, point(6, 0), 10)
+  expect found.parameter == 3.0
+  expect samples.unclamped().closest_point(point(20, 1)).parameter == 4.0
+  expect samples.elbow().closest_point(point(4, -1)).parameter == 1.0
+  expect_place(samples.cusp().closest_point(point(0.5, 2)), point(0.5, 0.75), 1.25)
+}
+
+test "of separate places that tie, the lowest is given" {
+  found = samples.parabola().closest_point(point(0, 2.5))
+  expect_place(found, point(-1.414213562, 2), 1.5)
+  expect found.parameter.is_near(0.146446609, digits)
+
+  seam = samples.circle().closest_point(point(7, 0))
+  expect seam.parameter == 0.0 and seam.distance == 2.0
+  expect samples.doubling_back().closest_point(point(1.5, 1)).parameter < 0.6
+}
+
+test "a tie holds through the rounding of a moved and refined curve" (seed: u64) {
+  var rng = random.new(seed)
+  (scale, shift) =
+    (0.1 + rng.float(), point(rng.float(), rng.float()) * [1.0, 1e3, 1e9][rng.below(3)])
+  curve = samples.moved(samples.parabola(), scale, shift).refine([rng.float(), rng.float()])
+  expect curve.closest_point(point(0, 2.5) * scale + shift).parameter < 0.5
+}
+
+test "a place that's closer by more than rounding wins" {
+  found = samples.parabola().closest_point(point(0.000001, 2.5))
+  expect_place(found, point(1.414213687, 2.000000354), 1.499999057)
+  expect found.parameter.is_near(0.853553422, digits)
+  expect samples.parabola().closest_point(point(1e-13, 2.5)).parameter > 0.5
+}
+
+test "a knot doesn't tie with a closer place just beside it" {
+  expect samples.elbow().closest_point(point(2.999997, -1)).parameter.is_near(0.999999, 1e-15)
+
+  line = samples.plain(1, [0.0, 1.0, 1.0, 2.0].map(x => point(x, 0)), [0, 0, 1, 2, 3, 3])
+  x = each(2e-9, 1 - 2e-9, 1 + 2e-9, 2 - 2e-9)
+  expect line.closest_point(point(x, each(1.0, 1000.0))).position.x.is_near(x, 1e-11)
+}
+
+test "both sides of a jump count, and the arriving one wins a tie" {
+  x = each(2.0, 3.0)
+  expect samples.dashes().closest_point(point(x, 0))
+    == Closest { parameter: 1, side: :before, position: point(1, 0), distance: x - 1 }
+
+  leaving = Closest { parameter: 1, side: :after, position: point(5, 0), distance: 1 }
+  expect samples.dashes().closest_point(point(4, 0)) == leaving
+  expect samples.dots().closest_point(point(4, 0)) == leaving
+}
+
+test "the side is the arriving one only where the curve really jumps" {
+  points = [point(0, 0), point(1, 0), point(1, 0), point(1, 1)]
+  found = samples.plain(1, points, [0, 0, 1, 1, 2, 2]).closest_point(point(2, -1))
+  expect found.parameter == 1.0 and found.side == :after
+  expect samples.dashes().closest_point(point(7, 0)).side == :after
+}
+
+test "the closest place is found however far apart the weights are" {
+  expect_place(samples.peak(1e6).closest_point(point(1, 2)), point(1, 0.999999), 1.000001)
+  found = samples.peak(each(1e20, 1e200)).closest_point(point(0, 1))
+  expect_place(found, point(0.5, 0.5), F64(0.5).sqrt())
+  expect_place(
+    samples.lopsided(1, each(1e9, 1e300)).closest_point(point(5.5, -1)),
+    point(1.5, 2),
+    5,
+  )
+}
+
+test "coarse floats give the closest point that they can, or the lower of two" {
+  found = samples.coarse().closest_point(point(3.3, 0))
+  expect_place(found, point(3, 0), 0.3)
+  expect found.parameter == 1e15 + 0.375
+  expect samples.coarse().closest_point(point(3.5, 1)).parameter == 1e15 + 0.375
+  expect samples.coarse().closest_point(point(3.6, 1)).parameter == 1e15 + 0.5
+}
+
+test "a place that no float reaches loses to one that a float does" {
+  points = [point(0, 0), point(8, 0), point(3.5, 0.25)]
+  curve = samples.plain(1, points, [0.0, 0.0, 1.0, 2.0, 2.0].map(knot => knot + 1e15))
+  expect_place(curve.closest_point(point(3.5, 0)), point(3.5, 0.25), 0.25)
+}
+
+test "a point that isn't finite is refused, and so is a distance that isn't" {
+  bad = each(F64.nan(), F64.infinity(), -F64.infinity())
+  expect samples.cubic().closest_point(each(point(bad, 0), point(0, 0, bad))) fails :bad_point
+  expect samples.vast().closest_point(point(5e307, 1e308)).parameter.is_near(0.75, 1e-15)
+  expect samples.vast().closest_point(point(0, 1.5e308, 1.5e308)) fails :out_of_range
+}
+
+// A point that's anywhere around the curve, or on it, or just off it.
+fn random_target(edit rng: Rng, curve: Curve) -> Point {
+  offset = point(rng.float(), rng.float(), rng.float()) * 2 - 1
+  on_curve = curve.position(model.random_parameter(edit rng, curve))
+  on_curve + offset * [0.0, 1e-8, 0.1, 10.0, 10.0, 1e3][rng.below(6)]
+}
+
+test "no point of the textbook's curve is closer" (seed: u64) { expect_closest(seed) }
+
+// On these, rounding looked like a valley at the very end of a stretch, however often it was cut.
+test "a search isn't held up by a valley that's only rounding" {
+  expect_closest(each(4969478627674806278, 6527228434079839117))
+}
+
+fn expect_closest(seed: u64) {
+  var rng = random.new(seed)
+  curve = model.random_curve(edit rng)
+  target = random_target(edit rng, curve)
+  found = curve.closest_point(target)
+  expect found.position == curve.derivatives(found.parameter, 0, found.side)[0]
+  expect found.distance.is_near((found.position - target).length(), 1e-12)
+  expect found.distance <= model.least_distance(curve, target) + model.slack(curve) + 1e-12
+}
+
+test "inside a span, the line from the point meets the curve at a right angle" (seed: u64) {
+  var rng = random.new(seed)
+  curve = model.random_curve(edit rng)
+  target = random_target(edit rng, curve)
+  found = curve.closest_point(target)
+  if curve.knots.has(found.parameter) { return }
+
+  // From one float to the next, the curve moves and its tangent turns.
+  local = curve.derivatives(found.parameter, 2)
+  (speed, step) = (local[1].length(), F64.epsilon() * found.parameter.abs())
+  per_float = step * (speed + found.distance * local[2].length() / speed)
+
+  // Where it hardly moves, rounding a control point turns the tangent too.
+  from_rounding = 1e-12 * (1 + found.distance + found.distance / speed)
+  along = (found.position - target).dot(local[1]) / speed
+  expect along.abs() <= per_float + from_rounding
+}
+
+test "on coarse floats, no parameter gives a closer point" (seed: u64) {
+  var rng = random.new(seed)
+  fine = model.random_curve(edit rng)
+  curve = model.with_knots(fine, fine.knots.map(knot => 1e16 + 2 * (64 * knot).round()))
+  target = random_target(edit rng, fine)
+  found = curve.closest_point(target)
+  var u = curve.start()
+  while u <= curve.end() {
+    for side in Side.all {
+      distance = (curve.derivatives(u, 0, side)[0] - target).length()
+      expect found.distance <= distance + model.slack(curve) + 1e-12
+    }
+
+    u += 2
+  }
+}

@@ -16,13 +16,36 @@ pub data Closest { parameter: F64, side: Side, position: Point, distance: F64 }
 pub fn Curve.closest_point(self, target: Point) -> Closest fails Problem {
   if not target.is_finite() { fail :bad_point }
 
-  spot = @search(target, @slack())
+  slack = @slack()
+  spot = @pulled_to_knot(@search(target, slack), knot_pull * slack)
   (parameter, side) = (spot.parameter, @side_of(spot))
   span = if side is :before { @span_before(parameter) } else { @span_after(parameter) }
   position = @evaluate(span, parameter).position
   found = Closest { parameter, side, position, distance: distance(position, target) }
   if not found.distance.is_finite() { fail :out_of_range }
   found
+}
+
+// Returns the lowest knot that's within reach of the spot, along the curve and with no jump
+// between, or else the spot itself.
+fn Curve.pulled_to_knot(self, spot: Spot, reach: F64) -> Spot {
+  scale = working_scale(largest_coordinate(@controls))
+  (low, high) = (@knots[spot.span], @knots[spot.span + 1])
+  var length = @length_in_span(spot.span, low, spot.parameter, scale)
+  if length > reach * scale {
+    is_near_end = @length_in_span(spot.span, spot.parameter, high, scale) <= reach * scale
+    return if is_near_end { Spot { ..spot, parameter: high } } else { spot }
+  }
+
+  var span = spot.span
+  while @knots[span] > @start() and not @jumps_at(@knots[span]) {
+    before = @span_before(@knots[span])
+    length += @length_in_span(before, @knots[before], @knots[span], scale)
+    if length > reach * scale { break }
+    span = before
+  }
+
+  Spot { ..spot, span, parameter: @knots[span] }
 }
 
 fn Curve.side_of(self, spot: Spot) -> Side {

@@ -67,6 +67,43 @@ test "a knot doesn't tie with a closer place just beside it" {
   expect line.closest_point(point(x, each(1.0, 1000.0))).position.x.is_near(x, 1e-11)
 }
 
+test "a place within a tenth of the slack of a knot is the lowest such knot" {
+  curve = samples.elbow()
+  expect curve.closest_point(point(3 - each(1e-10, 4.9e-10), -1)).parameter == 1.0
+  expect curve.closest_point(point(4, 4.9e-10)).parameter == 1.0
+  expect curve.closest_point(point(4.9e-10, 1)).parameter == 0.0
+  expect curve.closest_point(point(4, 4 - 4.9e-10)).parameter == 3.0
+  expect curve.closest_point(point(3 - 5.1e-10, -1)).parameter < 1.0
+  expect curve.closest_point(point(4, 5.1e-10)).parameter > 2.0
+}
+
+test "the way to a knot is measured along the curve" {
+  // It goes 3e-11 back and forth between the knots, so only three spans fit in the 1e-10.
+  points = [0.0, 0.5, 0.5 + 3e-11, 0.5, 0.5 + 3e-11, 0.5].map(x => point(x, 0)) + [point(0, 1)]
+  curve = samples.plain(1, points, [0, 0, 1, 2, 3, 4, 5, 6, 6])
+  along = point(-1, 2) / F64(5).sqrt()
+  expect curve.closest_point(point(0.5, 0) + along * 5e-12).parameter == 2.0
+}
+
+test "a knot doesn't pull across a jump" {
+  points = [0.0, 1.0, 1.0, 5.0, 6.0].map(x => point(x, 0))
+  curve = samples.plain(1, points, [0, 0, 1, 2, 2, 3, 3])
+  leaving = curve.closest_point(point(5 + 1e-10, 1))
+  expect leaving.parameter == 2.0 and leaving.side == :after
+
+  arriving = samples.dashes().closest_point(point(1 - 1e-10, 1))
+  expect arriving.parameter == 1.0 and arriving.side == :before
+}
+
+test "a click beside a knot cuts exactly there" (seed: u64) {
+  var rng = random.new(seed)
+  knot = 0.01 + 0.98 * rng.float()
+  curve = samples.cubic().insert_knot(knot)
+  local = curve.derivatives(knot, 1)
+  click = local[0] + point(-local[1].y, local[1].x) * (0.02 * rng.float() - 0.01)
+  expect curve.closest_point(click).parameter == knot
+}
+
 test "both sides of a jump count, and the arriving one wins a tie" {
   x = each(2.0, 3.0)
   expect samples.dashes().closest_point(point(x, 0))

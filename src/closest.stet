@@ -61,53 +61,98 @@ type Spot { span: Size, parameter: F64, rounding: F64 }
 
 type Candidate { spot: Spot, position: Point }
 
-// Positions and distances are multiplied by the scale. `bottom` is the lowest place since the
-// distance last rose, and `found` has every candidate that was at least tied when it was offered.
+// Positions and distances are multiplied by the scale.
 type Search {
   curve: read Curve,
   target: Point,
   scale: F64,
+  largest: F64,  // The curve's largest coordinate.
+  slack: F64,
   best: Candidate? = none,
-  found: List<Candidate> = [],
-  bottom: Spot? = none,
+  found: List<Candidate> = [],    // Each was the best, or tied with it, when it was offered.
+  bottom: Spot? = none,           // The lowest place since the distance last rose.
+  level_from: Candidate? = none,  // The distance has tied with this knot's ever since.
 }
 
 fn Curve.search(self, target: Point, slack: F64) -> Spot {
   (first, last) = (@span_after(@start()), @span_before(@end()))
   largest = largest_coordinate(@controls[first - @degree..=last])
   scale = working_scale(max(largest, target.max_abs_component()))
-  var search = Search { curve: self, target: target * scale, scale }
+  var search = Search {
+    curve: self,
+    target: target * scale,
+    scale,
+    largest: largest * scale,
+    slack: slack * scale,
+  }
+
   for span in first..last + 1 {
-    (low, high) = (@knots[span], @knots[span + 1])
-    if low == high { continue }
-
-    var bezier = @bezier(span, low, high, scale)
-    position = bezier.origin
-    bezier.origin -= search.target
-
-    // A tie mustn't use up the slack, and the smallest floats have their own rounding.
-    size = max(position.max_abs_component(), largest_coordinate(bezier.controls))
-    size_from_target = min(bezier.origin.max_abs_component(), largest * scale)
-    rounding = min(tie_error * max(size, size_from_target), slack * scale / 2) + 2e-323 * scale
-    spot = Spot { span, parameter: low, rounding }
-    if span == first or @jumps_at(low) { search.restart_at(spot) }
-    search.follow(bezier, spot)
+    if @knots[span] < @knots[span + 1] { search.add_span(span) }
   }
 
   search.rise()
   search.winner()
 }
 
+fn Search.add_span(edit self, span: Size) {
+  low = @curve.knots[span]
+  var bezier = @curve.bezier(span, low, @curve.knots[span + 1], @scale)
+  spot = Spot { span, parameter: low, rounding: @rounding_in(bezier) }
+  start = Candidate { spot, position: bezier.origin }
+  if low == @curve.start() or @curve.jumps_at(low) {
+    @restart_at(spot)
+    @level_from = none
+  }
+
+  bezier.origin -= @target
+  stretch = Stretch.new(bezier, was_missed: false)
+  if @plateau_through(start, stretch.profile) is some(first) {
+    @offer(first)
+  } else {
+    @follow(stretch, spot)
+  }
+}
+
+// A tie mustn't use up the slack, and the smallest floats have a rounding of their own.
+fn Search.rounding_in(self, span: Bezier) -> F64 {
+  size = max(span.origin.max_abs_component(), largest_coordinate(span.controls))
+  from_target = min((span.origin - @target).max_abs_component(), @largest)
+  min(tie_error * max(size, from_target), @slack / 2) + 2e-323 * @scale
+}
+
+// Along an arc about the target, only rounding makes the distance rise and fall, and all of it
+// ties. If the span with this start and profile is on such a plateau, this returns where that
+// begins.
+fn Search.plateau_through(edit self, start: Candidate, profile: Profile) -> Candidate? {
+  if not profile.is_level(start.spot.rounding) {
+    @level_from = none
+    return none
+  }
+
+  var first = @level_from else start
+  if not @are_tied(first, start) { first = start }
+  @level_from = first
+
+  // Short spans are level around any lowest place, but not for this far.
+  width = distance(first.position, start.position) + profile.extent
+  if are_apart(width, profile.base.sqrt(), start.spot.rounding) { first } else { none }
+}
+
 // A cut missed a stretch if it left nearly all of it. The next is then in the middle, so that bad
 // guesses can't shave it a float at a time.
-type Stretch { bezier: Bezier, was_missed: Bool }
+type Stretch { bezier: Bezier, profile: Profile, was_missed: Bool }
+
+fn Stretch.new(take bezier: Bezier, was_missed: Bool) -> Stretch {
+  profile = bezier.profile()
+  Stretch { bezier, profile, was_missed }
+}
 
 // Follows the distance along one span, which starts at this spot.
-fn Search.follow(edit self, take span: Bezier, spot: Spot) {
-  var waiting: List<Stretch> = [Stretch { bezier: span, was_missed: false }]
+fn Search.follow(edit self, take span: Stretch, spot: Spot) {
+  var waiting: List<Stretch> = [span]
   while waiting.pop() is some(stretch) {
     bezier = stretch.bezier
-    profile = bezier.profile()
+    profile = stretch.profile
     if @best is some(best) and profile.is_beyond(distance(best.position, @target) + spot.rounding) {
       @rise()
       continue
@@ -124,8 +169,8 @@ fn Search.follow(edit self, take span: Bezier, spot: Spot) {
       :hill => @restart_at(end)
       trend => if stretch.cut_for(trend) is some(u) {
         (share_after, share_before) = shares(bezier.low, bezier.high, u)
-        waiting.push(Stretch { bezier: bezier.after(u), was_missed: share_after > 0.9 })
-        waiting.push(Stretch { bezier: bezier.before(u), was_missed: share_before > 0.9 })
+        waiting.push(Stretch.new(bezier.after(u), was_missed: share_after > 0.9))
+        waiting.push(Stretch.new(bezier.before(u), was_missed: share_before > 0.9))
       } else if are_apart(bezier.chord(), profile.base.sqrt(), spot.rounding) {
         // No float lies between the two ends, so they're all that counts.
         @restart_at(end)

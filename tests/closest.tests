@@ -1,3 +1,4 @@
+import math { tau }
 import nurbs { Closest, Curve, Point, Side, point }
 import random { Rng }
 import ./model
@@ -50,6 +51,41 @@ test "a tie holds through the rounding of a moved and refined curve" (seed: u64)
     (0.1 + rng.float(), point(rng.float(), rng.float()) * [1.0, 1e3, 1e9][rng.below(3)])
   curve = samples.moved(samples.parabola(), scale, shift).refine([rng.float(), rng.float()])
   expect curve.closest_point(point(0, 2.5) * scale + shift).parameter < 0.5
+}
+
+test "a circle's center gives its start" {
+  found = samples.circle().closest_point(point(0, 0))
+  expect found.parameter == 0.0 and found.distance == 5.0
+}
+
+test "any point on an arc's axis gives its start, however the arc is described" (seed: u64) {
+  var rng = random.new(seed)
+  center = point(rng.float(), rng.float(), rng.float()) * [0.0, 1.0, 1e3, 1e9][rng.below(4)]
+  plane = nurbs.Plane { x_axis: point(1, rng.float(), 0), y_axis: point(0, 1, rng.float()) }
+  (radius, sweep) = (0.5 + rng.float(), [tau, -tau, 0.1 + 6 * rng.float()][rng.below(3)])
+  var arc = nurbs.arc(center, radius, tau * rng.float(), sweep, plane).raise_degree(rng.below(4))
+  arc = arc.refine(List.filled_by([0, 3, 100][rng.below(3)], _ => rng.float()))
+  height = [0.0, 0.0, 3.0][rng.below(3)]
+  expect arc.closest_point(center + plane.x_axis.cross(plane.y_axis) * height).parameter == 0.0
+}
+
+test "an arc in the middle of a path gives its first knot" {
+  corner = nurbs.arc(point(0.3, 0.1), 0.1, -tau / 4, tau / 4)
+  before = model.bezier([point(0, 0), point(0.3, 0)])
+  path = nurbs.join([before, corner, model.bezier([point(0.4, 0.1), point(0.4, 1)])], 1e-9)
+  expect path.closest_point(point(0.3, 0.1)).parameter == 1.0
+}
+
+test "a point just off a circle's center is closest to that side" {
+  found = samples.circle().closest_point(point(-3, 4) * 1e-11)
+  expect model.is_near(found.position, point(-3, 4), 1e-3)
+}
+
+test "short spans that are level around the closest place don't blur it" {
+  points = List.filled_by(101, i => point(1 + F64(i) * 1e-8, 0))
+  line =
+    samples.plain(1, [point(0, 0)] + points, [0.0] + List.filled_by(102, k => F64(k)) + [101.0])
+  expect line.closest_point(point(1 + 50.5e-8, 1)).position.x.is_near(1 + 50.5e-8, 1e-14)
 }
 
 test "a place that's closer by more than rounding wins" {

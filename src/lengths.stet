@@ -67,6 +67,8 @@ fn Curve.length_in_span(self, span: Size, low: F64, high: F64, scale: F64) -> F6
 
 fn Bezier.length(take self, least_tolerance: F64) -> F64 {
   var length = 0.0
+
+  // allow(may-not-terminate): each call is on a tiny part of the last, and soon that's straight.
   @measure(least_tolerance, stretch => length += stretch.length)
   length
 }
@@ -127,25 +129,35 @@ fn Bezier.integrate(self, rule: [(F64, F64)]) -> F64 {
     Vec4.of((control.position - @first().position) * weight, weight)
   })
 
-  var scratch = copy controls, length = 0.0
-  for (t, weight) in rule {
-    length += weight * (speed(controls, t, edit scratch) + speed(controls, 1 - t, edit scratch))
+  // A cubic is worth unrolling, since its points then stay in registers.
+  if controls is [a, b, c, d] {
+    return apply(rule, t => {
+      (ab, bc, cd) = (a.mix(b, t), b.mix(c, t), c.mix(d, t))
+      3 * speed_between(ab.mix(bc, t), bc.mix(cd, t), t)
+    })
   }
-
-  length
-}
-
-// The speed at t, from 0 to 1, which the last two points of de Casteljau's algorithm give.
-fn speed(controls: [Homogeneous], t: F64, edit scratch: [Homogeneous]) -> F64 {
-  require scratch.size == controls.size
 
   if controls.size < 2 { return 0.0 }
-  scratch.copy_from(controls)
-  for size in reverse 2..controls.size {
-    for i in 0..size { scratch[i] = scratch[i] * (1 - t) + scratch[i + 1] * t }
-  }
+  var scratch = copy controls
+  apply(rule, t => {
+    scratch.copy_from(controls)
+    for size in reverse 2..scratch.size {
+      for i in 0..size { scratch[i] = scratch[i].mix(scratch[i + 1], t) }
+    }
 
-  (a, b) = (scratch[0], scratch[1])
-  weight = a.w * (1 - t) + b.w * t
-  F64(controls.size - 1) * (b.xyz() * a.w - a.xyz() * b.w).length() / (weight * weight)
+    F64(@degree()) * speed_between(scratch[0], scratch[1], t)
+  })
+}
+
+fn apply(rule: [(F64, F64)], integrand: fn(F64) -> F64) -> F64 {
+  var total = 0.0
+  for (t, weight) in rule { total += weight * (integrand(t) + integrand(1 - t)) }
+  total
+}
+
+// A stretch's speed at t is its degree times that of the line between the last two points of
+// de Casteljau's algorithm.
+fn speed_between(a: Homogeneous, b: Homogeneous, t: F64) -> F64 {
+  weight = a.w + (b.w - a.w) * t
+  (b.xyz() * a.w - a.xyz() * b.w).length() / (weight * weight)
 }

@@ -22,6 +22,7 @@ fn Bezier.profile(self) -> Profile {
   from_point = @origin + nearest
   pulls = @pulls()
   var heights = List<F64>(), lowest = F64.infinity(), highest = -F64.infinity()
+  heights.reserve(2 * @degree() + 1)
   for sum in 0..2 * @degree() + 1 {
     // Each height is a weighted mean over the pairs of control points whose positions add up to it.
     (first, past) = (max(sum - @degree(), 0), min(sum, @degree()) + 1)
@@ -32,7 +33,8 @@ fn Bezier.profile(self) -> Profile {
     for i in first..past {
       (a, b) = (@controls[i].position - nearest, @controls[sum - i].position - nearest)
       power = pulls[i].power + pulls[sum - i].power - top
-      share = pulls[i].digits * pulls[sum - i].digits * power.exp2()
+      share = pulls[i].digits * pulls[sum - i].digits
+        * if power == 0.0 { 1.0 } else { power.exp2() }
       total += share * (a.dot(b) + (a + b).dot(from_point))
       weight += share
     }
@@ -49,18 +51,26 @@ fn Bezier.profile(self) -> Profile {
 // A weight times its binomial coefficient, as digits * 2^power, since a float may not hold it.
 type Pull { digits: F64, power: F64 }
 
+// Ordinary numbers keep the power 0, which makes them much quicker to work with.
+fn Pull.new(digits: F64, power: F64) -> Pull {
+  if 1e-15 < digits < 1e15 { return Pull { digits, power } }
+
+  (fraction, exponent) = digits.frexp()
+  Pull { digits: fraction, power: power + F64(exponent) }
+}
+
 fn Bezier.pulls(self) -> List<Pull> {
   claim result.size == @controls.size
 
-  var pulls = List<Pull>(), binomial = Pull { digits: 1, power: 0 }
-  for i, control in @controls {
-    (digits, power) = control.weight.frexp()
-    pulls.push(Pull { digits: binomial.digits * digits, power: binomial.power + F64(power) })
-    (next, gained) = (binomial.digits * F64(@degree() - i) / F64(i + 1)).frexp()
-    binomial = Pull { digits: next, power: binomial.power + F64(gained) }
-  }
+  var binomial = Pull.new(1, 0)
+  List.filled_by(@controls.size, i => {
+    if i > 0 {
+      binomial = Pull.new(binomial.digits * F64(@controls.size - i) / F64(i), binomial.power)
+    }
 
-  pulls
+    weight = Pull.new(@controls[i].weight, 0)
+    Pull.new(binomial.digits * weight.digits, binomial.power + weight.power)
+  })
 }
 
 // Whether the whole stretch is certainly further away than this.

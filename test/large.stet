@@ -66,10 +66,35 @@ fn many_points(count: Int) {
   if simple.curve.controls.size > count / 5 { panic("too few knots were removed") }
 }
 
+fn measure(count: Int) {
+  curve = wave(count)
+  whole = timed("length", () => curve.length())
+  cuts = timed("as many equal parts", () => curve.equal_parts(count))
+  for i in 0..count by 97 {
+    part = curve.length_between(cuts[i], cuts[i + 1])
+    if not part.is_near(whole / F64(count), 1e-9) { panic("part {i} is {part} long") }
+  }
+
+  if curve.parameter_at_length(whole / F64(count)) != cuts[1] { panic("the first cut differs") }
+
+  click = curve.position(0.7654321)
+  found = timed("closest point", () => curve.closest_point(click))
+  if not found.parameter.is_near(0.7654321, 1e-12) { panic("the click is at {found.parameter}") }
+
+  small = wave(100)
+  _ = timed("1,000 closest points on 100 control points", () => {
+    List.filled_by(1000, i => small.closest_point(point(F64(i) / 1000, 0.5)))
+  })
+}
+
 fn high_degree(degree: Int) {
   curve = wave(degree + 20, degree)
   samples = timed("100 positions at degree {degree}", () => curve.sample(99))
   check_shape(timed("raise that degree", () => curve.raise_degree()), samples, 1e-12)
+  half = timed("measure at that degree", () => curve.parameter_at_length(curve.length() / 2))
+  found = timed("closest point at that degree", () => curve.closest_point(curve.position(half)))
+  if not found.parameter.is_near(half, 1e-12) { panic("the middle is at {found.parameter}") }
+
   simple = timed("simplify at that degree", () => curve.insert_knot(0.33).simplify(1e-9))
   check_shape(simple.curve, samples, simple.error_bound + 1e-12)
 }
@@ -82,5 +107,6 @@ fn main() {
   }
 
   many_points(count)
+  measure(count)
   high_degree(200)
 }

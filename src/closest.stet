@@ -117,7 +117,10 @@ fn Search.add_span(edit self, span: Size) {
 fn Search.rounding_in(self, span: Bezier) -> F64 {
   size = max(span.origin.max_abs_component(), largest_coordinate(span.controls))
   from_target = min((span.origin - @target).max_abs_component(), @largest)
-  min(tie_error * max(size, from_target), @slack / 2) + 2e-323 * @scale
+
+  // Refining makes each control point from the last, so their rounding adds up like a random walk.
+  growth = 1 + F64(@curve.controls.size).sqrt() / 16
+  min(tie_error * growth * max(size, from_target), @slack / 2) + 2e-323 * @scale
 }
 
 // Along an arc about the target, only rounding makes the distance rise and fall, and all of it

@@ -87,6 +87,15 @@ fn measure(count: Int) {
   })
 }
 
+// Every span ties, through the rounding that so many insertions add up to.
+fn refined_circle(count: Int) {
+  knots = List.filled_by(count, i => (F64(i) + 0.5) / F64(count))
+  circle = nurbs.circle(point(0, 0), 5).raise_degree().refine(knots)
+  found = timed("closest to a circle's center", () => circle.closest_point(point(0, 0)))
+  if found.parameter != 0.0 { panic("the center gave {found.parameter}") }
+  if circle.equal_parts(4) != [0, 0.25, 0.5, 0.75, 1] { panic("the quarters aren't exact") }
+}
+
 fn high_degree(degree: Int) {
   curve = wave(degree + 20, degree)
   samples = timed("100 positions at degree {degree}", () => curve.sample(99))
@@ -108,5 +117,6 @@ fn main() {
 
   many_points(count)
   measure(count)
+  refined_circle(count)
   high_degree(200)
 }

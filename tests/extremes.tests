@@ -150,3 +150,97 @@ test "an arc of extreme numbers is built or refused" (seed: u64) {
 
   expect_inside(curve, curve.points())
 }
+
+fn gap(a: Point, b: Point) -> F64 { (a.x - b.x).hypot(a.y - b.y).hypot(a.z - b.z) }
+
+// The slack, with the rounding of the coordinates, for numbers whose squares don't fit in a float.
+fn slack(curve: Curve) -> F64 {
+  points = curve.clamp().points().map(p => p / 4)
+  size = points.map(p => gap(p, points[0])).max() else panic("there's a point")
+  largest = curve.points().map(p => p.max_abs_component()).max() else panic("there's a point")
+  max(4e-9 * size, 4e-15 * largest + 1e-322)
+}
+
+// An extreme curve, or an ordinary shape whose weights are hundreds of digits apart.
+fn hard_curve(edit rng: Rng) -> Curve {
+  if rng.chance(0.5) { return extreme_curve(edit rng) }
+
+  curve = model.random_curve(edit rng)
+  spread = [20.0, 100.0, 700.0][rng.below(3)]
+  weights = curve.controls.map(_ => (spread * (2 * rng.float() - 1)).exp())
+  zero = curve.knots[rng.between(curve.degree, curve.controls.size)]
+  Curve.new(curve.degree, curve.points(), weights, curve.knots.map(knot => knot - zero))
+}
+
+// A parameter that's any number of digits away from a knot.
+fn hard_parameter(edit rng: Rng, curve: Curve) -> F64 {
+  knot = curve.knots[rng.between(curve.degree, curve.controls.size)]
+  step = if rng.chance(0.3) { number(edit rng) } else { (-700 * rng.float().powi(3)).exp() }
+  (knot + if rng.chance(0.5) { step } else { -step }).clamp(curve.start(), curve.end())
+}
+
+test "no parameter is closer than the closest point, however extreme the numbers" (seed: u64) {
+  var rng = random.new(seed)
+  curve = hard_curve(edit rng)
+  on_curve = curve.position(hard_parameter(edit rng, curve))
+  anywhere = point(number(edit rng), number(edit rng), number(edit rng))
+  target = if rng.chance(0.5) { on_curve } else { anywhere }
+  found = curve.closest_point(target) catch :out_of_range {
+    expect gap(on_curve, target) > 1.79e308
+    return
+  }
+
+  limit = slack(curve) + 1e-15 * found.distance
+  for _ in 0..30 {
+    expect found.distance - limit <= gap(curve.position(hard_parameter(edit rng, curve)), target)
+  }
+}
+
+test "a length is between its chord and its polygon, however extreme the numbers" (seed: u64) {
+  var rng = random.new(seed)
+  curve = hard_curve(edit rng).clamp()
+  points = curve.points()
+  polygon = List.filled_by(points.size - 1, i => gap(points[i], points[i + 1])).sum()
+  whole = curve.length() catch :out_of_range {
+    expect polygon > 1.79e308
+    return
+  }
+
+  limit = max(slack(curve), 1e-9 * whole)
+  expect whole - limit <= polygon
+
+  u = hard_parameter(edit rng, curve)
+  if u == curve.end() { return }
+  end = curve.knots.first_where(knot => knot > u) else panic("the end is a knot")
+  chord = gap(curve.position(u), curve.derivatives(end, 0, :before)[0])
+  expect chord - limit <= curve.length_between(u, end)
+}
+
+test "refining and raising keep the length, however extreme the numbers" (seed: u64) {
+  var rng = random.new(seed)
+  curve = hard_curve(edit rng)
+  finer = curve.refine(List.filled_by(3, _ => hard_parameter(edit rng, curve))).raise_degree()
+  (whole, after) = (curve.length(), finer.length()) catch :out_of_range { return }
+  expect after.is_near(whole, max(slack(curve), 1e-9 * whole))
+}
+
+test "no float is nearer to a length than its parameter, however extreme the numbers" (seed: u64) {
+  var rng = random.new(seed)
+  curve = hard_curve(edit rng)
+  whole = curve.length() catch :out_of_range {
+    expect curve.equal_parts(7).is_sorted()
+    return
+  }
+
+  length = whole * rng.float()
+  u = curve.parameter_at_length(length)
+  miss = (curve.length_between(curve.start(), u) - length).abs()
+  for other in [
+    u.nextafter(curve.start()),
+    u.nextafter(curve.end()),
+    hard_parameter(edit rng, curve),
+  ] {
+    other_miss = (curve.length_between(curve.start(), other) - length).abs()
+    expect miss - max(slack(curve), 1e-9 * length) <= other_miss
+  }
+}

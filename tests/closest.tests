@@ -247,3 +247,20 @@ test "on coarse floats, no parameter gives a closer point" (seed: u64) {
     u += 2
   }
 }
+
+test "no earlier dip ties with the closest point, on curves that are full of ties" (seed: u64) {
+  var rng = random.new(seed)
+  curve = samples.grid_curve(edit rng)
+  target = (samples.grid_point(edit rng) + samples.grid_point(edit rng)) / 2
+  found = curve.closest_point(target)
+  expect found.distance <= model.least_distance(curve, target) + model.slack(curve) + 1e-14
+
+  // A place is separate if the curve has been further off in between.
+  for u in model.parameters(curve).filter(u => u < found.parameter) {
+    if (model.position(curve, u) - target).length() > found.distance + 1e-6 {
+      if u > curve.start() {
+        expect model.least_distance(curve.trim(curve.start(), u), target) > found.distance + 1e-15
+      }
+    }
+  }
+}

@@ -1,5 +1,6 @@
 // Curves with known lengths and closest points, which several files of tests share.
 import nurbs { Curve, Point, point }
+import random { Rng }
 import ./model
 
 // The known numbers are given to this much.
@@ -55,4 +56,14 @@ pub fn vast() -> Curve { model.bezier([point(-1e308, 0), point(1e308, 0)]) }
 
 pub fn moved(curve: Curve, scale: F64, shift: Point) -> Curve {
   Curve.new(curve.degree, curve.points().map(p => p * scale + shift), curve.weights(), curve.knots)
+}
+
+// Points from a small grid often repeat, line up or mirror each other, which makes for cusps,
+// loops, stops and exact ties.
+pub fn grid_point(edit rng: Rng) -> Point { point(F64(rng.below(3)), F64(rng.below(3))) }
+
+pub fn grid_curve(edit rng: Rng) -> Curve {
+  curve = model.random_curve(edit rng)
+  points = curve.controls.map(_ => grid_point(edit rng))
+  plain(curve.degree, points, curve.knots.map(knot => (64 * knot).round()))
 }

@@ -118,12 +118,17 @@ fn Bezier.smooth_length(self, tolerance: F64) -> F64? {
     if (@controls[i].position - @controls[i - 1].position).dot(across) < 0.0 { return none }
   }
 
-  length = @integrate(gauss_rule)
-  if (length - @integrate(lobatto_rule)).abs() <= tolerance { length } else { none }
+  // The lengths alone agree by accident on about one curve in 100,000.
+  (answer, check) = (@integrate(gauss_rule), @integrate(lobatto_rule))
+  disagreement = (answer.length - check.length).abs() + (answer.moment - check.moment).abs()
+  if disagreement <= tolerance { answer.length } else { none }
 }
 
-// Integrates the speed by one rule. The weights have to be even.
-fn Bezier.integrate(self, rule: [(F64, F64)]) -> F64 {
+// The integrals from 0 to 1 of the speed, and of the speed times 1 - 2t.
+type Integrals { length: F64 = 0, moment: F64 = 0 }
+
+// The weights have to be even.
+fn Bezier.integrate(self, rule: [(F64, F64)]) -> Integrals {
   controls = @controls.map(control => {
     weight = control.weight / @first().weight
     Vec4.of((control.position - @first().position) * weight, weight)
@@ -137,7 +142,7 @@ fn Bezier.integrate(self, rule: [(F64, F64)]) -> F64 {
     })
   }
 
-  if controls.size < 2 { return 0.0 }
+  if controls.size < 2 { return Integrals {} }
   var scratch = copy controls
   apply(rule, t => {
     scratch.copy_from(controls)
@@ -149,10 +154,15 @@ fn Bezier.integrate(self, rule: [(F64, F64)]) -> F64 {
   })
 }
 
-fn apply(rule: [(F64, F64)], integrand: fn(F64) -> F64) -> F64 {
-  var total = 0.0
-  for (t, weight) in rule { total += weight * (integrand(t) + integrand(1 - t)) }
-  total
+fn apply(rule: [(F64, F64)], speed: fn(F64) -> F64) -> Integrals {
+  var found = Integrals {}
+  for (t, weight) in rule {
+    (early, late) = (speed(t), speed(1 - t))
+    found.length += weight * (early + late)
+    found.moment += weight * (early - late) * (1 - 2 * t)
+  }
+
+  found
 }
 
 // A stretch's speed at t is its degree times that of the line between the last two points of

@@ -173,5 +173,5 @@ fn Measured.place_at(self, length: F64) -> Place {
 
 fn Measured.length_to(self, u: F64) -> F64 {
   part = @bezier.before(u)
-  if @is_straight { part.chord() } else { part.integrate(gauss_rule) }
+  if @is_straight { part.chord() } else { part.integrate(gauss_rule).length }
 }

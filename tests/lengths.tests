@@ -93,8 +93,16 @@ test "a length is that of the textbook's curve" (seed: u64) {
 }
 
 test "refining, raising and cutting up don't change the total" (seed: u64) {
+  expect_same_total(seed)
+}
+
+test "two rules that agree on a wrong length aren't believed" {
+  expect_same_total(18073446145918951825)
+}
+
+fn expect_same_total(seed: u64) {
   var rng = random.new(seed)
-  curve = model.random_curve(edit rng)
+  curve = if rng.chance(0.5) { model.random_curve(edit rng) } else { samples.grid_curve(edit rng) }
   whole = curve.length()
   cuts = List.filled_by(3, _ => model.random_parameter(edit rng, curve))
   expect_length(curve, curve.refine(cuts).length(), whole)

@@ -14,6 +14,18 @@ pub data Closest { parameter: F64, side: Side, position: Point, distance: F64 }
 
 // Returns the place on the whole curve that's closest to the target, or the lowest of any that tie.
 pub fn Curve.closest_point(self, target: Point) -> Closest fails Problem {
+  claim (fails :bad_point) == not target.is_finite()
+  claim succeeds or fails :bad_point or fails :out_of_range
+  claim if succeeds { @covers(result.parameter) }
+  claim if succeeds and result.side is :before { @jumps_at(result.parameter) }
+  claim if succeeds and result.side is :after {
+    identical(result.position, @position(result.parameter))
+  }
+
+  claim if succeeds {
+    result.distance.is_finite() and result.distance == distance(result.position, target)
+  }
+
   if not target.is_finite() { fail :bad_point }
 
   slack = @slack()
@@ -29,6 +41,9 @@ pub fn Curve.closest_point(self, target: Point) -> Closest fails Problem {
 // Returns the lowest knot that's within reach of the spot, along the curve and with no jump
 // between, or else the spot itself.
 fn Curve.pulled_to_knot(self, spot: Spot, reach: F64) -> Spot {
+  proved require @holds(spot)
+  claim @holds(result)
+
   scale = working_scale(largest_coordinate(@controls))
   (low, high) = (@knots[spot.span], @knots[spot.span + 1])
   var length = @length_in_span(spot.span, low, spot.parameter, scale)
@@ -39,6 +54,8 @@ fn Curve.pulled_to_knot(self, spot: Spot, reach: F64) -> Spot {
 
   var span = spot.span
   while @knots[span] > @start() and not @jumps_at(@knots[span]) {
+    invariant @is_span_of(span, @knots[span])
+
     before = @span_before(@knots[span])
     length += @length_in_span(before, @knots[before], @knots[span], scale)
     if length > reach * scale { break }
@@ -49,6 +66,8 @@ fn Curve.pulled_to_knot(self, spot: Spot, reach: F64) -> Spot {
 }
 
 fn Curve.side_of(self, spot: Spot) -> Side {
+  proved require @holds(spot)
+
   if spot.parameter == @knots[spot.span + 1] and @jumps_at(spot.parameter) {
     :before
   } else {
@@ -58,6 +77,8 @@ fn Curve.side_of(self, spot: Spot) -> Side {
 
 // A parameter in one span, and how much rounding there is in distances to that span.
 type Spot { span: Size, parameter: F64, rounding: F64 }
+
+spec fn Curve.holds(self, spot: Spot) -> Bool { @is_span_of(spot.span, spot.parameter) }
 
 type Candidate { spot: Spot, position: Point }
 
@@ -73,8 +94,14 @@ type Search {
   bottom: Spot? = none,           // The lowest place since the distance last rose.
   level_from: Candidate? = none,  // The distance has tied with this knot's ever since.
 }
+  claim if @best is some(best) { @curve.holds(best.spot) }
+  claim every candidate in @found { @curve.holds(candidate.spot) }
+  claim if @bottom is some(bottom) { @curve.holds(bottom) }
+  claim if @level_from is some(first) { @curve.holds(first.spot) }
 
 fn Curve.search(self, target: Point, slack: F64) -> Spot {
+  claim @holds(result)
+
   (first, last) = (@span_after(@start()), @span_before(@end()))
   largest = largest_coordinate(@controls[first - @degree..=last])
   scale = working_scale(max(largest, target.max_abs_component()))
@@ -95,6 +122,9 @@ fn Curve.search(self, target: Point, slack: F64) -> Spot {
 }
 
 fn Search.add_span(edit self, span: Size) {
+  proved require @curve.degree <= span < @curve.controls.size
+  proved require @curve.knots[span] < @curve.knots[span + 1]
+
   low = @curve.knots[span]
   var bezier = @curve.bezier(span, low, @curve.knots[span + 1], @scale)
   spot = Spot { span, parameter: low, rounding: @rounding_in(bezier) }
@@ -113,20 +143,26 @@ fn Search.add_span(edit self, span: Size) {
   }
 }
 
-// A tie mustn't use up the slack, and the smallest floats have a rounding of their own.
 fn Search.rounding_in(self, span: Bezier) -> F64 {
   size = max(span.origin.max_abs_component(), largest_coordinate(span.controls))
   from_target = min((span.origin - @target).max_abs_component(), @largest)
 
   // Refining makes each control point from the last, so their rounding adds up like a random walk.
   growth = 1 + F64(@curve.controls.size).sqrt() / 16
-  min(tie_error * growth * max(size, from_target), @slack / 2) + 2e-323 * @scale
+  likely = tie_error * growth * max(size, from_target)
+
+  // Three ties can add up on the way to an answer, and mustn't use up the slack. But a few last
+  // digits always tie, even those of the smallest floats.
+  min(likely, @slack / 4) + 4 * (F64.epsilon() * size + 5e-324 * @scale)
 }
 
 // Along an arc about the target, only rounding makes the distance rise and fall, and all of it
 // ties. If the span with this start and profile is on such a plateau, this returns where that
 // begins.
 fn Search.plateau_through(edit self, start: Candidate, profile: Profile) -> Candidate? {
+  proved require @curve.holds(start.spot)
+  claim if result is some(first) { @curve.holds(first.spot) }
+
   if not profile.is_level(start.spot.rounding) {
     @level_from = none
     return none
@@ -150,10 +186,18 @@ fn Stretch.new(take bezier: Bezier, was_missed: Bool) -> Stretch {
   Stretch { bezier, profile, was_missed }
 }
 
+spec fn Stretch.is_in(self, curve: Curve, span: Size) -> Bool {
+  curve.is_span_of(span, @bezier.low) and curve.is_span_of(span, @bezier.high)
+}
+
 // Follows the distance along one span, which starts at this spot.
 fn Search.follow(edit self, take span: Stretch, spot: Spot) {
+  proved require span.is_in(@curve, spot.span)
+
   var waiting: List<Stretch> = [span]
   while waiting.pop() is some(stretch) {
+    invariant every other in waiting { other.is_in(@curve, spot.span) }
+
     bezier = stretch.bezier
     profile = stretch.profile
     if @best is some(best) and profile.is_beyond(distance(best.position, @target) + spot.rounding) {
@@ -188,6 +232,8 @@ fn Search.follow(edit self, take span: Stretch, spot: Spot) {
 
 // Returns where to cut a stretch that may hide a lowest place, or none if no float lies inside it.
 fn Stretch.cut_for(self, trend: Trend) -> F64? {
+  claim if result is some(u) { @bezier.low < u < @bezier.high }
+
   :valley(bottom) = trend else return @bezier.middle()
   if @was_missed or not @bezier.has_even_weights() { return @bezier.middle() }
 
@@ -215,11 +261,15 @@ fn Search.rise(edit self) {
 }
 
 fn Search.restart_at(edit self, spot: Spot) {
+  proved require @curve.holds(spot)
+
   @rise()
   @bottom = spot
 }
 
 fn Search.offer(edit self, candidate: Candidate) {
+  proved require @curve.holds(candidate.spot)
+
   var best = @best else candidate
   if @excess(candidate.position, best.position) < 0.0 { best = candidate }
   if @are_tied(candidate, best) { @found.push(candidate) }
@@ -238,6 +288,8 @@ fn Search.are_tied(self, a: Candidate, b: Candidate) -> Bool {
 
 // The lowest span comes first, so the side that arrives at a jump wins a tie.
 fn Search.winner(self) -> Spot {
+  claim @curve.holds(result)
+
   best = @best else panic("the fall from the start ends somewhere")
   var winner = best.spot
   for candidate in @found {

@@ -48,6 +48,8 @@ fn Curve.span_before(self, u: F64) -> Size {
 
 // Whether the curve's two sides at u are different points.
 fn Curve.jumps_at(self, u: F64) -> Bool {
+  claim if result { @start() < u < @end() and repeats(@knots, u) > @degree }
+
   if not (@start() < u < @end()) { return false }
 
   (before, after) = (@span_before(u), @span_after(u))

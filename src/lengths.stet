@@ -38,9 +38,19 @@ const lobatto_rule: List<(F64, F64)> = [
 fn Curve.slack(self) -> F64 { @clamp().leeway().allowed }
 
 // Returns the whole curve's length. A jump adds nothing to it.
-pub fn Curve.length(self) -> F64 fails Problem { @length_between(@start(), @end()) }
+pub fn Curve.length(self) -> F64 fails Problem {
+  claim if succeeds { result.is_finite() } else { fails :out_of_range }
+
+  @length_between(@start(), @end())
+}
 
 pub fn Curve.length_between(self, start: F64, end: F64) -> F64 fails Problem {
+  claim (fails :outside_domain(_)) == not (@covers(start) and @covers(end))
+  claim (fails :reversed_range) == (@start() <= end < start <= @end())
+  claim if @start() <= start < end <= @end() { succeeds or fails :out_of_range }
+  claim if @covers(start) and start == end { succeeds and result == 0.0 }
+  claim if succeeds { result.is_finite() }
+
   if not @covers(start) { fail :outside_domain(start) }
   if not @covers(end) { fail :outside_domain(end) }
   if start > end { fail :reversed_range }
@@ -65,10 +75,9 @@ fn Curve.length_in_span(self, span: Size, low: F64, high: F64, scale: F64) -> F6
   if low == high { 0.0 } else { @bezier(span, low, high, scale).length(negligible) }
 }
 
+// allow(may-not-terminate): each call is on a tiny part of the last, so one is soon straight.
 fn Bezier.length(take self, least_tolerance: F64) -> F64 {
   var length = 0.0
-
-  // allow(may-not-terminate): each call is on a tiny part of the last, and soon that's straight.
   @measure(least_tolerance, stretch => length += stretch.length)
   length
 }
@@ -77,6 +86,7 @@ fn Bezier.length(take self, least_tolerance: F64) -> F64 {
 type Measured { bezier: Bezier, length: F64, is_straight: Bool }
 
 // Cuts this into stretches that can be measured, and visits each in order.
+// allow(may-not-terminate): each stretch is a part of the last, and the tolerance never shrinks.
 fn Bezier.measure(take self, least_tolerance: F64, visit: fn(take Measured)) {
   var waiting: List<(Bezier, F64)> = [(self, least_tolerance)]
   while waiting.pop() is some((bezier, inherited)) {

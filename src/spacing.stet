@@ -12,6 +12,11 @@ const knot_pull = 0.1
 // several. The whole length gives the end, and so does one that's over it by no more than its
 // error.
 pub fn Curve.parameter_at_length(self, length: F64) -> F64 fails Problem {
+  claim (fails :bad_length) == (length < 0.0 or length.is_nan())
+  claim if length == 0.0 { succeeds and result == @start() }
+  claim if fails :beyond_end(whole) { whole < length }
+  claim if succeeds { @covers(result) }
+
   if not (length >= 0.0) { fail :bad_length }
   if length == 0.0 { return @start() }
 
@@ -28,12 +33,23 @@ pub fn Curve.parameter_at_length(self, length: F64) -> F64 fails Problem {
 pub fn Curve.equal_parts(self, count: Size) -> List<F64> fails Problem {
   require count >= 1
 
+  claim succeeds or fails :no_length
+  claim if succeeds {
+    result.size == count + 1 and result[0] == @start() and result[count] == @end()
+  }
+
+  claim if succeeds { is_ascending(result) }
+
   ruler = @ruler()
   if ruler.whole() == 0.0 { fail :no_length }
 
   lengths = List.filled_by(count - 1, i => ruler.whole() * F64(i + 1) / F64(count))
   var found: List<F64> = [@start()]
   for u in @parameters_at(ruler, lengths) {
+    invariant is_ascending(found)
+      and found[0] == @start()
+      and every other in found { @covers(other) }
+
     // Two lengths that differ only by rounding can be found in the wrong order.
     found.push(max(u, found[found.size - 1]))
   }
@@ -87,7 +103,7 @@ fn Ruler.knot_near(self, length: F64) -> F64? {
 
 // Takes lengths in ascending order, in the ruler's scale, and no longer than the whole.
 fn Curve.parameters_at(self, ruler: Ruler, lengths: [F64]) -> List<F64> {
-  claim result.size == lengths.size
+  claim result.size == lengths.size and every u in result { @covers(u) }
 
   var found = List<F64>(), walk = Walk { mark: 0, start_length: 0, passed: 0, ahead: [] }
   for length in lengths {
@@ -100,6 +116,7 @@ fn Curve.parameters_at(self, ruler: Ruler, lengths: [F64]) -> List<F64> {
       ruler.knot_near(place.length) else place.parameter
     }
 
+    if not @covers(u) { panic("a walk stays inside its span") }
     found.push(u)
   }
 

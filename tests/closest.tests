@@ -59,6 +59,14 @@ test "a circle's center gives its start" {
 }
 
 test "any point on an arc's axis gives its start, however the arc is described" (seed: u64) {
+  expect_axis_gives_start(seed)
+}
+
+test "an arc far from the origin has room for its own rounding" {
+  expect_axis_gives_start(383150964872144216)
+}
+
+fn expect_axis_gives_start(seed: u64) {
   var rng = random.new(seed)
   center = point(rng.float(), rng.float(), rng.float()) * [0.0, 1.0, 1e3, 1e9][rng.below(4)]
   plane = nurbs.Plane { x_axis: point(1, rng.float(), 0), y_axis: point(0, 1, rng.float()) }

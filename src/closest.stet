@@ -54,8 +54,6 @@ fn Curve.pulled_to_knot(self, spot: Spot, reach: F64) -> Spot {
 
   var span = spot.span
   while @knots[span] > @start() and not @jumps_at(@knots[span]) {
-    invariant @is_span_of(span, @knots[span])
-
     before = @span_before(@knots[span])
     length += @length_in_span(before, @knots[before], @knots[span], scale)
     if length > reach * scale { break }

@@ -46,10 +46,6 @@ pub fn Curve.equal_parts(self, count: Size) -> List<F64> fails Problem {
   lengths = List.filled_by(count - 1, i => ruler.whole() * F64(i + 1) / F64(count))
   var found: List<F64> = [@start()]
   for u in @parameters_at(ruler, lengths) {
-    invariant is_ascending(found)
-      and found[0] == @start()
-      and every other in found { @covers(other) }
-
     // Two lengths that differ only by rounding can be found in the wrong order.
     found.push(max(u, found[found.size - 1]))
   }

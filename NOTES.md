@@ -1,7 +1,7 @@
 # Notes
 
 ## Open questions about the spec
-None.
+- **On a closed curve, should a closest place just before the end count as separate from the start?** It does. So if their distances tie apart from rounding, the answer is the start. On a circle of radius 5, clicked from 2 away, that moves places up to about 3e-7 before the end.
 
 ## Rules that must always hold
 1. A bad description never becomes a curve. Decreasing knots, mismatched counts and weights that aren't positive are refused with their position, and no operation makes such a curve.
@@ -33,5 +33,6 @@ None.
 - An arc's two axes are refused as parallel if the sine of the angle between them is below 1e-12.
 - A curve jumps at a knot only if its two sides are different points. A knot that's repeated degree + 1 times between equal points is no jump.
 - A point far from the curve doesn't widen the slack, or what counts as a tie. Both go by the curve's own coordinates.
+- Two distances tie if they differ by about 1e-14 of the coordinates there. That grows with the square root of the number of control points, to 5e-13 for a million, since refining adds up rounding. Beyond the coordinates' last digits, it's never over a quarter of the slack.
 - A curve that's too long for a float still has parameters at lengths, and equal parts. An infinite length on it is refused as `out_of_range`, since the refusal can't give its length.
 - Where floats are coarse and two are equally good, the lower is given.

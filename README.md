@@ -1,5 +1,5 @@
 # nurbs
-Rational B-spline curves (NURBS) of any degree, in the plane or in space, as a Stet package. It checks a curve's description, evaluates positions and derivatives, builds exact circles, and changes a curve's knots and degree without changing its shape.
+Rational B-spline curves (NURBS) of any degree, in the plane or in space, as a Stet package. It checks a curve's description, evaluates positions and derivatives, builds exact circles, finds closest points and lengths, and changes a curve's knots and degree without changing its shape.
 
 Add it to your project with `stet add DIR geometry/nurbs`, where DIR is this folder.
 
@@ -44,6 +44,10 @@ A curve never changes, so each call returns a new one. Read it back by `degree`,
 | `make_compatible(a, b)` | Both curves with the same degree and knots. b is moved to a's domain. |
 | `curve.remove_knot(u, tolerance)` | A `Removal`, which is the `curve` without that knot and an `error_bound`. |
 | `curve.simplify(tolerance)` | A `Removal` of all the knots that fit the tolerance together. |
+| `curve.closest_point(point)` | A `Closest`, with the `parameter`, its `side`, the curve's `position` there and its `distance` from the point. |
+| `curve.length()`, `length_between(start, end)` | The length along the curve. Doubling back counts each time, and a jump adds nothing. |
+| `curve.parameter_at_length(length)` | The parameter that's this far from the start. |
+| `curve.equal_parts(count)` | The count + 1 parameters at equal lengths, from exactly the start to exactly the end. |
 
 `Curve.new` fails with an `Invalid`, which has a `flaw` and a `position`. Arcs fail with a `BadArc`, and the rest with a `Problem`, such as a parameter outside the domain. Each prints as a sentence.
 
@@ -68,6 +72,48 @@ An error bound is on the distance between the two curves at any one parameter, a
 
 A cubic with a million control points took about half a second or less to sample, refine, raise, cut up or join, 2 seconds to cut up just beside each knot, and 4 to simplify. A short trim doesn't read the rest of the curve, unless giving way would change the shape by nearly the limit or more. A position takes time in proportion to the square of the degree, and so does each control point in each step of raising.
 
+## Closest points and lengths
+This cuts a curve where someone clicked. A click past an end gives that end, where there's nothing to cut.
+
+```stet
+import geometry/nurbs { point }
+
+fn main() {
+  circle = nurbs.circle(point(0, 0), 5)
+  click = circle.closest_point(point(6, 8))
+  if circle.start() < click.parameter < circle.end() {
+    (first, rest) = circle.split(click.parameter)
+    Console.print("{first.length().to_fixed(3)} and {rest.length().to_fixed(3)} long")
+  }
+
+  holes = circle.equal_parts(12).map(u => circle.position(u))
+  Console.print("the second hole is {holes[1].y.to_fixed(3)} up")
+}
+```
+```text
+4.636 and 26.779 long
+the second hole is 2.500 up
+```
+
+These calls take no tolerance. Their *slack* is the limit for moving a curve: a billionth of its size, or the rounding of its coordinates if that's more. The size is how far the clamped curve's control points get from the first.
+- No parameter is closer than the closest point by more than the slack. Inside a smooth stretch, the line from your point meets the curve at a right angle, apart from rounding.
+- Of separate places that tie apart from rounding, you get the lowest, so a circle's center gives its start.
+- Both sides of a jump count, and the arriving one wins a tie. Only then is the `side` `:before`, and the point is `derivatives(u, 0, :before)[0]` and not `position(u)`.
+- A length is right to within the slack, or a billionth of itself if that's more. So is the length up to a parameter that you asked for. Where the curve stands still, you get the lowest such parameter.
+- The length 0 gives exactly the start. Otherwise the whole length gives exactly the end, and so does one that's over it by no more than that limit.
+- A place within a tenth of the slack of a knot or an end, along the curve and with no jump between, is given as exactly that knot, so a cut there leaves no sliver. Of several, you get the lowest, unless the end is promised above.
+- Where floats are too coarse to hold the parameter, you get the best one that they can hold, so equal parts can repeat a parameter.
+
+| Refusal | Why |
+|-|-|
+| `bad_point` | The point isn't finite. |
+| `outside_domain(u)`, `reversed_range` | A parameter is outside the domain, or the two are in the wrong order. |
+| `bad_length`, `beyond_end(whole)` | The length is negative or NaN, or it's longer than the curve. |
+| `no_length` | A curve of no length has no equal parts. |
+| `out_of_range` | The length or the distance is too large for a float. |
+
+On a smooth cubic with a million control points, a length or a closest point took under a second, and a million equal parts 2 or 3 seconds. Sharp turns cost more: with a hairpin in every span, those were about 10 and 20 seconds. On a hundred control points, a closest point took 0.05 ms, and 0.8 ms with such hairpins. `length_between` reads only its own stretch, but the others read the whole curve each time, so use `equal_parts` and not many calls of `parameter_at_length`.
+
 ## What's proved
 The proofs are about counts, knots, end points and refusals. None says where the rest of a curve lies.
 - A description is accepted exactly when it's valid, and the curve holds just what was given. A refusal names a flaw that's really at its position, and counts come before points, points before weights and weights before knots.
@@ -81,12 +127,16 @@ The proofs are about counts, knots, end points and refusals. None says where the
 - A removal's error bound is never above the tolerance. `remove_knot` removes one copy of its knot and one control point, and leaves the other knots as they were. With a valid tolerance, it refuses an inner knot only by giving a bound, and if that's finite, it succeeds with that as the tolerance.
 - Simplifying always comes to an end. Each knot that's left was one of the curve's, and only those strictly inside the domain can go.
 - `arc` refuses its center, radius or angles exactly when one is invalid, and otherwise any curve that it returns is quadratic, over 0 to 1.
-- No index is out of range, and no integer overflows. `sample(0)` is a caller's mistake, and panics.
+- A closest point's parameter is in the domain, and its distance is finite and is measured from its position. On the leaving side, that's the curve's position at the parameter. The side is the arriving one only at an inner knot that's repeated more often than the degree. It's refused as `bad_point` exactly when the point isn't finite, and otherwise only as `out_of_range`.
+- A length between two parameters is refused if they're outside the domain or out of order, and otherwise only as `out_of_range`. Equal ones give 0.
+- The length 0 is at the start, and `bad_length` is given exactly for a negative one or NaN. Equal parts give count + 1 parameters, which never decrease and run from exactly the start to exactly the end. They're refused only as `no_length`.
+- No index is out of range, and no integer overflows. `sample(0)` and `equal_parts(0)` are a caller's mistakes, and panic.
 
 ## What's checked on every call
 - A blend of two points is a number, moved knots are in order, and an arc's weights and knots are valid. If one weren't, the call would panic. No test has made that happen.
 - Moving a curve to another domain, as joining and matching may, estimates how far rounding its knots would change its shape, and refuses if that's too far. The same estimate decides whether a knot gives way.
 - When knots give way, the domain's ends stay, a knot's copies move together, and knots that differed stay different and in order. If they didn't, the call would panic. No test has made that happen.
+- The parameter at a length is in the domain, a search for the closest point finds some place, and scaled coordinates are finite. Otherwise the call would panic. No test has made that happen.
 
 ## What's only tested
 These are tested against the textbook's definition, on random curves of degree 0 to 5 and a few of higher degree:
@@ -99,4 +149,7 @@ These are tested against the textbook's definition, on random curves of degree 0
 - The estimate for a new domain is close, a usable domain is accepted, and knots that differed stay different.
 - The limits in NOTES.md on a changed shape, a full turn and parallel axes are each tried from both sides.
 - A join measures the gaps that its proof leaves out, succeeds when it has to move knots, and keeps its curves' shapes whatever their weights.
+- No point is closer than the closest, by a dense search, and by trying every parameter where floats are coarse. It meets the curve at a right angle, and ties go to the lowest.
+- Lengths agree with the limit of inscribed polylines, and refining, raising and cutting up keep them. Their error is estimated, and not bounded. The parameter at a length is right, and the whole length gives the end.
+- A place is pulled to a knot just within a tenth of the slack, and never across a jump. That the searches for these places and lengths come to an end is only tested too.
 - Numbers from 5e-324 to 1.8e308 give a result or a refusal, and no panic. Near those limits, a derivative can be refused because a step on the way to it overflows.

@@ -1,7 +1,7 @@
 # Notes
 
 ## Open questions about the spec
-- **On a closed curve, should a closest place just before the end count as separate from the start?** It does. So if their distances tie apart from rounding, the answer is the start. On a circle of radius 5, clicked from 2 away, that moves places up to about 3e-7 before the end.
+- **What should reversing do when the mirrored knots, once rounded, would describe another curve?** On 0 to 1, a knot at 1e-20 would round onto the end, and the curve would then end at the wrong point. So such a knot takes the neighboring float. If the shape would still change by more than the limit for moving a curve, as it can with knots at 1e-12 and 3e-12, reversing is refused as `knots_too_coarse`. The ticket names no refusal, but rules 4 and 13 seemed to call for this one.
 
 ## Rules that must always hold
 1. A bad description never becomes a curve. Decreasing knots, mismatched counts and weights that aren't positive are refused with their position, and no operation makes such a curve.
@@ -15,6 +15,8 @@
 9. When nothing is near a knot, cutting and matching use exactly the values that they're given.
 10. No parameter gives a point that's closer to mine, by more than the slack, than the closest point that I get. The slack is the limit for moving a curve.
 11. Lengths are the curve's true ones, within the slack or a billionth of themselves if that's more. So refining a curve, raising it or cutting it up doesn't change the total.
+12. A reversed curve has exactly the domain that it had, and the same control points and weights in the opposite order.
+13. A reversed curve starts where the old one ended, and ends where the old one started. That's exact if it's clamped, and otherwise within the limit for moving a curve.
 
 ## Other rules that a user would notice
 - A description's counts are checked first, then its points, its weights and its knots. The first flaw is the one reported, but a knot that isn't finite comes before one that decreases.
@@ -36,3 +38,5 @@
 - Two distances tie if they differ by about 1e-14 of the coordinates there. That grows with the square root of the number of control points, to 5e-13 for a million, since refining adds up rounding. Beyond the coordinates' last digits, it's never over a quarter of the slack.
 - A curve that's too long for a float still has parameters at lengths, and equal parts. An infinite length on it is refused as `out_of_range`, since the refusal can't give its length.
 - Where floats are coarse and two are equally good, the lower is given.
+- A mirrored knot is the float that's nearest to start + end − u, except that only a knot at one end of the domain lands on the other. Two knots that round to the same float become copies of one, unless that would make a jump or change the shape by more than the limit. Then the inner knots that differed all stay different, by taking neighboring floats.
+- Reversing is refused as `out_of_range` if an outer knot's mirror image is too large for a float.

@@ -98,6 +98,7 @@ the second hole is 2.500 up
 These calls take no tolerance. Their *slack* is the limit for moving a curve: a billionth of its size, or the rounding of its coordinates if that's more. The size is how far the clamped curve's control points get from the first.
 - No parameter is closer than the closest point by more than the slack. Inside a smooth stretch, the line from your point meets the curve at a right angle, apart from rounding.
 - Of separate places that tie apart from rounding, you get the lowest, so a circle's center gives its start.
+- On a closed curve, a closest place just before the end that ties with the start gives the start. That reaches further when the curve is far from the origin. Clicked from 1 away, a circle of radius 50 can move a place by about 1e-6 if it's about the origin, and by about 2.5e-4 if it's about (4e6, 4e6).
 - Both sides of a jump count, and the arriving one wins a tie. Only then is the `side` `:before`, and the point is `derivatives(u, 0, :before)[0]` and not `position(u)`.
 - A length is right to within the slack, or a billionth of itself if that's more. So is the length up to a parameter that you asked for. Where the curve stands still, you get the lowest such parameter.
 - The length 0 gives exactly the start. Otherwise the whole length gives exactly the end, and so does one that's over it by no more than that limit.

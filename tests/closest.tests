@@ -53,6 +53,17 @@ test "a tie holds through the rounding of a moved and refined curve" (seed: u64)
   expect curve.closest_point(point(0, 2.5) * scale + shift).parameter < 0.5
 }
 
+test "a place just before a closed curve's end gives the start, more so far from the origin" {
+  (offset, tied, separate) = each((0.0, 9e-7, 1.1e-6), (4e6, 2.5e-4, 3e-4))
+  center = point(offset, offset)
+  circle = nurbs.circle(center, 50)
+  found = [tied, separate].map(short => {
+    circle.closest_point(center + point((short / 50).cos(), -(short / 50).sin()) * 51).parameter
+  })
+
+  expect found[0] == 0.0 and 0.99 < found[1] < 1.0
+}
+
 test "a circle's center gives its start" {
   found = samples.circle().closest_point(point(0, 0))
   expect found.parameter == 0.0 and found.distance == 5.0

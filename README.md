@@ -39,6 +39,7 @@ A curve never changes, so each call returns a new one. Read it back by `degree`,
 | `curve.insert_knot(u)`, `refine(knots)` | The same curve, with one more control point for each knot. |
 | `curve.split(u)`, `trim(start, end)` | Pieces, which keep their parameters. |
 | `curve.clamp()`, `with_domain(start, end)` | The same shape with clamped knots, on its own domain or another. |
+| `curve.reverse()` | The curve running the other way, on exactly the same domain. |
 | `curve.raise_degree(steps)` | The same curve, clamped, with a higher degree. |
 | `join(curves, tolerance)` | One curve through them all. Each has to start within the tolerance of where the last ended. |
 | `make_compatible(a, b)` | Both curves with the same degree and knots. b is moved to a's domain. |

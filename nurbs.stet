@@ -17,6 +17,7 @@ part src/splitting
 part src/raising
 part src/arcs
 part src/domains
+part src/reversing
 part src/joining
 part src/matching
 part src/removal

@@ -58,6 +58,12 @@ pub fn is_nearest(found: F64, x: F64, low: F64, high: F64, start: F64, end: F64)
   least.plus(slack).minus(exactly(found).minus(exact).abs()).top.sign() >= 0
 }
 
+// The float that's nearest to start + end - u, or none if that's too large.
+pub fn mirrored(u: F64, start: F64, end: F64) -> F64? {
+  exact = exactly(start).plus(exactly(end)).minus(exactly(u))
+  exact.top.divide_to_float(exact.bottom)
+}
+
 // For a u before the end of the domain.
 fn basis(knots: [F64], i: Int, degree: Int, u: F64) -> Fraction {
   var total = Fraction { top: Integer.from_int(0), bottom: Integer.from_int(1) }

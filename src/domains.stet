@@ -90,16 +90,28 @@ fn Curve.keeps_shape_around(self, first: Size, past: Size, knots: [F64], leeway:
     for k in i + 1..i + @degree {
       before = blend(a, b, @knots[i], @knots[i + @degree], @knots[k])
       after = blend(a, b, knots[i], knots[i + @degree], knots[k])
-      room = leeway.allowed - distance(before.position, after.position)
-      weight_change = (after.weight - before.weight).abs() / max(before.weight, after.weight)
-
-      // No reach is over twice the size, so it seldom has to be measured.
-      if weight_change * 2 * leeway.size <= room { continue }
-      if weight_change * capped(@reach(i)) > room { return false }
+      if not @can_shift(i, before, after, leeway) { return false }
     }
   }
 
   true
+}
+
+// Whether the shape stays within its leeway if a point beside controls[i] changes this way.
+fn Curve.can_shift(
+  self,
+  i: Size,
+  before: ControlPoint,
+  after: ControlPoint,
+  leeway: Leeway,
+) -> Bool {
+  require i < @controls.size
+
+  room = leeway.allowed - distance(before.position, after.position)
+  weight_change = (after.weight - before.weight).abs() / max(before.weight, after.weight)
+
+  // No reach is over twice the size, so it seldom has to be measured.
+  weight_change * 2 * leeway.size <= room or weight_change * capped(@reach(i)) <= room
 }
 
 // The distance between two finite points can overflow, and any fraction of that would be infinite.

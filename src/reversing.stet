@@ -3,12 +3,21 @@
 part of nurbs
 
 // Returns the curve that runs the other way over the same domain. Its control points are in the
-// opposite order, and its knots are mirrored in the domain.
+// opposite order, and its knots are mirrored in the domain. Floats are finest near 0, so knots that
+// crowd there may not fit at the other end, and then this fails with `knots_too_coarse`.
 pub fn Curve.reverse(self) -> Curve fails Problem {
-  knots = @knots.reversed().map(knot => mirror(knot, @start(), @end()))
+  backward = @knots.reversed()
+  var knots = backward.map(knot => mirror(knot, @start(), @end()))
   if not knots.all(knot => knot.is_finite()) { fail :out_of_range }
-  if not knots.is_sorted() { panic("mirroring turns the knots' order around") }
-  Curve { degree: @degree, controls: @controls.reversed(), knots }
+
+  // Negating doesn't round, so this has exactly the shape that's wanted, though on another domain.
+  exact = Curve { degree: @degree, controls: @controls.reversed(), knots: backward.map(u => -u) }
+  if exact.rounded_to(knots) is some(curve) { return curve }
+
+  (first, past) = (exact.span_after(exact.start()) + 1, exact.span_before(exact.end()) + 1)
+  apart = spread_out(knots[first..past], exact.knots[first..past], @start(), @end())
+  knots[first..past].copy_from(apart)
+  exact.rounded_to(knots) else fail :knots_too_coarse
 }
 
 // Returns start + end - u, rounded just once. Only an end lands on an end, since any other knot
@@ -21,4 +30,35 @@ fn mirror(u: F64, start: F64, end: F64) -> F64 {
   if nearest == end { return end.nextafter(F64.infinity().copysign(start - u)) }
   if nearest == start { return start.nextafter(F64.infinity().copysign(end - u)) }
   nearest
+}
+
+// Takes this curve's knots after they've been shifted and rounded. Returns the curve that has them,
+// or none if the rounding changed its shape by too much.
+fn Curve.rounded_to(self, take knots: List<F64>) -> Curve? {
+  require knots.size == @knots.size
+
+  if not knots.is_sorted() { panic("rounding keeps knots in order") }
+
+  // If this many steps between knots all vanish, so does the stretch of curve that they held.
+  steps = max(@degree, 1)
+  for i in steps..knots.size {
+    if knots[i - steps] == knots[i] and @knots[i - steps] < @knots[i] { return none }
+  }
+
+  curve = Curve { degree: @degree, controls: @controls, knots }
+  if @clamp().is_close_to(curve.clamp()) { curve } else { none }
+}
+
+// Compares two clamped curves. Rounding an outer knot shows in the control points near that end.
+fn Curve.is_close_to(self, other: Curve) -> Bool {
+  if other.controls.size != @controls.size or other.degree != @degree {
+    panic("inner knots stay inside the domain")
+  }
+
+  leeway = @leeway()
+  for i, control in @controls {
+    if not @can_shift(i, control, other.controls[i], leeway) { return false }
+  }
+
+  @keeps_shape_with(other.knots, leeway)
 }

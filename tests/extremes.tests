@@ -179,6 +179,29 @@ fn hard_parameter(edit rng: Rng, curve: Curve) -> F64 {
   (knot + if rng.chance(0.5) { step } else { -step }).clamp(curve.start(), curve.end())
 }
 
+test "a reversed curve keeps its domain and swaps its ends, however extreme the numbers" (
+  seed: u64,
+) {
+  var rng = random.new(seed)
+  curve = hard_curve(edit rng)
+  (start, end) = (curve.start(), curve.end())
+  for original in [curve, curve.clamp()] {
+    back = original.reverse() catch e {
+      is_too_large = original.knots.any(u => exact.mirrored(u, start, end) is none)
+      expect e is :knots_too_coarse
+        or (e is :out_of_range
+          and (is_too_large or end == F64.max_value() or start == F64.min_value()))
+      continue
+    }
+
+    limit = if original == curve.clamp() { 0.0 } else { 2 * slack(curve) }
+    expect back.start() == start and back.end() == end
+    expect back.controls == original.controls.reversed()
+    expect gap(back.position(start), original.position(end)) <= limit
+    expect gap(back.position(end), original.position(start)) <= limit
+  }
+}
+
 test "no parameter is closer than the closest point, however extreme the numbers" (seed: u64) {
   var rng = random.new(seed)
   curve = hard_curve(edit rng)

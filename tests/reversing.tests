@@ -128,3 +128,101 @@ test "only a mirror image that's too large is refused, and not a sum on the way 
   expect model.with_knots(line, [-1e308, 0, 1e308, 1e308]).reverse() fails :out_of_range
   expect model.with_knots(line, [-1e308, -1e308, 0, 1e308]).reverse() fails :out_of_range
 }
+
+fn zigzag(degree: Int, inner: [F64]) -> Curve {
+  points = List.filled_by(inner.size + degree + 1, i => point(F64(i), F64(i % 2)))
+  plain(degree, points, List.filled(degree + 1, 0.0) + inner + List.filled(degree + 1, 1.0))
+}
+
+test "knots that round to one float become its copies, if nothing is lost" {
+  expect zigzag(each(2..=4), [0.1, 0.1.nextafter(1)]).reverse().knots.count(u => u == 0.9) == 2
+}
+
+test "knots that round to one float are kept apart, if they'd make a jump" {
+  degree = each(0..=3)
+  curve = zigzag(degree, List.filled(max(degree, 1), 0.1) + [0.1.nextafter(1)])
+  back = curve.reverse()
+  expect model.inner_knots(back) == [0.9, 0.9.nextafter(1)]
+  expect back.length().is_near(curve.length(), 1e-9)
+}
+
+test "knots that round to one float are kept apart, if that saves the shape" {
+  curve = zigzag(2, [1e-20, 2e-20])
+  back = curve.reverse()
+  expect model.inner_knots(back) == [1 - F64.epsilon(), 1 - F64.epsilon() / 2]
+  expect back.length().is_near(curve.length(), 1e-9)
+}
+
+test "a piece with a sliver at each end keeps its exact end points" {
+  piece = zigzag(3, [0.01, 0.6]).trim(0.01, 0.6).refine([0.01.nextafter(1), 0.6.nextafter(0)])
+  expect nurbs.join([piece, piece.reverse(), piece], 0) succeeds
+}
+
+test "knots that are too crowded for the other end are refused" {
+  expect zigzag(2, [1e-12, 3e-12]).reverse() fails :knots_too_coarse
+  expect zigzag(2, [1e-6, 3e-6]).reverse() succeeds
+
+  // A polyline's shape doesn't depend on its knots, and these are mirrored without rounding.
+  expect zigzag(1, [1e-12, 3e-12]).reverse() succeeds
+  expect zigzag(2, [F64.epsilon(), 3 * F64.epsilon()]).reverse() succeeds
+}
+
+// A quadratic of size 5 that starts halfway along an edge of 2, between two knots whose mirror
+// images are exact but for this fraction of the first. Losing that moves its start by half as much.
+fn with_outer_excess(fraction: F64) -> Curve {
+  width = 1.0.ldexp(-30)
+  points = [point(0, 0), point(2, 0), point(3, 0), point(6, 0)]
+  plain(2, points, [-1, -width * (1 + fraction), 0, width, 1, 1, 1])
+}
+
+test "an unclamped curve's end may move by a billionth of its size, and no more" {
+  expect with_outer_excess(9.9e-9).reverse() succeeds
+  expect with_outer_excess(10.1e-9).reverse() fails :knots_too_coarse
+}
+
+test "a far point that has no influence doesn't widen that limit" {
+  curve = with_outer_excess(1e-7)
+  stray = plain(2, curve.points() + [point(1e12, 0)], curve.knots + [1.0])
+  expect stray.reverse() fails :knots_too_coarse
+}
+
+test "however its knots crowd, a reversed curve has kept its shape and its ends" (seed: u64) {
+  var rng = random.new(seed)
+  curve = model.random_curve(edit rng)
+  middle = curve.knots[rng.between(curve.degree, curve.controls.size)]
+  reach = 2 * rng.float()
+  for power in 0..24 {
+    squeezed = curve.knots.map(knot => {
+      (knot - middle) * if (knot - middle).abs() < reach { F64(10).powi(-power) } else { 1.0 }
+    })
+
+    crowded = model.with_knots(curve, squeezed)
+    back = crowded.reverse() catch :knots_too_coarse {
+      expect power > 3 and curve.degree > 1
+      continue
+    }
+
+    expect_same_backward(back, crowded)
+  }
+}
+
+// The limit is on an estimate, so this allows a few times it. A span may have been merged away.
+fn expect_same_backward(back: Curve, curve: Curve) {
+  limit = 5 * model.slack(curve) + model.rounding
+  expect is_near(back.position(back.start()), curve.position(curve.end()), limit)
+  expect is_near(back.position(back.end()), curve.position(curve.start()), limit)
+  for span in curve.degree..curve.controls.size {
+    if curve.knots[span] == curve.knots[span + 1] { continue }
+
+    mirrored = curve.knots.size - 2 - span
+    for t in [0.0, 0.25, 0.5, 1.0] {
+      found = if back.knots[mirrored] < back.knots[mirrored + 1] {
+        model.position_in_span(back, mirrored, 1 - t)
+      } else {
+        model.position(back, back.knots[mirrored])
+      }
+
+      expect is_near(found, model.position_in_span(curve, span, t), limit)
+    }
+  }
+}

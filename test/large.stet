@@ -37,6 +37,9 @@ fn many_points(count: Int) {
   check_shape(finer, samples, 1e-12)
   check_shape(timed("raise the degree", () => curve.raise_degree()), samples, 1e-12)
 
+  back = timed("reverse", () => curve.reverse())
+  check_shape(back, samples.reversed(), 1e-10)
+
   pieces = timed("cut into pieces", () => {
     List.filled_by(count, i => curve.trim(F64(i) / F64(count), F64(i + 1) / F64(count)))
   })

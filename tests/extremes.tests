@@ -188,9 +188,9 @@ test "a reversed curve keeps its domain and swaps its ends, however extreme the 
   for original in [curve, curve.clamp()] {
     back = original.reverse() catch e {
       is_too_large = original.knots.any(u => exact.mirrored(u, start, end) is none)
+      has_no_room_outside = max(-start, end) == F64.max_value()
       expect e is :knots_too_coarse
-        or (e is :out_of_range
-          and (is_too_large or end == F64.max_value() or start == F64.min_value()))
+        or (e is :out_of_range and (is_too_large or has_no_room_outside))
       continue
     }
 

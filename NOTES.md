@@ -38,5 +38,5 @@
 - Two distances tie if they differ by about 1e-14 of the coordinates there. That grows with the square root of the number of control points, to 5e-13 for a million, since refining adds up rounding. Beyond the coordinates' last digits, it's never over a quarter of the slack.
 - A curve that's too long for a float still has parameters at lengths, and equal parts. An infinite length on it is refused as `out_of_range`, since the refusal can't give its length.
 - Where floats are coarse and two are equally good, the lower is given.
-- A mirrored knot is the float that's nearest to start + end − u, except that only a knot at one end of the domain lands on the other. Two knots that round to the same float become copies of one, unless that would make a jump or change the shape by more than the limit. Then the inner knots that differed all stay different, by taking neighboring floats.
+- A mirrored knot is the float that's nearest to start + end − u, except that only a knot at one end of the domain lands on the other. Two knots that round to the same float become copies of one, unless there would be more copies than the degree, or the shape would change by more than the limit, which goes by the reversed curve's size. Then the inner knots that differed all stay different, by taking neighboring floats.
 - Reversing is refused as `out_of_range` if an outer knot's mirror image is too large for a float.

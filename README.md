@@ -69,9 +69,13 @@ To avoid making one, pass the knot's own value from `curve.knots`.
 
 A join shifts each piece's domain and never stretches it, so a short piece far along a path can be refused as `knots_too_coarse`, as one on 0 to 0.001 can after a curve that ends at 100,000. Give it a wider domain first. A join also scales each piece's weights to match the last, so a long path's weights can get far from 1: 1,000 arcs with the weights 1, 1, 2 end with 1e301.
 
+Joining never turns a piece around, so `reverse` one that runs the wrong way. That puts its control points and weights in the opposite order, and mirrors its knots, outer ones included: u becomes start + end − u, rounded to a float. At a jump, the arriving and leaving sides change places. A clamped curve's two end points swap exactly, and an unclamped one's within the limit for moving a curve. Reversing twice gives back the points and weights, but a knot can be off by rounding.
+
+Floats are finest near 0, so knots that crowd there may not fit at the other end. One that would round onto an end takes the neighboring float, and so do those that would merge into a jump. If the shape would still change by more than `with_domain` may, as it can with knots at 1e-12 and 3e-12 on 0 to 1, reversing is refused as `knots_too_coarse`. An outer knot whose mirror image is too large for a float is refused as `out_of_range`.
+
 An error bound is on the distance between the two curves at any one parameter, and includes rounding. So give even an unneeded knot some tolerance, such as 1e-12 of the largest coordinate, and more if the weights are far apart. The bound errs on the high side, most of all where weights differ.
 
-A cubic with a million control points took about half a second or less to sample, refine, raise, cut up or join, 2 seconds to cut up just beside each knot, and 4 to simplify. A short trim doesn't read the rest of the curve, unless giving way would change the shape by nearly the limit or more. A position takes time in proportion to the square of the degree, and so does each control point in each step of raising.
+A cubic with a million control points took about half a second or less to sample, refine, raise, reverse, cut up or join, 2 seconds to cut up just beside each knot, and 4 to simplify. A short trim doesn't read the rest of the curve, unless giving way would change the shape by nearly the limit or more. A position takes time in proportion to the square of the degree, and so does each control point in each step of raising.
 
 ## Closest points and lengths
 This cuts a curve where someone clicked. A click past an end gives that end, where there's nothing to cut.
@@ -124,6 +128,7 @@ The proofs are about counts, knots, end points and refusals. None says where the
 - Inserting a knot succeeds anywhere in the domain. It adds that knot and exactly one control point, and keeps the degree and the domain. Refining does the same for each knot.
 - Splitting succeeds anywhere strictly inside the domain, and the two pieces' domains meet there. Inside its own domain, a piece has just the knots that the whole had, except that all copies of a knot may be gone if it's near just one of the piece's ends. If no knot is near just one end, a trim is a plain cut.
 - Raising gives the degree that was asked for, on the same domain, and repeats each inner knot once more for each step. A clamped curve keeps its first and last control points, and `with_domain` keeps all of them.
+- A reversed curve has the same degree, exactly the same domain, and the same control points and weights in the opposite order. It's clamped just when the old one was, which rests in part on a check below. Reversing is refused only as `out_of_range` or `knots_too_coarse`, but when that happens is only tested.
 - Two curves that were made compatible have the same knots and the higher of their degrees. Each inner knot is repeated as often as one of them needs at that degree, once the second is on the first's domain and its knots have given way, and there are no others. A knot gives way only to the first curve's closest, and only if that's near. Matching can't fail if the second curve can be moved to that domain, or is already on it.
 - A join has the highest of its curves' degrees. If the curves are clamped, and not all of degree 0, it never closes a gap that's over the tolerance, and a refused gap is the first such one, with its size. Nothing but a gap can stop curves whose domains already meet, given a valid tolerance. A gap is proved to be the distance in x, y and z only for sizes between about 1e-140 and 1e140.
 - A removal's error bound is never above the tolerance. `remove_knot` removes one copy of its knot and one control point, and leaves the other knots as they were. With a valid tolerance, it refuses an inner knot only by giving a bound, and if that's finite, it succeeds with that as the tolerance.
@@ -137,6 +142,7 @@ The proofs are about counts, knots, end points and refusals. None says where the
 ## What's checked on every call
 - A blend of two points is a number, moved knots are in order, and an arc's weights and knots are valid. If one weren't, the call would panic. No test has made that happen.
 - Moving a curve to another domain, as joining and matching may, estimates how far rounding its knots would change its shape, and refuses if that's too far. The same estimate decides whether a knot gives way.
+- Reversing makes that estimate too, and compares the control points of the two curves once they're clamped. It would panic if mirrored knots were out of order, or an inner one left the domain. No test has made that happen.
 - When knots give way, the domain's ends stay, a knot's copies move together, and knots that differed stay different and in order. If they didn't, the call would panic. No test has made that happen.
 - The parameter at a length is in the domain, a search for the closest point finds some place, and scaled coordinates are finite. Otherwise the call would panic. No test has made that happen.
 
@@ -147,7 +153,8 @@ These are tested against the textbook's definition, on random curves of degree 0
 - A near knot does give way, so that a cut has the points and tangents of one at the knot, and a match adds no knot there. The shape stays within its limit, and a knot that would take it over stays without holding back the others.
 - A curve never moves further than its error bound. Each term of the bound has curves on which it alone matters, and each span is checked during simplifying. Bounds as small as rounding are checked in exact fractions.
 - An inserted knot can be removed again, and simplifying leaves none that would fit the rest of the tolerance. It undoes 1,000 insertions in a cubic, but at higher degrees rounding can keep some.
-- Moved knots and samples land on the nearest float, by comparison with exact fractions.
+- A reversed curve starts where the old one ended, ends where it started, and has its shape in between, however its knots crowd. Ordinary curves aren't refused.
+- Moved knots, mirrored knots and samples land on the nearest float, by comparison with exact fractions.
 - The estimate for a new domain is close, a usable domain is accepted, and knots that differed stay different.
 - The limits in NOTES.md on a changed shape, a full turn and parallel axes are each tried from both sides.
 - A join measures the gaps that its proof leaves out, succeeds when it has to move knots, and keeps its curves' shapes whatever their weights.

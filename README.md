@@ -121,23 +121,30 @@ These calls take no tolerance. Their *slack* is the limit for moving a curve: a 
 On a smooth cubic with a million control points, a length or a closest point took under a second, and a million equal parts 2 or 3 seconds. Sharp turns cost more: with a hairpin in every span, those were about 10 and 20 seconds. On a hundred control points, a closest point took 0.05 ms, and 0.8 ms with such hairpins. `length_between` reads only its own stretch, but the others read the whole curve each time, so use `equal_parts` and not many calls of `parameter_at_length`.
 
 ## What's proved
-The proofs are about counts, knots, end points and refusals. None says where the rest of a curve lies.
-- A description is accepted exactly when it's valid, and the curve holds just what was given. A refusal names a flaw that's really at its position, and counts come before points, points before weights and weights before knots.
-- Every curve that any call returns has matching counts, finite points, positive weights, knots that never decrease and a domain that isn't empty. In part, that rests on the checks below.
-- A position is given exactly when its parameter is in the domain.
-- Inserting a knot succeeds anywhere in the domain. It adds that knot and exactly one control point, and keeps the degree and the domain. Refining does the same for each knot.
-- Splitting succeeds anywhere strictly inside the domain, and the two pieces' domains meet there. Inside its own domain, a piece has just the knots that the whole had, except that all copies of a knot may be gone if it's near just one of the piece's ends. If no knot is near just one end, a trim is a plain cut.
-- Raising gives the degree that was asked for, on the same domain, and repeats each inner knot once more for each step. A clamped curve keeps its first and last control points, and `with_domain` keeps all of them.
-- A reversed curve has the same degree, exactly the same domain, and the same control points and weights in the opposite order. It's clamped just when the old one was, which rests in part on a check below. Reversing is refused only as `out_of_range` or `knots_too_coarse`, but when that happens is only tested.
-- Two curves that were made compatible have the same knots and the higher of their degrees. Each inner knot is repeated as often as one of them needs at that degree, once the second is on the first's domain and its knots have given way, and there are no others. A knot gives way only to the first curve's closest, and only if that's near. Matching can't fail if the second curve can be moved to that domain, or is already on it.
-- A join has the highest of its curves' degrees. If the curves are clamped, and not all of degree 0, it never closes a gap that's over the tolerance, and a refused gap is the first such one, with its size. Nothing but a gap can stop curves whose domains already meet, given a valid tolerance. A gap is proved to be the distance in x, y and z only for sizes between about 1e-140 and 1e140.
-- A removal's error bound is never above the tolerance. `remove_knot` removes one copy of its knot and one control point, and leaves the other knots as they were. With a valid tolerance, it refuses an inner knot only by giving a bound, and if that's finite, it succeeds with that as the tolerance.
-- Simplifying always comes to an end. Each knot that's left was one of the curve's, and only those strictly inside the domain can go.
-- `arc` refuses its center, radius or angles exactly when one is invalid, and otherwise any curve that it returns is quadratic, over 0 to 1.
-- A closest point's parameter is in the domain, and its distance is finite and is measured from its position. On the leaving side, that's the curve's position at the parameter. The side is the arriving one only at an inner knot that's repeated more often than the degree. It's refused as `bad_point` exactly when the point isn't finite, and otherwise only as `out_of_range`.
-- A length between two parameters is refused if they're outside the domain or out of order, and otherwise only as `out_of_range`. Equal ones give 0.
-- The length 0 is at the start, and `bad_length` is given exactly for a negative one or NaN. Equal parts give count + 1 parameters, which never decrease and run from exactly the start to exactly the end. They're refused only as `no_length`.
-- No index is out of range, and no integer overflows. `sample(0)` and `equal_parts(0)` are a caller's mistakes, and panic.
+The proofs are about counts, knots, control points and refusals. These are only tested, for every call:
+- Where a curve lies, even at its ends. So it isn't proved that a shape is kept, that an error bound holds, that a closest point is the closest, or that a length is right.
+- When a call is refused as `out_of_range`, `knots_too_coarse`, `no_length`, `bad_plane` or `too_large`, unless a rule below says that it succeeds.
+- That a gap or a distance is measured correctly, if it's below about 1e-140 or above about 1e140.
+
+Here, *clamped* means that each end of the domain is a knot exactly degree + 1 times, with no knots beyond it. These are proved:
+- **Descriptions.** One is accepted exactly when it's valid, and the curve holds just what was given. A refusal names a flaw that's really at its position. Counts are checked first, then points, weights and knots.
+- **Every curve** that a call returns has matching counts, finite points, positive weights, knots that never decrease and a domain that isn't empty. In part, that rests on the checks in the next section.
+- **A position** is given exactly when its parameter is in the domain.
+- **Inserting** a knot succeeds anywhere in the domain. It adds that knot and exactly one control point, and keeps the degree and the domain. Refining does the same for each knot.
+- **Cutting.** A split succeeds anywhere strictly inside the domain, and a trim on any nonempty range in it. Each piece has exactly the domain that you asked for. Inside that, it has just the knots that the whole had, except that a knot may be gone if it's near just one of the piece's ends.
+- **Raising** gives the degree that you asked for, on the same domain, and repeats each inner knot once more for each step. A clamped curve keeps its first and last control points.
+- **Moving** a curve by `with_domain` gives exactly that domain, and a clamped curve keeps all of its control points.
+- **Reversing** gives the same degree, exactly the same domain, and the same control points and weights in the opposite order. The result is clamped just when the old curve was, which rests in part on a check. It's refused only as `out_of_range` or `knots_too_coarse`. That the knots are mirrored is only tested.
+- **Matching** gives two curves with the same knots and the higher of their degrees. Each inner knot is repeated just as often as one of them needs, once the second has moved and its knots have given way. A knot gives way only to the first curve's closest, and only if that's near. Matching succeeds if the second curve is on the first's domain, or can be moved there.
+- **Joining** gives the highest of the curves' degrees. If they're clamped, and not all of degree 0, it never closes a gap that's over the tolerance, and a refused gap is the first such one, with its size. If their domains already meet and the tolerance is valid, only a gap can stop it.
+- **Removing** a knot takes away one copy of it and one control point, and leaves the other knots alone. The error bound that it reports is never above the tolerance. With a valid tolerance, an inner knot is refused only by giving its bound. If that's finite, asking again with it as the tolerance succeeds.
+- **Simplifying** always finishes, and reports a bound that's never above the tolerance. It adds no knots, and removes only those strictly inside the domain. That it removes all that it can is only tested.
+- **An arc** is quadratic, over 0 to 1. It's refused for its center, radius or angles exactly when one of them is invalid. That the refusal names the right one is only tested.
+- **A closest point** has a parameter in the domain, and a finite distance that's measured from its position. If the side is `:after`, that position is the curve's at the parameter. The side is `:before` only at an inner knot that's repeated more often than the degree. It's refused as `bad_point` exactly when your point isn't finite, and otherwise only as `out_of_range`.
+- **A length** between two parameters is refused if they're outside the domain or out of order, and otherwise only as `out_of_range`. Equal ones give 0.
+- **The parameter at a length** of 0 is the start. `bad_length` is given exactly for a negative length or NaN.
+- **Equal parts** give count + 1 parameters, which never decrease and run from exactly the start to exactly the end. They're refused only as `no_length`.
+- **No index is out of range,** and no integer overflows. `sample(0)` and `equal_parts(0)` are a caller's mistakes, and panic.
 
 ## What's checked on every call
 - A blend of two points is a number, moved knots are in order, and an arc's weights and knots are valid. If one weren't, the call would panic. No test has made that happen.

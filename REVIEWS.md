@@ -31,3 +31,28 @@ README.md or NOTES.md allows each of these, but they could hurt a user. Curve A 
 3. **A curve that's reversed twice may not match itself.** Give A the inner knot 1e-8, reverse it twice, and match the original with that. Both come back with 6 control points in place of 5, and a sliver 5e-17 wide.
 4. **A short piece far along a path is joined or refused by luck.** After a line on 0 to 100,000, A's points on 0 to 0.001 are joined if the inner knot is 0.3 or 0.7 of the way along, and refused if it's 0.1, 0.2, 0.4 or 0.5.
 5. **A full turn that's written to 12 digits is refused.** The sweep 6.28318530718, as a file might hold it, gives `bad_sweep`.
+
+## 2027-01-07, at 7ded11c
+One new bug. The code hasn't changed since the review above, so its two bugs are still open.
+
+### What I tried
+I looked where that review didn't, again through a caller that isn't committed.
+- 30,000 arcs in tilted planes: their ends, their lengths, and clicks on and off their axes.
+- About 247,000 curves in space, of degree 1 to 20, with weights up to 1e30 apart: lengths after edits, equal parts, closest points against a dense search, and inserting a knot and then removing it. For some, I checked the error bounds in exact fractions.
+- Derivatives up to the 12th, against exact fractions, on about 8,000 curves.
+- Times for simplifying about 370,000 repeating patterns, undoing up to 100,000 insertions, and raising by up to 200 steps.
+- Edits and measurements of joined paths of 3,000 arcs, whose weights reach both limits of a float.
+- README.md's two examples, and the demo.
+
+### Bugs
+**1. One far control point with a tiny weight gives wrong closest points and equal parts, with no warning. `simplify` can make such a point from an ordinary half circle.**
+- Input: the quadratic (10, 0), (10, 10), (−10, 10), (−10, 0), with the weights 1, 0.5, 0.5, 1, clamped on 0 to 3.14159265359 with the inner knot 1.57079632679. That's a half circle of radius 10, with π written to 12 digits. Simplify it with the tolerance 0.01. Then ask for the closest point to (−6, 8), and for 4 equal parts.
+- Right answer: about what it gives before simplifying, since the error bound is 0.0056. The click is on the curve, at 2.0944, and the parts are 0, 0.9202, 1.5708, 2.2214, 3.1416.
+- What it did: the closest point was the start, (10, 0), which is **17.9 away**. The parts were **0, 0, 0, 0, 3.1416**. The length was still right. The simplified curve's middle point is (−10, 3.1e12), with the weight 3.2e-12.
+- Without simplifying: the quadratic (10, 0), (10, 1.633123935319537e17), (−10, 0), with the weights 1, 6.123233995736766e-17, 1, clamped on 0 to 1. That's what the usual formula for an arc in one piece gives at 180°, and its positions and its length, 31.416, are right. The click (−6, 8) should give 2/3, and the length 15.708 should give 0.5, but both gave 0. The length 1e8 gave the end, and wasn't refused. With the knot 0.5 inserted, which keeps the shape, the click and the equal parts are right.
+- README.md's slack goes by the control points, so to the letter it allows this. It's about 3,100 and 1.6e8 here, on a curve that's 31 long. I count it as a bug since no owner would want a click on a curve to land on its other side.
+
+### For the owner to decide
+1. **Simplifying can open a closed curve that isn't clamped.** Take the cubic on 12 points evenly around a circle of radius 10, with the first three repeated, weights of 1 and the knots 0, 1, … 18. Its ends meet exactly. They're 0.018 apart after simplifying with the tolerance 0.5, and 0.30 apart with 1. That's within the error bound, but the outline is no longer closed.
+2. **Far from the origin, undoing insertions takes a much wider tolerance.** Take the cubic on (500000 + i, 4000000 + (i² mod 5)) for i from 0 to 6, with weights of 1, clamped on 0 to 1 with the inner knots 0.3, 0.5 and 0.8. Refine it at (i + 0.5) / 1,000, for i from 0 to 999. Simplifying leaves 55 control points with the tolerance 1e-6, 9 with 1e-4, and the original 7 with 1e-3. README.md suggests 1e-12 of the largest coordinate, which is 4e-6. About the origin, 1e-6 gives 7.
+3. **A curve may not match its own copy on a far domain.** Match curve A, from the review above, with its copy on 100,000 to 100,001. Both come back with 6 control points in place of 5, and a sliver from 0.3 to 0.3000000000029104. With the arguments swapped, they have 5.

@@ -1,7 +1,7 @@
 # Notes
 
 ## Open questions about the spec
-- **What should reversing do when the mirrored knots, once rounded, would describe another curve?** On 0 to 1, a knot at 1e-20 would round onto the end, and the curve would then end at the wrong point. So such a knot takes the neighboring float. If the shape would still change by more than the limit for moving a curve, as it can with knots at 1e-12 and 3e-12, reversing is refused as `knots_too_coarse`. The ticket names no refusal, but rules 4 and 13 seemed to call for this one.
+None.
 
 ## Rules that must always hold
 1. A bad description never becomes a curve. Decreasing knots, mismatched counts and weights that aren't positive are refused with their position, and no operation makes such a curve.
@@ -39,4 +39,4 @@
 - A curve that's too long for a float still has parameters at lengths, and equal parts. An infinite length on it is refused as `out_of_range`, since the refusal can't give its length.
 - Where floats are coarse and two are equally good, the lower is given.
 - A mirrored knot is the float that's nearest to start + end − u, except that only a knot at one end of the domain lands on the other. Two knots that round to the same float become copies of one, unless there would be more copies than the degree, or the shape would change by more than the limit, which goes by the reversed curve's size. Then the inner knots that differed all stay different, by taking neighboring floats.
-- Reversing is refused as `out_of_range` if an outer knot's mirror image is too large for a float.
+- Reversing is refused as `knots_too_coarse` if the mirrored knots would still change the shape by more than the limit, and as `out_of_range` if an outer knot's mirror image is too large for a float.

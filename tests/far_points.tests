@@ -1,6 +1,7 @@
 // Curves with control points that lie far off, and are too light to take the curve with them.
 import math { pi }
 import nurbs { Curve, point }
+import random { Rng }
 import ./model { is_near }
 import ./samples { digits }
 
@@ -42,4 +43,72 @@ test "a path that holds a half circle isn't moved to a domain that's too coarse"
   points = [point(-10, 0), point(-10, -10), point(10, -10), point(10, 0)]
   path = nurbs.join([half_circle(), samples.plain(2, points, [0, 0, 0, 0.3, 1, 1, 1])], 0)
   expect path.with_domain(1e15, 1e15 + 2) fails :knots_too_coarse
+}
+
+test "a half circle has the same answers however far off its middle point is" {
+  curve = half_circle(F64(10).powi(-each(9, 12, 30, 99, 101, 150, 210, 250, 307)))
+  expect curve.length().is_near(10 * pi, digits)
+  expect_half_circle(curve, 2.0 / 3, [0.2928932, 0.5, 0.7071068])
+}
+
+// A random curve in which some points are up to 1e300 times as far off, and as many times lighter.
+// The curve itself stays near the origin.
+fn far_curve(edit rng: Rng) -> Curve {
+  var curve = model.random_curve(edit rng)
+  for _ in 0..curve.controls.size {
+    var points = curve.points(), weights = curve.weights()
+    i = rng.below(points.size)
+    if points[i].length() > 20.0 { continue }
+
+    factor = F64(10).pow([6.0, 20.0, 300.0][rng.below(3)] * rng.float())
+    points[i] *= factor
+    weights[i] /= factor
+    other = Curve.new(curve.degree, points, weights, curve.knots)
+    stays_near = model.spans(other).all(span => {
+      [0.0, 1.0].all(t => model.position_in_span(other, span, t).length() < 100.0)
+    })
+
+    if stays_near { curve = other }
+  }
+
+  curve
+}
+
+test "no point is closer by more than the slack, wherever the control points are" (seed: u64) {
+  var rng = random.new(seed)
+  curve = far_curve(edit rng)
+  offset = (point(rng.float(), rng.float(), rng.float()) - 0.5) * [0.0, 0.1, 20.0][rng.below(3)]
+  target = curve.position(model.random_parameter(edit rng, curve)) + offset
+  least = model.least_distance(curve, target)
+  expect curve.closest_point(target).distance <= least + model.slack(curve) + 1e-12
+}
+
+test "lengths are right to within the slack, wherever the control points are" (seed: u64) {
+  var rng = random.new(seed)
+  curve = far_curve(edit rng)
+  whole = model.length(curve, curve.start(), curve.end())
+  limit = max(model.slack(curve), 1e-9 * whole) + model.rounding
+  expect curve.length().is_near(whole, limit)
+  expect curve.parameter_at_length(whole + 2 * limit) fails :beyond_end(_)
+
+  length = whole * rng.float()
+  found = model.length(curve, curve.start(), curve.parameter_at_length(length))
+  expect found.is_near(length, max(model.slack(curve), 1e-9 * length) + model.rounding)
+}
+
+test "a move keeps the shape, and a usable domain is accepted, wherever the control points are" (
+  seed: u64,
+) {
+  var rng = random.new(seed)
+  curve = far_curve(edit rng)
+  expect curve.reverse() succeeds
+  for power in 0..14 {
+    start = F64(10).powi(power)
+    moved = curve.with_domain(start, start + 1) catch :knots_too_coarse {
+      expect power > 2
+      continue
+    }
+
+    model.expect_within_limit(moved, curve.clamp())
+  }
 }

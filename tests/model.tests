@@ -230,12 +230,12 @@ pub fn random_miss(edit rng: Rng, curve: Curve, knot: F64, fraction: F64) -> F64
 // Checks that a curve whose knots have moved has the same shape in each span. The limit of a
 // billionth of its size is on an estimate, so this allows a few times that.
 pub fn expect_within_limit(moved: Curve, curve: Curve) {
-  size = curve.points().map(p => (p - curve.controls[0].position).length()).max() else 0.0
+  limit = 5 * slack(curve) + rounding
   for span in curve.degree..curve.controls.size {
     if curve.knots[span] == curve.knots[span + 1] { continue }
     for t in [0.0, 0.001, 0.5, 0.999] {
       expected = position_in_span(curve, span, t)
-      expect is_near(position_in_span(moved, span, t), expected, 5e-9 * size + rounding)
+      expect is_near(position_in_span(moved, span, t), expected, limit)
     }
   }
 }
@@ -266,10 +266,27 @@ pub fn touchy(misses: [F64]) -> Curve {
   Curve.new(2, points, weights, knots + [1000 + F64(misses.size)])
 }
 
-// A billionth of the clamped curve's size. This is the one helper that uses the package, to clamp.
+// A billionth of the largest size that the curve may be given, which is that of its clamped control
+// points, or ten times how far it gets. This is the one helper that uses the package, to clamp.
 pub fn slack(curve: Curve) -> F64 {
   points = curve.clamp().points()
-  1e-9 * (points.map(p => (p - points[0]).length()).max() else panic("there's a point"))
+  size = points.map(p => (p - points[0]).length()).max() else panic("there's a point")
+  var farthest = 0.0
+  for t in crowded_fractions() {
+    for span in spans(curve) {
+      farthest = max(farthest, (position_in_span(curve, span, t) - points[0]).length())
+    }
+
+    if size <= 10 * farthest { break }
+  }
+
+  1e-9 * min(size, 10 * farthest)
+}
+
+// The spans that aren't empty.
+pub fn spans(curve: Curve) -> List<Int> {
+  all = List.filled_by(curve.controls.size - curve.degree, i => curve.degree + i)
+  all.filter(k => curve.knots[k] < curve.knots[k + 1])
 }
 
 // Fractions of a span that crowd toward its ends, where heavy weights put most of the movement.

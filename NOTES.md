@@ -17,13 +17,15 @@ None.
 11. Lengths are the curve's true ones, within the slack or a billionth of themselves if that's more. So refining a curve, raising it or cutting it up doesn't change the total.
 12. A reversed curve has exactly the domain that it had, and the same control points and weights in the opposite order.
 13. A reversed curve starts where the old one ended, and ends where the old one started. That's exact if it's clamped, and otherwise within the limit for moving a curve.
+14. Closest points and parameters at lengths are right to within a slack that goes by the curve itself, however far off its control points lie. The size behind it is never over ten times as far as the curve gets from its start.
 
 ## Other rules that a user would notice
 - A description's counts are checked first, then its points, its weights and its knots. The first flaw is the one reported, but a knot that isn't finite comes before one that decreases.
 - A wrong count's position is the first place in the list that is missing or extra. Positions count from 0.
 - A positive weight below 2.2e-308 (a subnormal float) is refused as too small.
 - A moved knot, and a sample's parameter, is the float that's nearest to its place, which is worked out to 30 digits of the domain's ends. So a knot at 3 of 0 to 10 lands on 0.3 of 0 to 1.
-- A curve isn't moved to a domain where rounding its knots would change its shape by more than about a billionth of its control polygon's size, or than the rounding of its coordinates if that's more. Knots that differed stay different, by taking neighboring floats if they have to.
+- A curve isn't moved to a domain where rounding its knots would change its shape by more than about a billionth of its size, or than the rounding of its coordinates if that's more. Knots that differed stay different, by taking neighboring floats if they have to.
+- In that estimate, a far, light control point counts only for as much as it draws the curve.
 - Joining closes a gap by moving the later curve's first control point, and scales that curve's weights to match. If floats can't hold the scaled weights, the curve keeps its own, and the joint has two control points at one position and its knot degree + 1 times. If every curve has degree 0, that can move a whole curve, and the next gap is measured from where it has moved to.
 - Joining never stretches a piece. Each keeps the width of its domain.
 - The limit on giving way goes by the size of the whole curve, clamped, and not by that of the piece. In matching, the move to the first curve's domain counts toward it.

@@ -16,6 +16,7 @@ part src/near_knots
 part src/splitting
 part src/raising
 part src/arcs
+part src/sizes
 part src/domains
 part src/reversing
 part src/joining

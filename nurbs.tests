@@ -83,3 +83,25 @@ test "a trim decides from its surroundings just as it would from the whole curve
     expect curve.trim(cut, end) == expected.piece(cut, end)
   }
 }
+
+test "a size is eight times as far as the curve gets, or the control points' if less" (seed: u64) {
+  var rng = random.new(seed)
+
+  // It's a loop, so its ends say nothing of its size.
+  degree = rng.between(2, 6)
+  var points = List.filled(degree + 1, point(0, 0)), weights = List.filled(degree + 1, 1.0)
+  for i in 1..degree {
+    weights[i] = F64(10).pow(-20 * rng.float().powi(3))
+    points[i] = point(rng.normal(), rng.normal()) / weights[i]
+  }
+
+  knots = List.filled(degree + 1, 0.0) + List.filled(degree + 1, 1.0)
+  curve = Curve.new(degree, points, weights, knots)
+  furthest = largest(List.filled_by(200, i => model.position(curve, F64(i) / 200).length()))
+  expected = min(largest(points.map(p => p.length())), 8 * furthest)
+
+  // These weights keep the shape, but can crowd it all between two floats.
+  pace = F64(10).pow([0.0, 3.0, 45.0][rng.below(3)] * (2 * rng.float() - 1))
+  paced = List.filled_by(degree + 1, i => weights[i] * pace.powi(i))
+  expect 0.9 * expected <= Curve.new(degree, points, paced, knots).leeway().size <= 1.01 * expected
+}

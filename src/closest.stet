@@ -28,8 +28,8 @@ pub fn Curve.closest_point(self, target: Point) -> Closest fails Problem {
 
   if not target.is_finite() { fail :bad_point }
 
-  slack = @slack()
-  spot = @pulled_to_knot(@search(target, slack), knot_pull * slack)
+  leeway = @clamp().leeway()
+  spot = @pulled_to_knot(@search(target, leeway), knot_pull * leeway.allowed)
   (parameter, side) = (spot.parameter, @side_of(spot))
   span = if side is :before { @span_before(parameter) } else { @span_after(parameter) }
   position = @evaluate(span, parameter).position
@@ -44,7 +44,7 @@ fn Curve.pulled_to_knot(self, spot: Spot, reach: F64) -> Spot {
   proved require @holds(spot)
   claim @holds(result)
 
-  scale = working_scale(largest_coordinate(@controls))
+  scale = working_scale(@largest_in(@span_after(@start()), @span_before(@end())))
   (low, high) = (@knots[spot.span], @knots[spot.span + 1])
   var length = @length_in_span(spot.span, low, spot.parameter, scale)
   if length > reach * scale {
@@ -85,7 +85,8 @@ type Search {
   curve: read Curve,
   target: Point,
   scale: F64,
-  largest: F64,  // The curve's largest coordinate.
+  largest: F64,  // The largest coordinate of any control point but the far, light ones.
+  size: F64,
   slack: F64,
   best: Candidate? = none,
   found: List<Candidate> = [],    // Each was the best, or tied with it, when it was offered.
@@ -97,18 +98,19 @@ type Search {
   claim if @bottom is some(bottom) { @curve.holds(bottom) }
   claim if @level_from is some(first) { @curve.holds(first.spot) }
 
-fn Curve.search(self, target: Point, slack: F64) -> Spot {
+fn Curve.search(self, target: Point, leeway: Leeway) -> Spot {
   claim @holds(result)
 
   (first, last) = (@span_after(@start()), @span_before(@end()))
-  largest = largest_coordinate(@controls[first - @degree..=last])
+  largest = @largest_in(first, last)
   scale = working_scale(max(largest, target.max_abs_component()))
   var search = Search {
     curve: self,
     target: target * scale,
     scale,
-    largest: largest * scale,
-    slack: slack * scale,
+    largest: min(largest, leeway.anchor.max_abs_component() + leeway.full_pull) * scale,
+    size: leeway.size * scale,
+    slack: leeway.allowed * scale,
   }
 
   for span in first..last + 1 {
@@ -142,7 +144,8 @@ fn Search.add_span(edit self, span: Size) {
 }
 
 fn Search.rounding_in(self, span: Bezier) -> F64 {
-  size = max(span.origin.max_abs_component(), largest_coordinate(span.controls))
+  (offset, extent) = (span.origin.max_abs_component(), largest_coordinate(span.controls))
+  size = max(offset, min(extent, 2 * @largest))
   from_target = min((span.origin - @target).max_abs_component(), @largest)
 
   // Refining makes each control point from the last, so their rounding adds up like a random walk.
@@ -150,8 +153,9 @@ fn Search.rounding_in(self, span: Bezier) -> F64 {
   likely = tie_error * growth * max(size, from_target)
 
   // Three ties can add up on the way to an answer, and mustn't use up the slack. But a few last
-  // digits always tie, even those of the smallest floats.
-  min(likely, @slack / 4) + 4 * (F64.epsilon() * size + 5e-324 * @scale)
+  // digits of the curve's own points always tie, even those of the smallest floats.
+  last_digit = F64.epsilon() * max(offset, min(extent, 2 * @size)) + 5e-324 * @scale
+  min(likely, @slack / 4) + 4 * last_digit
 }
 
 // Along an arc about the target, only rounding makes the distance rise and fall, and all of it
@@ -255,7 +259,8 @@ fn are_apart(gap: F64, distance: F64, rounding: F64) -> Bool {
 
 fn Search.rise(edit self) {
   spot = @bottom.take() else return
-  @offer(Candidate { spot, position: @curve.evaluate(spot.span, spot.parameter).position * @scale })
+  position = @curve.evaluate(spot.span, spot.parameter).scaled(@scale).position
+  @offer(Candidate { spot, position })
 }
 
 fn Search.restart_at(edit self, spot: Spot) {

@@ -55,21 +55,6 @@ fn spread_out(take moved: List<F64>, original: [F64], start: F64, end: F64) -> L
   moved
 }
 
-// A clamped curve's size, and how far moving its knots may change its shape.
-type Leeway { size: F64, allowed: F64 }
-
-fn Curve.leeway(self) -> Leeway { @leeway_from(@controls[0].position) }
-
-// The size is how far the control points get from the anchor.
-fn Curve.leeway_from(self, anchor: Point) -> Leeway {
-  var size = 0.0
-  for control in @controls { size = max(size, capped(distance(anchor, control.position))) }
-
-  // A tiny curve far from the origin can't be held to less than two blends' own rounding.
-  allowed = max_distortion * size + 2 * blend_error * capped(distance(anchor, point(0, 0)))
-  Leeway { size, allowed }
-}
-
 // Knots affect the shape only through the ratios in which they divide each edge of the control
 // polygon, so this looks at how far those points of division would slide. Their weights count too,
 // as in a removal's bound, since a point that's beside a heavy one hardly slides at any ratio.
@@ -107,11 +92,15 @@ fn Curve.can_shift(
 ) -> Bool {
   require i < @controls.size
 
-  room = leeway.allowed - distance(before.position, after.position)
-  weight_change = (after.weight - before.weight).abs() / max(before.weight, after.weight)
+  // A point that's far off moves the curve only in proportion to how little it draws it.
+  from_anchor = capped(distance(leeway.anchor, before.position))
+  pull = if from_anchor <= leeway.full_pull { 1.0 } else { leeway.full_pull / from_anchor }
+  room = leeway.allowed - pull * distance(before.position, after.position)
+  weight_change = pull * ((after.weight - before.weight).abs() / max(before.weight, after.weight))
 
-  // No reach is over twice the size, so it seldom has to be measured.
-  weight_change * 2 * leeway.size <= room or weight_change * capped(@reach(i)) <= room
+  // The whole curve is within the size of the anchor, so the reach seldom has to be measured.
+  weight_change * 2 * max(leeway.size, from_anchor) <= room
+    or weight_change * capped(@reach(i)) <= room
 }
 
 // The distance between two finite points can overflow, and any fraction of that would be infinite.

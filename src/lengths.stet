@@ -57,7 +57,7 @@ pub fn Curve.length_between(self, start: F64, end: F64) -> F64 fails Problem {
   if start == end { return 0.0 }
 
   (first, last) = (@span_after(start), @span_before(end))
-  scale = working_scale(largest_coordinate(@controls[first - @degree..=last]))
+  scale = working_scale(@largest_in(first, last))
   var total = Precise { rounded: 0, rest: 0 }
   for span in first..last + 1 {
     (low, high) = (max(start, @knots[span]), min(end, @knots[span + 1]))

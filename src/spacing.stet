@@ -63,7 +63,7 @@ type Mark { knot: F64, length: F64, unbroken_from: F64 }
 // This adds up just as `length` does, so that the two agree to the last digit.
 fn Curve.ruler(self) -> Ruler {
   (first, last) = (@span_after(@start()), @span_before(@end()))
-  scale = working_scale(largest_coordinate(@controls[first - @degree..=last]))
+  scale = working_scale(@largest_in(first, last))
   var total = Precise { rounded: 0, rest: 0 }, unbroken_from = @start()
   var marks: List<Mark> = [Mark { knot: @start(), length: 0, unbroken_from }]
   for span in first..last + 1 {

@@ -240,6 +240,15 @@ test "a length is between its chord and its polygon, however extreme the numbers
 }
 
 test "refining and raising keep the length, however extreme the numbers" (seed: u64) {
+  expect_length_kept(seed)
+}
+
+// A far point's share of this curve's start is so small that some ways to work it out lose it.
+test "a position that's further out than the curve was measured to go doesn't overflow" {
+  expect_length_kept(4406398448635925981)
+}
+
+fn expect_length_kept(seed: u64) {
   var rng = random.new(seed)
   curve = hard_curve(edit rng)
   finer = curve.refine(List.filled_by(3, _ => hard_parameter(edit rng, curve))).raise_degree()

@@ -52,7 +52,7 @@ test "a half circle has the same answers however far off its middle point is" {
 }
 
 // A random curve in which some points are up to 1e300 times as far off, and as many times lighter.
-// The curve itself stays near the origin.
+// At its knots, the curve itself stays near the origin.
 fn far_curve(edit rng: Rng) -> Curve {
   var curve = model.random_curve(edit rng)
   for _ in 0..curve.controls.size {
@@ -74,26 +74,29 @@ fn far_curve(edit rng: Rng) -> Curve {
   curve
 }
 
+// This includes the rounding of coordinates as large as 100.
+fn slack(curve: Curve) -> F64 { model.slack(curve) + 4e-13 }
+
 test "no point is closer by more than the slack, wherever the control points are" (seed: u64) {
   var rng = random.new(seed)
   curve = far_curve(edit rng)
   offset = (point(rng.float(), rng.float(), rng.float()) - 0.5) * [0.0, 0.1, 20.0][rng.below(3)]
   target = curve.position(model.random_parameter(edit rng, curve)) + offset
   least = model.least_distance(curve, target)
-  expect curve.closest_point(target).distance <= least + model.slack(curve) + 1e-12
+  expect curve.closest_point(target).distance <= least + slack(curve)
 }
 
 test "lengths are right to within the slack, wherever the control points are" (seed: u64) {
   var rng = random.new(seed)
   curve = far_curve(edit rng)
   whole = model.length(curve, curve.start(), curve.end())
-  limit = max(model.slack(curve), 1e-9 * whole) + model.rounding
+  limit = max(slack(curve), 1e-9 * whole)
   expect curve.length().is_near(whole, limit)
   expect curve.parameter_at_length(whole + 2 * limit) fails :beyond_end(_)
 
   length = whole * rng.float()
   found = model.length(curve, curve.start(), curve.parameter_at_length(length))
-  expect found.is_near(length, max(model.slack(curve), 1e-9 * length) + model.rounding)
+  expect found.is_near(length, max(slack(curve), 1e-9 * length))
 }
 
 test "a move keeps the shape, and a usable domain is accepted, wherever the control points are" (
@@ -111,4 +114,42 @@ test "a move keeps the shape, and a usable domain is accepted, wherever the cont
 
     model.expect_within_limit(moved, curve.clamp())
   }
+}
+
+test "the size is eight times as far as the curve gets, if its control points get further" {
+  expect half_circle().parameter_at_length(10 * pi + 1.59e-7) == 1.0
+  expect half_circle().parameter_at_length(10 * pi + 1.61e-7) fails :beyond_end(_)
+}
+
+test "a far point doesn't widen what counts as a tie" {
+  y = each(-5.0, -1e3)
+  expect half_circle().closest_point(point(0, y)).parameter == 0.0
+  expect half_circle().closest_point(point(1e-12 * y, y)).parameter == 1.0
+  expect half_circle().closest_point(point(0, 0)).parameter == 0.0
+}
+
+test "a far point with no influence doesn't widen the slack" {
+  points = [0.0, 1.0, each(1e17, 1e308), 1.0, 2.0].map(x => point(x, 0))
+  line = samples.plain(1, points, [0, 0, 1, 1, 1, 2, 2])
+  expect line.equal_parts(4) == [0, 0.5, 1, 1.5, 2]
+  expect line.closest_point(point(1.5, 1)).parameter == 1.5
+}
+
+test "a curve of high degree with a row of far points can be moved and reversed" {
+  weights = List.filled_by(32, i => if 10 <= i < 20 { 1e-16 } else { 1.0 })
+  points = List.filled_by(32, i => point(F64(i).cos(), F64(i).sin()) / weights[i])
+  curve = Curve.new(30, points, weights, List.filled(31, 0.0) + [0.3] + List.filled(31, 1.0))
+  expect curve.reverse() succeeds
+  expect curve.with_domain(1000, 1001) succeeds
+  expect curve.with_domain(1e9, 1e9 + 1) fails :knots_too_coarse
+}
+
+test "far points that cancel out count in full when a curve is moved" {
+  // This is Chebyshev's polynomial of degree 16, which stays between -1 and 1.
+  var heights: List<F64> = [1]
+  for i in 0..16 { heights.push(-heights[i] * F64(31 - 2 * i) / F64(2 * i + 1)) }
+  wave = model.bezier(List.filled_by(17, i => point(F64(i) / 16, heights[i])))
+  expect wave.closest_point(point(0.5, -2)).parameter < 0.5
+  expect wave.insert_knot(0.3).with_domain(1, 2) succeeds
+  expect wave.insert_knot(0.3).with_domain(1e6, 1e6 + 1) fails :knots_too_coarse
 }

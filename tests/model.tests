@@ -325,7 +325,8 @@ fn inscribed(curve: Curve, span: Int, from: F64, to: F64) -> F64 {
     })
   }
 
-  if (lengths[1] - lengths[0]).abs() <= 1e-11 { return lengths[1] }
+  settled = max(1e-11, 1e-14 * points[0].length())
+  if (lengths[1] - lengths[0]).abs() <= settled { return lengths[1] }
   middle = (from + to) / 2
   inscribed(curve, span, from, middle) + inscribed(curve, span, middle, to)
 }

@@ -45,6 +45,22 @@ test "of separate places that tie, the lowest is given" {
   expect samples.doubling_back().closest_point(point(1.5, 1)).parameter < 0.6
 }
 
+test "a click on a crossing far along a path gives the earlier pass" {
+  corners =
+    List.filled_by(601, i => point(F64(i - 600), 0)) + [point(10, 0), point(3, 5), point(3, -5)]
+  path = nurbs.join(List.filled_by(603, i => model.bezier(corners[i..i + 2])), 0)
+  expect path.closest_point(point(3, 0)).parameter == 600.3
+  expect path.closest_point(point(3, 0.00001)).parameter.is_near(602.499999, digits)
+  expect path.closest_point(point(3, 1e-11)).parameter.is_near(602.5, digits)
+}
+
+test "a click on a retraced line gives the way out, on a far domain" {
+  points = [point(0, 0), point(10, 0), point(0, 0)]
+  line = samples.plain(1, points, [1000, 1000, 1001, 1003, 1003])
+  x = F64(each(1..=9))
+  expect line.closest_point(point(x, 0)).parameter.is_near(1000 + x / 10, digits)
+}
+
 test "a tie holds through the rounding of a moved and refined curve" (seed: u64) {
   var rng = random.new(seed)
   (scale, shift) =

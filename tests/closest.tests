@@ -299,3 +299,47 @@ test "no earlier dip ties with the closest point, on curves that are full of tie
     }
   }
 }
+
+// A curve of one span, which goes through `place` at the fraction t.
+fn pass_through(edit rng: Rng, place: Point, t: F64, degree: Int) -> Curve {
+  points = List.filled_by(degree + 1, _ => point(rng.float(), rng.float(), rng.float()) * 10)
+  weights = points.map(_ => 0.5 + rng.float())
+  curve = Curve.new(degree, points, weights, model.bezier(points).knots)
+  samples.moved(curve, 1, place - model.position(curve, t))
+}
+
+test "a click gives the first pass that a float can hold, on any domain" (seed: u64) {
+  var rng = random.new(seed)
+  (degree, click) = (rng.between(1, 5), point(rng.float(), rng.float()) * [1.0, 4e6][rng.below(2)])
+  fractions = List.filled_by(3, _ => if rng.chance(0.3) { 0.5 } else { 0.01 + 0.98 * rng.float() })
+  passes = fractions.map(t => pass_through(edit rng, click, t, degree))
+  (points, weights) = (passes.flat_map(c => c.points()), passes.flat_map(c => c.weights()))
+  for power in 0..50 by 2 {
+    start = F64(1).ldexp(power) * if rng.chance(0.5) { 1.0 } else { -1.0 }
+    knots = List.filled_by(4 * (degree + 1), k => start + F64(k / (degree + 1)))
+    path = Curve.new(degree, points, weights, knots)
+    found = path.closest_point(click)
+    for i, t in fractions {
+      miss = (model.position(path, start + F64(i) + t) - click).length()
+      expect found.distance <= miss + model.slack(path) + 4e-15 * click.length()
+      if miss <= model.slack(path) / 10 { expect found.parameter < start + F64(i + 1) }
+    }
+  }
+}
+
+test "an earlier pass wins only while a float comes within a tenth of the slack of it" {
+  // Floats reach whole values of x on the way out, and the click itself on the way back.
+  (miss, is_held) = each((7.9e-10, true), (-7.9e-10, true), (8.1e-10, false), (-8.1e-10, false))
+  points = [point(0, 0), point(8, 0), point(3 + miss, 0)]
+  line = samples.plain(1, points, [0.0, 0.0, 1.0, 2.0, 2.0].map(knot => knot + 1e15))
+  expect line.closest_point(points[2]).parameter == 1e15 + if is_held { 0.375 } else { 2.0 }
+}
+
+test "a near miss before two passes doesn't hide the first of them" {
+  // The start is closer than any float on the first pass, but isn't on the click.
+  points = [point(3, 1e-10), point(0, 5), point(0, 0), point(10, 0), point(3, -5), point(3, 0)]
+  start = each(1e6, 2e6, 4e6)
+  knots = [0.0, 0.0, 1.0, 2.0, 3.0, 4.0, 5.0, 5.0].map(knot => start + knot)
+  found = samples.plain(1, points, knots).closest_point(point(3, 0))
+  expect found.parameter.is_near(start + 2.3, digits)
+}

@@ -18,6 +18,7 @@ None.
 12. A reversed curve has exactly the domain that it had, and the same control points and weights in the opposite order.
 13. A reversed curve starts where the old one ended, and ends where the old one started. That's exact if it's clamped, and otherwise within the limit for moving a curve.
 14. Closest points and parameters at lengths are right to within a slack that goes by the curve itself, however far off its control points lie. The size behind it is never over ten times as far as the curve gets from its start.
+15. Of two passes through the place that I click, I get the earlier, unless floats are too coarse to hold it. They hold it if a float parameter comes within a tenth of the slack of it.
 
 ## Other rules that a user would notice
 - A description's counts are checked first, then its points, its weights and its knots. The first flaw is the one reported, but a knot that isn't finite comes before one that decreases.
@@ -38,6 +39,7 @@ None.
 - A curve jumps at a knot only if its two sides are different points. A knot that's repeated degree + 1 times between equal points is no jump.
 - A point far from the curve doesn't widen the slack, or what counts as a tie. Both go by the curve's own coordinates.
 - Two distances tie if they differ by about 1e-14 of the coordinates there. That grows with the square root of the number of control points, to 5e-13 for a million, since refining adds up rounding. Beyond the coordinates' last digits, it's never over a quarter of the slack.
+- For a place that lies between two float parameters, a tie is wider by about as much as the distance changes between them, up to a tenth of the slack. So a later place that's closer by less than that loses too.
 - A curve that's too long for a float still has parameters at lengths, and equal parts. An infinite length on it is refused as `out_of_range`, since the refusal can't give its length.
 - Where floats are coarse and two are equally good, the lower is given.
 - A mirrored knot is the float that's nearest to start + end − u, except that only a knot at one end of the domain lands on the other. Two knots that round to the same float become copies of one, unless there would be more copies than the degree, or the shape would change by more than the limit, which goes by the reversed curve's size. Then the inner knots that differed all stay different, by taking neighboring floats.

@@ -102,7 +102,7 @@ the second hole is 2.500 up
 
 These calls take no tolerance. Their *slack* is the limit for moving a curve: a billionth of its size, or the rounding of its coordinates if that's more. The size is how far the clamped curve's control points get from its start, or eight times as far as the curve itself gets from there, if that's less. How far it gets is found from points on it, and can be a tenth short. So a far, light control point doesn't widen the slack: a half circle of radius 10 in one piece has the size 160.
 - No parameter is closer than the closest point by more than the slack. Inside a smooth stretch, the line from your point meets the curve at a right angle, apart from rounding.
-- Of separate places that tie apart from rounding, you get the lowest, so a circle's center gives its start.
+- Of separate places that tie apart from rounding, you get the lowest, so a circle's center gives its start, and a click on a crossing gives the earlier pass. That holds on any domain, if a float parameter comes within a tenth of the slack of the place.
 - On a closed curve, a closest place just before the end that ties with the start gives the start. That reaches further when the curve is far from the origin. Clicked from 1 away, a circle of radius 50 can move a place by about 1e-6 if it's about the origin, and by about 2.5e-4 if it's about (4e6, 4e6).
 - Both sides of a jump count, and the arriving one wins a tie. Only then is the `side` `:before`, and the point is `derivatives(u, 0, :before)[0]` and not `position(u)`.
 - A length is right to within the slack, or a billionth of itself if that's more. So is the length up to a parameter that you asked for. Where the curve stands still, you get the lowest such parameter.
@@ -165,7 +165,7 @@ These are tested against the textbook's definition, on random curves of degree 0
 - The estimate for a new domain is close, a usable domain is accepted, and knots that differed stay different.
 - The limits in NOTES.md on a changed shape, a full turn and parallel axes are each tried from both sides.
 - A join measures the gaps that its proof leaves out, succeeds when it has to move knots, and keeps its curves' shapes whatever their weights.
-- No point is closer than the closest, by a dense search, and by trying every parameter where floats are coarse. It meets the curve at a right angle, and ties go to the lowest.
+- No point is closer than the closest, by a dense search, and by trying every parameter where floats are coarse. It meets the curve at a right angle, and ties go to the lowest, on domains out to 1e15.
 - Lengths agree with the limit of inscribed polylines, and refining, raising and cutting up keep them. Their error is estimated, and not bounded. The parameter at a length is right, and the whole length gives the end.
 - The size is what's described above. Closest points, lengths and moves stay within its limit when control points are up to 1e300 times as far off as the curve.
 - A place is pulled to a knot just within a tenth of the slack, and never across a jump. That the searches for these places and lengths come to an end is only tested too.

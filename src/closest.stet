@@ -9,6 +9,9 @@ part of nurbs
 // Two distances tie if they differ by this fraction of the coordinates that they came from.
 const tie_error = 4 * blend_error
 
+// A place between two floats keeps its ties if one of them is within this fraction of the slack.
+const max_float_miss = 0.1
+
 // The side is :before only for the point that arrives at a jump, which `position` doesn't give.
 pub data Closest { parameter: F64, side: Side, position: Point, distance: F64 }
 
@@ -78,7 +81,8 @@ type Spot { span: Size, parameter: F64, rounding: F64 }
 
 spec fn Curve.holds(self, spot: Spot) -> Bool { @is_span_of(spot.span, spot.parameter) }
 
-type Candidate { spot: Spot, position: Point }
+// Between the spot and the float beside it, the curve may come closer by as much as hidden_dip.
+type Candidate { spot: Spot, position: Point, hidden_dip: F64 = 0 }
 
 // Positions and distances are multiplied by the scale.
 type Search {
@@ -89,7 +93,7 @@ type Search {
   size: F64,
   slack: F64,
   best: Candidate? = none,
-  found: List<Candidate> = [],    // Each was the best, or tied with it, when it was offered.
+  found: List<Candidate> = [],    // Each was the best, or could tie with it, when it was offered.
   bottom: Spot? = none,           // The lowest place since the distance last rose.
   level_from: Candidate? = none,  // The distance has tied with this knot's ever since.
 }
@@ -220,16 +224,31 @@ fn Search.follow(edit self, take span: Stretch, spot: Spot) {
         (share_after, share_before) = shares(bezier.low, bezier.high, u)
         waiting.push(Stretch.new(bezier.after(u), was_missed: share_after > 0.9))
         waiting.push(Stretch.new(bezier.before(u), was_missed: share_before > 0.9))
-      } else if are_apart(bezier.chord(), profile.base.sqrt(), spot.rounding) {
-        // No float lies between the two ends, so they're all that counts.
-        @restart_at(end)
-      } else if profile.ends_lower() {
-        @bottom = end
       } else {
-        @rise()
+        @step_over(stretch, spot)
       }
     }
   }
+}
+
+// Follows a stretch that may hide a lowest place, and has no float inside it. The closer of its two
+// ends stands for that place.
+fn Search.step_over(edit self, stretch: Stretch, spot: Spot) {
+  proved require stretch.is_in(@curve, spot.span)
+
+  bezier = stretch.bezier
+  profile = stretch.profile
+  end = Spot { ..spot, parameter: bezier.high }
+  has_separate_ends = are_apart(bezier.chord(), profile.base.sqrt(), spot.rounding)
+  if profile.ends_lower() {
+    if has_separate_ends { @rise() }
+    @bottom = end
+  } else if @bottom is none {
+    @bottom = Spot { ..spot, parameter: bezier.low }
+  }
+
+  @rise(hidden_dip: min(profile.change(), max_float_miss * @slack))
+  if has_separate_ends { @bottom = end }
 }
 
 // Returns where to cut a stretch that may hide a lowest place, or none if no float lies inside it.
@@ -257,10 +276,10 @@ fn are_apart(gap: F64, distance: F64, rounding: F64) -> Bool {
   gap > 16 * (rounding * (distance + rounding)).sqrt()
 }
 
-fn Search.rise(edit self) {
+fn Search.rise(edit self, hidden_dip: F64 = 0.0) {
   spot = @bottom.take() else return
   position = @curve.evaluate(spot.span, spot.parameter).scaled(@scale).position
-  @offer(Candidate { spot, position })
+  @offer(Candidate { spot, position, hidden_dip })
 }
 
 fn Search.restart_at(edit self, spot: Spot) {
@@ -275,7 +294,7 @@ fn Search.offer(edit self, candidate: Candidate) {
 
   var best = @best else candidate
   if @excess(candidate.position, best.position) < 0.0 { best = candidate }
-  if @are_tied(candidate, best) { @found.push(candidate) }
+  if @could_tie(candidate, best) { @found.push(candidate) }
   @best = best
 }
 
@@ -289,6 +308,12 @@ fn Search.are_tied(self, a: Candidate, b: Candidate) -> Bool {
   @excess(a.position, b.position).abs() <= max(a.spot.rounding, b.spot.rounding)
 }
 
+// Whether the place that the candidate stands for could be as close as the best.
+fn Search.could_tie(self, candidate: Candidate, best: Candidate) -> Bool {
+  rounding = max(candidate.spot.rounding, best.spot.rounding)
+  @excess(candidate.position, best.position) <= rounding + candidate.hidden_dip
+}
+
 // The lowest span comes first, so the side that arrives at a jump wins a tie.
 fn Search.winner(self) -> Spot {
   claim @curve.holds(result)
@@ -297,7 +322,7 @@ fn Search.winner(self) -> Spot {
   var winner = best.spot
   for candidate in @found {
     is_lower = (candidate.spot.span, candidate.spot.parameter) < (winner.span, winner.parameter)
-    if is_lower and @are_tied(candidate, best) { winner = candidate.spot }
+    if is_lower and @could_tie(candidate, best) { winner = candidate.spot }
   }
 
   winner

@@ -84,6 +84,11 @@ fn Profile.is_level(self, tolerance: F64) -> Bool {
   @highest - @lowest <= max(tolerance * (@base + @highest).abs().sqrt(), negligible * negligible)
 }
 
+// The most that the distance can change along the stretch.
+fn Profile.change(self) -> F64 {
+  (@highest - @lowest) / ((@base + @highest).abs().sqrt() + max(@base + @lowest, 0.0).sqrt())
+}
+
 // A valley's bottom is at about this fraction of its parameters, if its weights are even.
 type Trend = falling | rising | hill | valley(F64) | unknown
 

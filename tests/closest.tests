@@ -338,8 +338,10 @@ test "an earlier pass wins only while a float comes within a tenth of the slack 
 test "a near miss before two passes doesn't hide the first of them" {
   // The start is closer than any float on the first pass, but isn't on the click.
   points = [point(3, 1e-10), point(0, 5), point(0, 0), point(10, 0), point(3, -5), point(3, 0)]
-  start = each(1e6, 2e6, 4e6)
+
+  // From 4e6, floats miss the first pass by 1.9e-9, and a tenth of the slack is 7e-10.
+  (start, expected) = each((1e6, 2.3), (2e6, 2.3), (4e6, 5.0))
   knots = [0.0, 0.0, 1.0, 2.0, 3.0, 4.0, 5.0, 5.0].map(knot => start + knot)
   found = samples.plain(1, points, knots).closest_point(point(3, 0))
-  expect found.parameter.is_near(start + 2.3, digits)
+  expect found.parameter.is_near(start + expected, digits)
 }

@@ -1,7 +1,9 @@
+import math { tau }
 import nurbs { Curve, circle, point }
 import random
 import ./exact
 import ./model { expect_same_shape }
+import ./samples
 
 fn polyline(heights: [F64]) -> Curve {
   points = List.filled_by(heights.size, i => point(F64(i), heights[i]))
@@ -83,4 +85,20 @@ test "the cheaper of two knots goes first, on whichever side it is" {
   heights: List<F64> = each([0, 1, 0.51, 0], [0, 0.51, 1, 0])
   simple = polyline(heights).simplify(0.8)
   expect simple.curve.points().map(p => p.y) == [0.0, 1.0, 0.0]
+}
+
+fn gap(curve: Curve) -> F64 {
+  (curve.position(curve.start()) - curve.position(curve.end())).length()
+}
+
+test "a closed outline that isn't clamped stays closed" {
+  points = List.filled_by(15, i => {
+    angle = tau * F64(i % 12) / 12
+    point(angle.cos(), angle.sin()) * 10
+  })
+
+  outline = samples.plain(3, points, List.filled_by(19, k => F64(k)))
+  simple = outline.simplify(each(0.5, 1.0))
+  expect simple.curve.controls.size < 15 and gap(simple.curve) <= 2e-8
+  expect_same_shape(simple.curve, outline, simple.error_bound)
 }

@@ -102,3 +102,57 @@ test "a closed outline that isn't clamped stays closed" {
   expect simple.curve.controls.size < 15 and gap(simple.curve) <= 2e-8
   expect_same_shape(simple.curve, outline, simple.error_bound)
 }
+
+// A random curve that's closed by moving the control point with the most influence on its gap.
+fn closed_curve(edit rng: random.Rng) -> Curve {
+  curve = model.random_curve(edit rng)
+  var points = curve.points()
+  influences = List.filled_by(points.size, i => {
+    marked = List.filled_by(points.size, j => point(F64(Int(i == j)), 0))
+    probe = Curve.new(curve.degree, marked, curve.weights(), curve.knots)
+    model.position(probe, curve.end()).x - model.position(probe, curve.start()).x
+  })
+
+  i = influences.find_max_by(influence => influence.abs()) else panic("there's a point")
+  if influences[i] == 0.0 { return curve }
+
+  across = model.position(curve, curve.end()) - model.position(curve, curve.start())
+  points[i] -= across / influences[i]
+  closed = Curve.new(curve.degree, points, curve.weights(), curve.knots)
+  closed.refine(List.filled_by(rng.below(9), _ => model.random_parameter(edit rng, closed)))
+}
+
+test "a closed curve stays closed, and keeps only the knots that it needs" (seed: u64) {
+  var rng = random.new(seed)
+  curve = closed_curve(edit rng)
+  slack = model.slack(curve) + model.rounding
+  expect gap(curve) <= slack
+
+  tolerance = [1e-9, 0.1, 3.0, 30.0, 1e6][rng.below(5)]
+  simple = curve.simplify(tolerance)
+  expect gap(simple.curve) <= slack
+  expect_same_shape(simple.curve, curve, simple.error_bound + slack)
+
+  rest = max(tolerance * (1 - 1e-12) - simple.error_bound, 0.0)
+  for u in model.inner_knots(simple.curve) {
+    removal = simple.curve.remove_knot(u, rest) catch :exceeds_tolerance(_) { continue }
+    expect gap(removal.curve) > model.slack(curve) / 2
+  }
+}
+
+// A curve of size 1 that jumps to 1, to `last_but_one` and to `last`. Without its last inner knot,
+// it ends at `last_but_one`.
+fn steps(last_but_one: F64, last: F64) -> Curve {
+  samples.plain(0, [0.0, 1.0, last_but_one, last].map(x => point(x, 0)), [0, 1, 2, 3, 4])
+}
+
+test "a curve is closed if its ends are within the slack, and may open that far" {
+  expect gap(steps(0.01, 0.99e-9).simplify(0.1).curve) == 0.99e-9
+  expect gap(steps(0.01, 1.01e-9).simplify(0.1).curve) == 0.01
+  expect gap(steps(0.99e-9, 0).simplify(0.1).curve) == 0.99e-9
+  expect gap(steps(1.01e-9, 0).simplify(0.1).curve) == 0.0
+}
+
+test "removing one named knot can open a closed curve" {
+  expect gap(steps(0.01, 0).remove_knot(3, 0.1).curve) == 0.01
+}

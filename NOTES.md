@@ -1,7 +1,7 @@
 # Notes
 
 ## Open questions about the spec
-None.
+- **Should a simplified curve also be closed by its own slack?** Its ends are kept within the slack of the curve that was passed in, as the ticket says. Simplifying can shrink the size, so a gap that's just inside the old slack can be outside the new one, and simplifying again would then treat the curve as open.
 
 ## Rules that must always hold
 1. A bad description never becomes a curve. Decreasing knots, mismatched counts and weights that aren't positive are refused with their position, and no operation makes such a curve.
@@ -19,6 +19,7 @@ None.
 13. A reversed curve starts where the old one ended, and ends where the old one started. That's exact if it's clamped, and otherwise within the limit for moving a curve.
 14. Closest points and parameters at lengths are right to within a slack that goes by the curve itself, however far off its control points lie. The size behind it is never over ten times as far as the curve gets from its start.
 15. Of two passes through the place that I click, I get the earlier, unless floats are too coarse to hold it. They hold it if a float parameter comes within a tenth of the slack of it.
+16. A closed curve is still closed after simplifying. Its end positions were within its slack of each other, and they stay within that same distance.
 
 ## Other rules that a user would notice
 - A description's counts are checked first, then its points, its weights and its knots. The first flaw is the one reported, but a knot that isn't finite comes before one that decreases.

@@ -44,7 +44,7 @@ A curve never changes, so each call returns a new one. Read it back by `degree`,
 | `join(curves, tolerance)` | One curve through them all. Each has to start within the tolerance of where the last ended. |
 | `make_compatible(a, b)` | Both curves with the same degree and knots. b is moved to a's domain. |
 | `curve.remove_knot(u, tolerance)` | A `Removal`, which is the `curve` without that knot and an `error_bound`. |
-| `curve.simplify(tolerance)` | A `Removal` of all the knots that fit the tolerance together. |
+| `curve.simplify(tolerance)` | A `Removal` of all the knots that fit the tolerance together. A closed curve stays closed. |
 | `curve.closest_point(point)` | A `Closest`, with the `parameter`, its `side`, the curve's `position` there and its `distance` from the point. |
 | `curve.length()`, `length_between(start, end)` | The length along the curve. Doubling back counts each time, and a jump adds nothing. |
 | `curve.parameter_at_length(length)` | The parameter that's this far from the start. |
@@ -74,6 +74,8 @@ Joining never turns a piece around, so `reverse` one that runs the wrong way. Th
 Floats are finest near 0, so knots that crowd there may not fit at the other end. One that would round onto an end takes the neighboring float, and so do those that would merge into a jump. If the shape would still change by more than `with_domain` may, as it can with knots at 1e-12 and 3e-12 on 0 to 1, reversing is refused as `knots_too_coarse`. An outer knot whose mirror image is too large for a float is refused as `out_of_range`.
 
 An error bound is on the distance between the two curves at any one parameter, and includes rounding. So give even an unneeded knot some tolerance, such as 1e-12 of the largest coordinate, and more if the weights are far apart. The bound errs on the high side, most of all where weights differ.
+
+A curve is *closed* if its two end positions are within the slack of each other, which is defined below. After simplifying they're still within that distance, since a knot whose removal would open the curve stays, even if it fits the tolerance. `remove_knot` goes by the tolerance alone, so it can open a closed curve.
 
 A cubic with a million control points took about half a second or less to sample, refine, raise, reverse, cut up or join, 2 seconds to cut up just beside each knot, and 4 to simplify. A short trim doesn't read the rest of the curve, unless giving way would change the shape by nearly the limit or more. A position takes time in proportion to the square of the degree, and so does each control point in each step of raising.
 
@@ -159,7 +161,8 @@ These are tested against the textbook's definition, on random curves of degree 0
 - Inserting, splitting, raising, joining and matching keep the shape, apart from rounding, knots that give way and the gaps that a join closes.
 - A near knot does give way, so that a cut has the points and tangents of one at the knot, and a match adds no knot there. The shape stays within its limit, and a knot that would take it over stays without holding back the others.
 - A curve never moves further than its error bound. Each term of the bound has curves on which it alone matters, and each span is checked during simplifying. Bounds as small as rounding are checked in exact fractions.
-- An inserted knot can be removed again, and simplifying leaves none that would fit the rest of the tolerance. It undoes 1,000 insertions in a cubic, but at higher degrees rounding can keep some.
+- An inserted knot can be removed again, and simplifying leaves none that would fit the rest of the tolerance, but for those that keep a closed curve closed. It undoes 1,000 insertions in a cubic, but at higher degrees rounding can keep some.
+- A closed curve is still closed after simplifying.
 - A reversed curve starts where the old one ended, ends where it started, and has its shape in between, however its knots crowd. Ordinary curves aren't refused.
 - Moved knots, mirrored knots and samples land on the nearest float, by comparison with exact fractions.
 - The estimate for a new domain is close, a usable domain is accepted, and knots that differed stay different.

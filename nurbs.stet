@@ -22,6 +22,7 @@ part src/reversing
 part src/joining
 part src/matching
 part src/removal
+part src/seams
 part src/simplifying
 part src/beziers
 part src/lengths

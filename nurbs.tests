@@ -22,7 +22,7 @@ test "each span is within its own drift, in whatever order knots are removed" (s
   for _ in 0..6 {
     u = model.random_parameter(edit rng, curve)
     index = thinned.curve.knots.find(u) else continue
-    if curve.start() < u < curve.end() { _ = thinned.remove_if_within(index, F64.infinity()) }
+    if curve.start() < u < curve.end() { _ = thinned.remove_if_within(index, F64.infinity(), none) }
     expect_each_drift_holds(thinned, curve)
   }
 }
@@ -32,7 +32,7 @@ test "each span is within its own drift after each pass" (seed: u64) {
   curve = model.random_curve(edit rng)
   var thinned = untouched(curve)
   for limit in [1.0, 10.0, 30.0, 1e3] {
-    thinned = thinned.sweep(limit).0
+    thinned = thinned.sweep(limit, none).0
     expect_each_drift_holds(thinned, curve)
   }
 }
@@ -44,7 +44,7 @@ test "each span is within its own drift after a pass, however far a weight's eff
     for far in 0..count {
       curve = model.spike(degree, List.filled_by(count, i => if i == odd { 0.9 } else { 1.0 }), far)
       for limit in [1e-9, 0.5] {
-        expect_each_drift_holds(untouched(curve).sweep(limit).0, curve)
+        expect_each_drift_holds(untouched(curve).sweep(limit, none).0, curve)
       }
     }
   }
@@ -53,7 +53,7 @@ test "each span is within its own drift after a pass, however far a weight's eff
 test "a move isn't lost when it's added to a far larger drift" {
   curve = model.bezier([point(0, 0), point(1e-9, 0)]).insert_knot(0.3)
   var thinned = Thinned { curve, drifts: [1, 1, 1] }
-  expect thinned.remove_if_within(2, 2) is some(cost) and cost > 1.0
+  expect thinned.remove_if_within(2, 2, none) is some(cost) and cost > 1.0
 }
 
 // A long curve that keeps crossing its own width, with weights far apart, so that some knots stay.

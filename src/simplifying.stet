@@ -8,7 +8,8 @@ part of nurbs
 // Each pass allows this many times the error of the cheapest removal that the last one put off.
 const limit_growth = 8.0
 
-// Removes knots for as long as the bound on all of the removals together fits the tolerance.
+// Removes knots for as long as the bound on all of the removals together fits the tolerance. If
+// the curve's ends are within its slack of each other, any knot that they need for that stays.
 pub fn Curve.simplify(self, tolerance: F64) -> Removal fails Problem {
   claim terminates
   claim succeeds == (tolerance >= 0.0)
@@ -17,6 +18,7 @@ pub fn Curve.simplify(self, tolerance: F64) -> Removal fails Problem {
 
   if not (tolerance >= 0.0) { fail :bad_tolerance }
 
+  max_gap = @seam(@slack())?.max_gap
   var thinned = Thinned { curve: self, drifts: List.filled(@controls.size, 0.0) }, limit = 0.0
   loop {
     invariant 0.0 <= limit <= tolerance and thinned.is_within(limit)
@@ -24,7 +26,7 @@ pub fn Curve.simplify(self, tolerance: F64) -> Removal fails Problem {
     decreases (thinned.curve.controls.size, u64.max_value() - limit.ordered_bits())
 
     size = thinned.curve.controls.size
-    (next, cheapest) = thinned.sweep(limit)
+    (next, cheapest) = thinned.sweep(limit, max_gap)
     thinned = next
     if cheapest is some(cost) and cost <= tolerance {
       raised = min(cost * limit_growth, tolerance)
@@ -45,16 +47,17 @@ type Thinned { curve: Curve, drifts: List<F64> }
   claim @drifts.size == @curve.controls.size
 
 // Removes each knot that fits the limit, from left to right. It also returns the lowest cost of
-// those that didn't fit.
+// those that didn't fit. A closed curve has a max_gap, which its ends are within and stay within.
 //
 // The new curve only reaches a little past the knot that's being tried, so a removal shifts just a
 // few items, and a pass takes linear time.
-fn Thinned.sweep(self, limit: F64) -> (Thinned, F64?) {
+fn Thinned.sweep(self, limit: F64, max_gap: F64?) -> (Thinned, F64?) {
   proved require @is_within(limit)
   claim result.0.is_within(limit) and result.0.curve.could_stand_for(@curve)
   claim if result.1 is some(cost) { cost > limit }
 
   degree = @curve.degree
+  seam = if max_gap is some(gap) { @curve.seam(gap) } else { none }
   first = @curve.span_after(@curve.start()) + 1
   var thinned = @head(first), copied = first, cheapest: F64? = none
   for index in first..@curve.controls.size {
@@ -75,7 +78,7 @@ fn Thinned.sweep(self, limit: F64) -> (Thinned, F64?) {
     at = thinned.curve.controls.size - (copied - index)
     u = thinned.curve.knots[at]
     if u == thinned.curve.knots[at - 1] or u == @curve.end() { continue }
-    if thinned.remove_if_within(at, limit) is some(cost) and cost > limit {
+    if thinned.remove_if_within(at, limit, seam) is some(cost) and cost > limit {
       cheapest = min(cheapest else cost, cost)
     }
   }
@@ -84,8 +87,8 @@ fn Thinned.sweep(self, limit: F64) -> (Thinned, F64?) {
 }
 
 // Returns the largest drift that removing the knot leads to, whether or not that fit the limit, or
-// none if it can't be removed at all.
-fn Thinned.remove_if_within(edit self, index: Size, limit: F64) -> F64? {
+// none if it can't be removed at all, or fits but would open the seam.
+fn Thinned.remove_if_within(edit self, index: Size, limit: F64, seam: Seam?) -> F64? {
   require @curve.degree < index < @curve.controls.size
 
   claim if (old self).is_within(limit) { @is_within(limit) }
@@ -104,6 +107,8 @@ fn Thinned.remove_if_within(edit self, index: Size, limit: F64) -> F64? {
 
   cost = largest(drifts)
   if cost <= limit {
+    if seam is some(closed) and closed.would_open(@curve, index, plan.reduced) { return none }
+
     @curve.remove_at(index, plan.reduced)
     @drifts[first..first + drifts.size].copy_from(drifts)
 

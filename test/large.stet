@@ -1,5 +1,6 @@
 // Runs each operation on a large curve, checks its answer and prints how long it took. Any that
 // took quadratic time would keep this from finishing. Its argument is the number of control points.
+import math { tau }
 import nurbs { Curve, Point, point }
 
 fn timed<T: Owned, E>(name: Str, work: fn() -> T fails E) -> T fails E {
@@ -99,6 +100,21 @@ fn refined_circle(count: Int) {
   if circle.equal_parts(4) != [0, 0.25, 0.5, 0.75, 1] { panic("the quarters aren't exact") }
 }
 
+// An unclamped cubic around a circle, whose ends meet.
+fn closed_outline(count: Int) {
+  points = List.filled_by(count + 3, i => {
+    angle = tau * F64(i % count) / F64(count)
+    point(angle.cos(), angle.sin())
+  })
+
+  knots = List.filled_by(count + 7, k => F64(k))
+  outline = Curve.new(3, points, List.filled(points.size, 1.0), knots)
+  simple = timed("simplify a closed outline", () => outline.simplify(1e-3)).curve
+  gap = (simple.position(simple.start()) - simple.position(simple.end())).length()
+  if gap > 2.1e-9 { panic("the outline opened by {gap}") }
+  if simple.controls.size > 1000 { panic("the outline kept {simple.controls.size} points") }
+}
+
 fn high_degree(degree: Int) {
   curve = wave(degree + 20, degree)
   samples = timed("100 positions at degree {degree}", () => curve.sample(99))
@@ -121,5 +137,6 @@ fn main() {
   many_points(count)
   measure(count)
   refined_circle(count)
+  closed_outline(count)
   high_degree(200)
 }

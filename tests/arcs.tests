@@ -49,6 +49,17 @@ test "a full turn closes exactly, even if its sweep was rounded" {
   expect curve.controls.size == 9 and curve.position(0) == curve.position(1)
 }
 
+test "a full turn that's written to ten or twelve digits is a circle" {
+  expect arc(origin, 5, 0, each(6.28318530718, 6.283185307)) == circle(origin, 5)
+
+  back = arc(origin, 5, 0, -6.28318530718)
+  expect [0.0, 0.25, 1.0].map(u => back.position(u)) == [point(5, 0), point(0, -5), point(5, 0)]
+  expect arc(origin, 5, 0, 6.283185309) fails :bad_sweep
+
+  open = arc(origin, 5, 0, 6.2831853)
+  expect 3.5e-8 < (open.position(1) - open.position(0)).length() < 3.7e-8
+}
+
 test "a full turn goes the way of its sweep" {
   sign = each(1.0, -1.0)
   expect arc(origin, 1, 0, sign * tau).position(0.25) == point(0, sign)

@@ -41,7 +41,7 @@ pub fn arc(
 ) -> Curve fails BadArc {
   // The limit on the sweep is written out, so that a change to the constant doesn't change it too.
   spec has_circle = center.is_finite() and 0.0 < radius < F64.infinity()
-  spec has_angles = start_angle.is_finite() and 0.0 < sweep.abs() <= tau + 1e-14
+  spec has_angles = start_angle.is_finite() and 0.0 < sweep.abs() <= tau + 1e-9
 
   claim (has_circle and has_angles) == (succeeds or fails :bad_plane or fails :too_large)
   claim if succeeds { result.degree == 2 and result.has_domain(0, 1) }

@@ -71,14 +71,22 @@ test "an arc has a piece for each quarter turn or part of one" {
   expect arc(origin, 1, 0.3, sweep).controls.size == 2 * quarters + 1
 }
 
-test "only a sweep within 1e-14 of a full turn counts as one" {
+test "only a sweep within 1e-9 of a full turn counts as one" {
   sign = each(1.0, -1.0)
-  for sweep in [tau - 0.9e-14, tau + 0.9e-14] {
-    expect arc(origin, 1, 0, sign * sweep).position(1) == point(1, 0)
+  for miss in [-0.999e-9, -0.9e-14, 0.9e-14, 0.999e-9] {
+    expect arc(origin, 1, 0, sign * (tau + miss)).position(1) == point(1, 0)
   }
 
-  expect sign * arc(origin, 1, 0, sign * (tau - 1.2e-14)).position(1).y < -1e-14
-  expect arc(origin, 1, 0, sign * (tau + 1.2e-14)) fails :bad_sweep
+  expect sign * arc(origin, 1, 0, sign * (tau - 1.001e-9)).position(1).y < -1e-9
+  expect arc(origin, 1, 0, sign * (tau + 1.001e-9)) fails :bad_sweep
+}
+
+test "any sweep that counts as a full turn gives exactly that curve" (seed: u64) {
+  var rng = random.new(seed)
+  center = point(rng.normal(), rng.normal(), rng.normal())
+  (start, turn) = (20 * rng.float() - 10, if rng.chance(0.5) { tau } else { -tau })
+  miss = 1e-9 * (2 * rng.float() - 1)
+  expect arc(center, 3, start, turn + miss) == arc(center, 3, start, turn)
 }
 
 test "axes are parallel only if the sine between them is below 1e-12" {

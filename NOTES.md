@@ -35,7 +35,7 @@
 - The limit compares shapes span by span, so a polyline's knot always gives way. Beside a jump, or between weights that are very far apart, the position at one parameter can then change by more than a billionth.
 - Only a knot strictly inside the domain can be removed. `clamp` drops the surplus ones at the ends.
 - Simplifying removes the cheapest knots first, and stops when none fits what's left of the tolerance. That isn't always the fewest knots possible, and it needn't undo every refinement.
-- A sweep within 1e-14 of a full turn makes a closed circle, and a larger one is refused.
+- A sweep within 1e-9 of a full turn, in either direction, gives exactly the closed curve that a full turn gives, and a larger one is refused.
 - An arc's two axes are refused as parallel if the sine of the angle between them is below 1e-12.
 - A curve jumps at a knot only if its two sides are different points. A knot that's repeated degree + 1 times between equal points is no jump.
 - A point far from the curve doesn't widen the slack, or what counts as a tie. Both go by the curve's own coordinates.

@@ -19,8 +19,8 @@ pub BadArc is Shown {
   fn text(self) -> Text { @message }
 }
 
-// A sweep this close to a full turn is one, since `end - start` can round to either side of tau.
-const full_turn_slack = 1e-14
+// A sweep this close to a full turn is one, since a file may hold tau to only ten digits.
+const full_turn_slack = 1e-9
 
 // Below this sine of the angle between two axes, rounding would choose their plane.
 const min_axis_sine = 1e-12

@@ -115,6 +115,16 @@ fn closed_outline(count: Int) {
   if simple.controls.size > 1000 { panic("the outline kept {simple.controls.size} points") }
 }
 
+// Its slack is 1.45e-8, or about 30 times the spacing of floats there.
+fn survey_cubic(spans: Int) {
+  offsets = [point(0, 0), point(0.05, 0.1), point(0.1, -0.05), point(0.15, 0)]
+  points = offsets.map(offset => point(500000, 4000000) + offset)
+  curve = Curve.new(3, points, [1, 1, 1, 1], [0, 0, 0, 0, 1, 1, 1, 1])
+  knots = List.filled_by(spans - 1, i => F64(i + 1) / F64(spans))
+  finer = timed("refine one span into {spans}", () => curve.refine(knots))
+  check_shape(finer, curve.sample(spans + 1), 1.45e-8)
+}
+
 fn high_degree(degree: Int) {
   curve = wave(degree + 20, degree)
   samples = timed("100 positions at degree {degree}", () => curve.sample(99))
@@ -138,5 +148,6 @@ fn main() {
   measure(count)
   refined_circle(count)
   closed_outline(count)
+  survey_cubic(1_000_000)
   high_degree(200)
 }

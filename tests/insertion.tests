@@ -1,6 +1,7 @@
 import nurbs { Curve, point }
 import random
 import ./model { bezier, expect_same_shape }
+import ./samples
 
 test "a knot in the middle of a parabola cuts its corner" {
   finer = bezier([point(0, 0), point(1, 2), point(2, 0)]).insert_knot(0.5)
@@ -44,4 +45,18 @@ test "equal weights stay equal, and a flat curve stays flat" {
   curve = Curve.new(2, points, [0.7, 0.7, 0.7], [0, 0, 0, 3, 3, 3])
   finer = curve.refine(List.filled_by(29, i => F64(i + 1) / 10))
   expect finer.controls.all(control => control.weight == 0.7 and control.position.z == 0.1)
+}
+
+test "a small cubic in survey coordinates keeps its place and its length in 100,000 spans" {
+  curve = bezier([
+    point(500000, 4000000),
+    point(500000.05, 4000000.1),
+    point(500000.1, 3999999.95),
+    point(500000.15, 4000000),
+  ])
+
+  finer = curve.refine(List.filled_by(99_999, i => F64(i + 1) / 100_000))
+  expected = curve.sample(997)
+  for i, found in finer.sample(997) { expect model.is_near(found, expected[i], 1.45e-8) }
+  expect finer.length().is_near(0.182189814, 2.9e-8)
 }

@@ -60,3 +60,36 @@ test "a small cubic in survey coordinates keeps its place and its length in 100,
   for i, found in finer.sample(997) { expect model.is_near(found, expected[i], 1.45e-8) }
   expect finer.length().is_near(0.182189814, 2.9e-8)
 }
+
+// Knots that are evenly spread, or scattered, or on floats that are next to each other.
+fn many_knots(edit rng: random.Rng, curve: Curve, count: Int) -> List<F64> {
+  (start, width) = (curve.start(), curve.end() - curve.start())
+  var u = start + 0.9 * width * rng.float()
+  match rng.below(3) {
+    0 => List.filled_by(count, i => start + width * F64(i) / F64(count))
+    1 => List.filled_by(count, _ => start + 0.999 * width * rng.float())
+    else => List.filled_by(count, _ => {
+      u = u.nextafter(curve.end())
+      u
+    })
+  }
+}
+
+// A control point depends only on the `degree` knots after its own, so a refinement at just those
+// has it too, with no room for rounding to add up.
+test "each new control point is rounded just once, however many knots are added" (seed: u64) {
+  var rng = random.new(seed)
+  shift = point(1, -1, 1) * [0.0, 4e6, 1e12][rng.below(3)]
+  curve = samples.moved(model.random_curve(edit rng), 1, shift)
+  near_origin = samples.moved(curve, 1, -shift)
+  finer = curve.refine(many_knots(edit rng, curve, 5000).filter(u => not curve.knots.has(u)))
+  half_step = (shift.x.nextafter(F64.infinity()) - shift.x) / 2
+  for i in 0..finer.controls.size by 97 {
+    own_knots = finer.knots[i + 1..i + 1 + curve.degree].filter(u => not curve.knots.has(u))
+    found = finer.controls[i]
+    expect near_origin.refine(own_knots).controls.any(control => {
+      (found.position - shift - control.position).max_abs_component() <= half_step + model.rounding
+        and found.weight.is_near(control.weight, 1e-14 * control.weight)
+    })
+  }
+}

@@ -7,14 +7,14 @@
 1. A bad description never becomes a curve. Decreasing knots, mismatched counts and weights that aren't positive are refused with their position, and no operation makes such a curve.
 2. The positions and derivatives that I get are those of the curve that I described.
 3. Inserting a knot adds exactly one control point, and changes the shape only by rounding.
-4. Refining, splitting, joining, raising the degree and giving two curves a common form leave the shape alone. Where knots move or give way, that's within the limit for moving a curve.
+4. Refining, splitting, joining, raising the degree and giving two curves a common form leave the shape alone. Where knots move or give way, that's within the limit for moving a curve. One refinement keeps every position within the slack, however many knots it adds.
 5. A knot is removed only when the error bound fits my tolerance, and the curve never moves further than that bound.
 6. Every point of an arc is on its circle, apart from rounding.
 7. Cutting or matching near a knot makes no sliver there, unless both ends of a trim are near it, or giving way would change the shape by more than the limit.
 8. Pieces have exactly the domains that I asked for, and matched curves have identical knots.
 9. When nothing is near a knot, cutting and matching use exactly the values that they're given.
 10. No parameter gives a point that's closer to mine, by more than the slack, than the closest point that I get. The slack is the limit for moving a curve.
-11. Lengths are the curve's true ones, within the slack or a billionth of themselves if that's more. So refining a curve, raising it or cutting it up doesn't change the total.
+11. Lengths are the curve's true ones, within the slack or a billionth of themselves if that's more. So refining a curve, raising it or cutting it up doesn't change the total, except where merely rounding a refinement's new control points to floats changes it by more.
 12. A reversed curve has exactly the domain that it had, and the same control points and weights in the opposite order.
 13. A reversed curve starts where the old one ended, and ends where the old one started. That's exact if it's clamped, and otherwise within the limit for moving a curve.
 14. Closest points and parameters at lengths are right to within a slack that goes by the curve itself, however far off its control points lie. The size behind it is never over ten times as far as the curve gets from its start.
@@ -39,7 +39,7 @@
 - An arc's two axes are refused as parallel if the sine of the angle between them is below 1e-12.
 - A curve jumps at a knot only if its two sides are different points. A knot that's repeated degree + 1 times between equal points is no jump.
 - A point far from the curve doesn't widen the slack, or what counts as a tie. Both go by the curve's own coordinates.
-- Two distances tie if they differ by about 1e-14 of the coordinates there. That grows with the square root of the number of control points, to 5e-13 for a million, since refining adds up rounding. Beyond the coordinates' last digits, it's never over a quarter of the slack.
+- Two distances tie if they differ by about 1e-14 of the coordinates there. That grows with the square root of the number of control points, to 5e-13 for a million, since inserting knots one at a time adds up rounding. Beyond the coordinates' last digits, it's never over a quarter of the slack.
 - For a place that lies between two float parameters, a tie is wider by about as much as the distance changes between them, up to a tenth of the slack. So a later place that's closer by less than that loses too.
 - A curve that's too long for a float still has parameters at lengths, and equal parts. An infinite length on it is refused as `out_of_range`, since the refusal can't give its length.
 - Where floats are coarse and two are equally good, the lower is given.

@@ -52,6 +52,8 @@ A curve never changes, so each call returns a new one. Read it back by `degree`,
 
 `Curve.new` fails with an `Invalid`, which has a `flaw` and a `position`. Arcs fail with a `BadArc`, and the rest with a `Problem`, such as a parameter outside the domain. Each prints as a sentence.
 
+One refinement keeps every position within the slack, which is defined below, however many knots it adds, since each new control point is rounded just once. It keeps the length too, except where that one rounding changes it by more. That takes very short spans far from the origin: a cubic that's 0.18 long near (500000, 4000000) has the slack 1.45e-8, and gains 3e-10 in 100,000 spans, but 2.6e-8 in a million. Separate calls each round again, so pass all of the knots to one `refine`.
+
 A computed parameter seldom hits a knot's last digit, so cutting and matching let a knot give way to a value that's *near* it: all of the knot's copies take that value. The knot has to be strictly inside the domain, and the two may differ by no more than both of these:
 - 1e-12 times the larger in size of the domain's two ends;
 - a billionth of the narrower of the two nonempty spans beside the knot.
@@ -75,7 +77,7 @@ Floats are finest near 0, so knots that crowd there may not fit at the other end
 
 An error bound is on the distance between the two curves at any one parameter, and includes rounding. So give even an unneeded knot some tolerance, such as 1e-12 of the largest coordinate, and more if the weights are far apart. The bound errs on the high side, most of all where weights differ.
 
-A curve is *closed* if its two end positions are within the slack of each other, which is defined below. After simplifying they're still within that distance, since a knot whose removal would open the curve stays, even if it fits the tolerance. `remove_knot` goes by the tolerance alone, so it can open a closed curve.
+A curve is *closed* if its two end positions are within the slack of each other. After simplifying they're still within that distance, since a knot whose removal would open the curve stays, even if it fits the tolerance. `remove_knot` goes by the tolerance alone, so it can open a closed curve.
 
 A cubic with a million control points took about half a second or less to sample, refine, raise, reverse, cut up or join, 2 seconds to cut up just beside each knot, and 4 to simplify. A short trim doesn't read the rest of the curve, unless giving way would change the shape by nearly the limit or more. A position takes time in proportion to the square of the degree, and so does each control point in each step of raising.
 
@@ -159,6 +161,7 @@ Here, *clamped* means that each end of the domain is a knot exactly degree + 1 t
 These are tested against the textbook's definition, on random curves of degree 0 to 5 and a few of higher degree:
 - Positions and derivatives up to the eighth are right, on both sides of a knot, and arcs lie on their circles.
 - Inserting, splitting, raising, joining and matching keep the shape, apart from rounding, knots that give way and the gaps that a join closes.
+- Refining rounds each new control point just once, and a million knots keep a curve in survey coordinates within its slack.
 - A near knot does give way, so that a cut has the points and tangents of one at the knot, and a match adds no knot there. The shape stays within its limit, and a knot that would take it over stays without holding back the others.
 - A curve never moves further than its error bound. Each term of the bound has curves on which it alone matters, and each span is checked during simplifying. Bounds as small as rounding are checked in exact fractions.
 - An inserted knot can be removed again, and simplifying leaves none that would fit the rest of the tolerance, but for those that keep a closed curve closed. It undoes 1,000 insertions in a cubic, but at higher degrees rounding can keep some.

@@ -18,13 +18,19 @@ fn blend(a: ControlPoint, b: ControlPoint, low: F64, high: F64, u: F64) -> Contr
   if u <= low { return a }
   if u >= high { return b }
 
+  (part_a, part_b) = parts(a.weight, b.weight, low, high, u)
+  mix(a, b, part_a, part_b)
+}
+
+// Returns each of two weights times its share.
+fn parts(a: F64, b: F64, low: F64, high: F64, u: F64) -> (F64, F64) {
   (share_a, share_b) = shares(low, high, u)
   if share_a >= F64.smallest_normal() and share_b >= F64.smallest_normal() {
-    return mix(a, b, a.weight * share_a, b.weight * share_b)
+    return (a * share_a, b * share_b)
   }
 
   // A share that's too small for a float can still matter, if its point is heavy enough.
-  mix(a, b, scale_by(a.weight, high - u, high - low), scale_by(b.weight, u - low, high - low))
+  (scale_by(a, high - u, high - low), scale_by(b, u - low, high - low))
 }
 
 // Returns x * top / bottom, without overflowing or vanishing on the way.

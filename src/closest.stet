@@ -152,7 +152,7 @@ fn Search.rounding_in(self, span: Bezier) -> F64 {
   size = max(offset, min(extent, 2 * @largest))
   from_target = min((span.origin - @target).max_abs_component(), @largest)
 
-  // Refining makes each control point from the last, so their rounding adds up like a random walk.
+  // Knots that were inserted one at a time have added up their rounding, like a random walk.
   growth = 1 + F64(@curve.controls.size).sqrt() / 16
   likely = tie_error * growth * max(size, from_target)
 

@@ -1,4 +1,7 @@
 // Knot insertion, by Boehm's algorithm.
+//
+// Each new control point is made from the last, so rounding them would add up over many knots. What
+// rounding leaves out is carried along instead, and each point is in effect rounded just once.
 
 part of nurbs
 
@@ -38,6 +41,9 @@ fn Curve.insert_ascending(self, added: [F64]) -> Curve {
   // The new curve is built from the left. So far it stands for this many old knots and controls.
   var copied = 0
   var knots = List<F64>(), controls = List<ControlPoint>()
+
+  // What rounding left out of the last degree + 1 controls. An old one has lost nothing.
+  var rests = List.filled(@degree + 1, Vec4<F64>.zero())
   for inserted, u in added {
     invariant 0 <= copied <= @controls.size and knots.size == controls.size == copied + inserted
     invariant if inserted == 0 {
@@ -55,13 +61,18 @@ fn Curve.insert_ascending(self, added: [F64]) -> Curve {
     reach = @span_after(u) + 1
     knots.extend(@knots[copied..reach])
     controls.extend(@controls[copied..reach])
+    for k in 0..rests.size { rests[k] = rests.get(k + reach - copied) else Vec4.zero() }
     copied = reach
 
-    size = controls.size
-    controls.push(controls[size - 1])
-    for i in reverse size - @degree..size {
-      high = @knots[i + @degree - inserted]
-      controls[i] = blend(controls[i - 1], controls[i], knots[i], high, u)
+    first = controls.size - @degree
+    controls.insert(first, controls[first - 1])
+    for k in 0..@degree {
+      i = first + k
+      a = Unrounded { control: controls[i], rest: rests[k] }
+      b = Unrounded { control: controls[i + 1], rest: rests[k + 1] }
+      blended = blend_precisely(a, b, knots[i], @knots[i + @degree - inserted], u)
+      controls[i] = blended.control
+      rests[k] = blended.rest
     }
 
     knots.push(u)
@@ -70,6 +81,42 @@ fn Curve.insert_ascending(self, added: [F64]) -> Curve {
   knots.extend(@knots[copied..])
   controls.extend(@controls[copied..])
   Curve { degree: @degree, controls, knots }
+}
+
+// A control point, and what rounding left out of its position and, as w, of its weight.
+type Unrounded { control: ControlPoint, rest: Vec4<F64> }
+
+// This is `blend` as a step from the nearer point, so its error is in proportion to that step.
+fn blend_precisely(a: Unrounded, b: Unrounded, low: F64, high: F64, u: F64) -> Unrounded {
+  if u <= low { return a }
+  if u >= high { return b }
+
+  (share_a, share_b) = shares(low, high, u)
+  (part_a, part_b) = parts(a.control.weight, b.control.weight, low, high, u)
+  total = capped(part_a + part_b)
+  gap = (b.control.position - a.control.position) + (b.rest - a.rest).xyz()
+  (position, move) = if part_b <= part_a {
+    (a.control.position, a.rest.xyz() + gap * (part_b / total))
+  } else {
+    (b.control.position, b.rest.xyz() - gap * (part_a / total))
+  }
+
+  (weight, gain) = if share_b <= share_a {
+    (a.control.weight, a.rest.w + (part_b - a.control.weight * share_b))
+  } else {
+    (b.control.weight, b.rest.w + (part_a - b.control.weight * share_a))
+  }
+
+  (start, step) = (Vec4.of(position, weight), Vec4.of(move, gain))
+  end = start + step
+
+  // At the limits of a float, a step can overflow where a mean can't.
+  if not (end.xyz().is_finite() and is_weight(end.w)) {
+    return Unrounded { control: mix(a.control, b.control, part_a, part_b), rest: Vec4.zero() }
+  }
+
+  control = ControlPoint { position: end.xyz(), weight: end.w }
+  Unrounded { control, rest: step - (end - start) }
 }
 
 spec fn Curve.has_domain(self, start: F64, end: F64) -> Bool { @start() == start and @end() == end }

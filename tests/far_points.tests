@@ -153,3 +153,10 @@ test "far points that cancel out count in full when a curve is moved" {
   expect wave.insert_knot(0.3).with_domain(1, 2) succeeds
   expect wave.insert_knot(0.3).with_domain(1e6, 1e6 + 1) fails :knots_too_coarse
 }
+
+test "refining keeps the shape, wherever the control points are" (seed: u64) {
+  var rng = random.new(seed)
+  curve = far_curve(edit rng)
+  finer = curve.refine(List.filled_by(20, _ => model.random_parameter(edit rng, curve)))
+  model.expect_same_shape(finer, curve, slack(curve))
+}

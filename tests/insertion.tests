@@ -23,7 +23,14 @@ test "refining is the same as inserting each knot, from the lowest up" (seed: u6
   added = List.filled_by(rng.below(12), _ => model.random_parameter(edit rng, curve))
   var stepwise = curve
   for u in added.sorted() { stepwise = stepwise.insert_knot(u) }
-  expect curve.refine(added) == stepwise
+  finer = curve.refine(added)
+  expect finer.knots == stepwise.knots
+  for i, control in stepwise.controls {
+    expect model.is_near(finer.controls[i].position, control.position, 2e-14)
+    expect finer.controls[i].weight.is_near(control.weight, 2e-15 * control.weight)
+  }
+
+  expect_same_shape(finer, curve)
   expect_same_shape(stepwise, curve)
 }
 

@@ -2,6 +2,7 @@
 
 ## Open questions about the spec
 - **Should a simplified curve also be closed by its own slack?** Its ends are kept within the slack of the curve that was passed in, as the ticket says. Simplifying can shrink the size, so a gap that's just inside the old slack can be outside the new one, and simplifying again would then treat the curve as open.
+- **Should raising by many steps stay within the slack, as refining does?** Each step rounds again. A small cubic near (500000, 4000000) moves by a tenth of its slack in 10 steps, and by 7 slacks in 200. The ticket lets last digits change only for refining, so raising is as it was.
 
 ## Rules that must always hold
 1. A bad description never becomes a curve. Decreasing knots, mismatched counts and weights that aren't positive are refused with their position, and no operation makes such a curve.

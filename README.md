@@ -104,7 +104,7 @@ fn main() {
 the second hole is 2.500 up
 ```
 
-These calls take no tolerance. Their *slack* is the limit for moving a curve: a billionth of its size, or the rounding of its coordinates if that's more. The size is how far the clamped curve's control points get from its start, or eight times as far as the curve itself gets from there, if that's less. How far it gets is found from points on it, and can be a tenth short. So a far, light control point doesn't widen the slack: a half circle of radius 10 in one piece has the size 160.
+These calls take no tolerance. Their *slack* is the limit for moving a curve: a billionth of its size, or the rounding of its coordinates if that's more. The size is how far the clamped curve's control points get from its start, or eight times as far as the curve itself gets from there, if that's less. How far it gets is found from points on it, and can be a tenth short. So a far, light control point doesn't widen the slack: a half circle of radius 10 in one piece has the size 160. Where a million control points have such a point in every span, finding the size adds about half a second to a call.
 - No parameter is closer than the closest point by more than the slack. Inside a smooth stretch, the line from your point meets the curve at a right angle, apart from rounding.
 - Of separate places that tie apart from rounding, you get the lowest, so a circle's center gives its start, and a click on a crossing gives the earlier pass. That holds on any domain, if a float parameter comes within a tenth of the slack of the place.
 - On a closed curve, a closest place just before the end that ties with the start gives the start. That reaches further when the curve is far from the origin. Clicked from 1 away, a circle of radius 50 can move a place by about 1e-6 if it's about the origin, and by about 2.5e-4 if it's about (4e6, 4e6).
@@ -175,4 +175,4 @@ These are tested against the textbook's definition, on random curves of degree 0
 - Lengths agree with the limit of inscribed polylines, and refining, raising and cutting up keep them. Their error is estimated, and not bounded. The parameter at a length is right, and the whole length gives the end.
 - The size is what's described above. Closest points, lengths and moves stay within its limit when control points are up to 1e300 times as far off as the curve.
 - A place is pulled to a knot just within a tenth of the slack, and never across a jump. That the searches for these places and lengths come to an end is only tested too.
-- Numbers from 5e-324 to 1.8e308 give a result or a refusal, and no panic. Near those limits, a derivative can be refused because a step on the way to it overflows.
+- Numbers from 5e-324 to 1.8e308 give a result or a refusal, and no panic. Near those limits, a derivative can be refused because a step on the way to it overflows. A control point that's over 1e308 times as far off as its curve has a share that's too small for a float, so that curve's positions lose digits.

@@ -8,6 +8,7 @@ part of nurbs
 type Bezier { low: F64, high: F64, origin: Point, controls: List<ControlPoint> }
   where controls.size >= 1
 
+// No scaled coordinate is larger than this.
 const working_size = F64(1).ldexp(400)
 
 // Returns the power of 2 that brings a coordinate of this size to about 2^400, or as near as it

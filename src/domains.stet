@@ -98,7 +98,7 @@ fn Curve.can_shift(
   room = leeway.allowed - pull * distance(before.position, after.position)
   weight_change = pull * ((after.weight - before.weight).abs() / max(before.weight, after.weight))
 
-  // The whole curve is within the size of the anchor, so the reach seldom has to be measured.
+  // A weight counts by its point's distance from the curve. The reach is the slower bound on that.
   weight_change * 2 * max(leeway.size, from_anchor) <= room
     or weight_change * capped(@reach(i)) <= room
 }

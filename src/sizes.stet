@@ -13,7 +13,8 @@ const worth_searching = 1.1
 const max_cuts_per_span = 1000
 
 // A clamped curve's size as seen from the anchor, and how far moving its knots may change its
-// shape. A control point that's further from the anchor than full_pull has to be a light one.
+// shape. A control point that's further from the anchor than full_pull has to be a light one:
+// its share of any position, times its distance, is no more than about full_pull.
 type Leeway { anchor: Point, size: F64, full_pull: F64, allowed: F64 }
 
 fn Curve.leeway(self) -> Leeway { @leeway_from(@controls[0].position) }

@@ -93,6 +93,10 @@ test "an arc far from the origin has room for its own rounding" {
   expect_axis_gives_start(383150964872144216)
 }
 
+test "a short arc far from the origin gives its start, though it lies across the axes" {
+  expect_axis_gives_start(14343827088968852826)
+}
+
 fn expect_axis_gives_start(seed: u64) {
   var rng = random.new(seed)
   center = point(rng.float(), rng.float(), rng.float()) * [0.0, 1.0, 1e3, 1e9][rng.below(4)]

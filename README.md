@@ -173,6 +173,6 @@ These are tested against the textbook's definition, on random curves of degree 0
 - A join measures the gaps that its proof leaves out, succeeds when it has to move knots, and keeps its curves' shapes whatever their weights.
 - No point is closer than the closest, by a dense search, and by trying every parameter where floats are coarse. It meets the curve at a right angle, and ties go to the lowest, on domains out to 1e15.
 - Lengths agree with the limit of inscribed polylines, and refining, raising and cutting up keep them. Their error is estimated, and not bounded. The parameter at a length is right, and the whole length gives the end.
-- The size is what's described above. Closest points, lengths and moves stay within its limit when control points are up to 1e300 times as far off as the curve.
+- The size is what's described above. Closest points and lengths stay within the slack when control points are up to 1e300 times as far off as the curve, and the estimate for a move is as close as on other curves.
 - A place is pulled to a knot just within a tenth of the slack, and never across a jump. That the searches for these places and lengths come to an end is only tested too.
 - Numbers from 5e-324 to 1.8e308 give a result or a refusal, and no panic. Near those limits, a derivative can be refused because a step on the way to it overflows. A control point that's over 1e308 times as far off as its curve has a share that's too small for a float, so that curve's positions lose digits.

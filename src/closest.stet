@@ -140,7 +140,7 @@ fn Search.add_span(edit self, span: Size) {
 
   bezier.origin -= @target
   stretch = Stretch.new(bezier, was_missed: false)
-  if @plateau_through(start, stretch.profile) is some(first) {
+  if @plateau_through(start, stretch) is some(first) {
     @offer(first)
   } else {
     @follow(stretch, spot)
@@ -163,12 +163,12 @@ fn Search.rounding_in(self, span: Bezier) -> F64 {
 }
 
 // Along an arc about the target, only rounding makes the distance rise and fall, and all of it
-// ties. If the span with this start and profile is on such a plateau, this returns where that
-// begins.
-fn Search.plateau_through(edit self, start: Candidate, profile: Profile) -> Candidate? {
+// ties. If the span with this start is on such a plateau, this returns where that begins.
+fn Search.plateau_through(edit self, start: Candidate, span: Stretch) -> Candidate? {
   proved require @curve.holds(start.spot)
   claim if result is some(first) { @curve.holds(first.spot) }
 
+  profile = span.profile
   if not profile.is_level(start.spot.rounding) {
     @level_from = none
     return none
@@ -179,7 +179,7 @@ fn Search.plateau_through(edit self, start: Candidate, profile: Profile) -> Cand
   @level_from = first
 
   // Short spans are level around any lowest place, but not for this far.
-  width = distance(first.position, start.position) + profile.extent
+  width = distance(first.position, start.position) + max(profile.extent, span.bezier.chord())
   if are_apart(width, profile.base.sqrt(), start.spot.rounding) { first } else { none }
 }
 

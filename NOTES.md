@@ -1,48 +1,47 @@
 # Notes
-
-## Open questions about the spec
-- **Should a simplified curve also be closed by its own slack?** Its ends are kept within the slack of the curve that was passed in, as the ticket says. Simplifying can shrink the size, so a gap that's just inside the old slack can be outside the new one, and simplifying again would then treat the curve as open.
-- **Should raising by many steps stay within the slack, as refining does?** Each step rounds again. A small cubic near (500000, 4000000) moves by a tenth of its slack in 10 steps, and by 7 slacks in 200. The ticket lets last digits change only for refining, so raising is as it was.
+README.md defines the slack, and what it means for a curve to be clamped or closed, or for a value to be near a knot.
 
 ## Rules that must always hold
 1. A bad description never becomes a curve. Decreasing knots, mismatched counts and weights that aren't positive are refused with their position, and no operation makes such a curve.
 2. The positions and derivatives that I get are those of the curve that I described.
-3. Inserting a knot adds exactly one control point, and changes the shape only by rounding.
-4. Refining, splitting, joining, raising the degree and giving two curves a common form leave the shape alone. Where knots move or give way, that's within the limit for moving a curve. One refinement keeps every position within the slack, however many knots it adds.
+3. Inserting a knot adds exactly one control point, and changes the shape only by rounding. One refinement keeps every position within the slack, however many knots it adds.
+4. Splitting, joining, raising the degree and giving two curves a common form leave the shape alone. Where knots move or give way, that's to within about the slack. Raising rounds again at each step, so very many steps can add up to more.
 5. A knot is removed only when the error bound fits my tolerance, and the curve never moves further than that bound.
-6. Every point of an arc is on its circle, apart from rounding.
-7. Cutting or matching near a knot makes no sliver there, unless both ends of a trim are near it, or giving way would change the shape by more than the limit.
+6. A closed curve's ends stay together when it's simplified, within the slack of the curve that I passed in.
+7. Every point of an arc is on its circle, apart from rounding.
 8. Pieces have exactly the domains that I asked for, and matched curves have identical knots.
-9. When nothing is near a knot, cutting and matching use exactly the values that they're given.
-10. No parameter gives a point that's closer to mine, by more than the slack, than the closest point that I get. The slack is the limit for moving a curve.
-11. Lengths are the curve's true ones, within the slack or a billionth of themselves if that's more. So refining a curve, raising it or cutting it up doesn't change the total, except where merely rounding a refinement's new control points to floats changes it by more.
-12. A reversed curve has exactly the domain that it had, and the same control points and weights in the opposite order.
-13. A reversed curve starts where the old one ended, and ends where the old one started. That's exact if it's clamped, and otherwise within the limit for moving a curve.
-14. Closest points and parameters at lengths are right to within a slack that goes by the curve itself, however far off its control points lie. The size behind it is never over ten times as far as the curve gets from its start.
-15. Of two passes through the place that I click, I get the earlier, unless floats are too coarse to hold it. They hold it if a float parameter comes within a tenth of the slack of it.
-16. A closed curve is still closed after simplifying. Its end positions were within its slack of each other, and they stay within that same distance.
+9. Cutting or matching near a knot makes no sliver there, unless both ends of a trim are near it, or giving way would change the shape by more than the slack.
+10. No parameter gives a point that's closer to mine, by more than the slack, than the closest point that I get. The slack goes by the curve itself, however far off its control points lie: the size behind it is never over ten times as far as the curve gets from its start.
+11. Of two passes through the place that I click, I get the earlier, provided that a float parameter comes within a tenth of the slack of it.
+12. Lengths are the curve's true ones, within the slack or a billionth of themselves if that's more, and so is the length up to a parameter that I asked for. So refining a curve, raising it or cutting it up doesn't change the total, except where merely rounding the new control points to floats changes it by more.
+13. A reversed curve has exactly the domain that it had, and the same control points and weights in the opposite order. Its ends change places, exactly if it's clamped, and otherwise within the slack.
 
 ## Other rules that a user would notice
-- A description's counts are checked first, then its points, its weights and its knots. The first flaw is the one reported, but a knot that isn't finite comes before one that decreases.
+Descriptions and arcs:
+- The first flaw in a list is the one reported, but a knot that isn't finite comes before one that decreases.
 - A wrong count's position is the first place in the list that is missing or extra. Positions count from 0.
 - A positive weight below 2.2e-308 (a subnormal float) is refused as too small.
-- A moved knot, and a sample's parameter, is the float that's nearest to its place, which is worked out to 30 digits of the domain's ends. So a knot at 3 of 0 to 10 lands on 0.3 of 0 to 1.
-- A curve isn't moved to a domain where rounding its knots would change its shape by more than about a billionth of its size, or than the rounding of its coordinates if that's more. Knots that differed stay different, by taking neighboring floats if they have to.
-- In that estimate, a far, light control point counts only for as much as it draws the curve.
-- Joining closes a gap by moving the later curve's first control point, and scales that curve's weights to match. If floats can't hold the scaled weights, the curve keeps its own, and the joint has two control points at one position and its knot degree + 1 times. If every curve has degree 0, that can move a whole curve, and the next gap is measured from where it has moved to.
-- Joining never stretches a piece. Each keeps the width of its domain.
-- The limit on giving way goes by the size of the whole curve, clamped, and not by that of the piece. In matching, the move to the first curve's domain counts toward it.
-- If a call's near knots can't all give way within that limit, they're tried one at a time from the lowest, and any that would go over it stays. It doesn't try another value.
-- The limit compares shapes span by span, so a polyline's knot always gives way. Beside a jump, or between weights that are very far apart, the position at one parameter can then change by more than a billionth.
-- Only a knot strictly inside the domain can be removed. `clamp` drops the surplus ones at the ends.
-- Simplifying removes the cheapest knots first, and stops when none fits what's left of the tolerance. That isn't always the fewest knots possible, and it needn't undo every refinement.
 - A sweep within 1e-9 of a full turn, in either direction, gives exactly the closed curve that a full turn gives, and a larger one is refused.
 - An arc's two axes are refused as parallel if the sine of the angle between them is below 1e-12.
+
+Moving knots:
+- A moved knot, and a sample's parameter, is the float that's nearest to its place, which is worked out to 30 digits of the domain's ends. So a knot at 3 of 0 to 10 lands on 0.3 of 0 to 1. Moved knots that differed stay different, by taking neighboring floats if they have to.
+- In the estimate of how far moved knots change a shape, a far, light control point counts only for as much as it draws the curve.
+- That estimate compares shapes span by span, so a polyline's knot always gives way. Beside a jump, or between weights that are very far apart, the position at one parameter can then change by more than the slack.
+- Giving way goes by the slack of the whole curve, and not by that of the piece. In matching, the move to the first curve's domain counts toward it.
+- If a call's near knots can't all give way within the slack, they're tried one at a time from the lowest, and any that would go over it stays. It doesn't try another value.
+- In reversing, two knots that round to the same float become copies of one, unless there would be more copies than the degree, or the shape would change by more than the reversed curve's slack. Then the inner knots that differed all stay different, by taking neighboring floats.
+
+Joining and removing:
+- Joining closes a gap by moving the later curve's first control point. If every curve has degree 0, that can move a whole curve, and the next gap is measured from where it has moved to.
+- If floats can't hold a joined curve's scaled weights, it keeps its own, and the joint has two control points at one position and its knot degree + 1 times.
+- Only a knot strictly inside the domain can be removed. `clamp` drops the surplus ones at the ends.
+- Simplifying removes the cheapest knots first, and stops when none fits what's left of the tolerance. That isn't always the fewest knots possible, and it needn't undo every refinement.
+
+Closest points and lengths:
 - A curve jumps at a knot only if its two sides are different points. A knot that's repeated degree + 1 times between equal points is no jump.
 - A point far from the curve doesn't widen the slack, or what counts as a tie. Both go by the curve's own coordinates.
 - Two distances tie if they differ by about 1e-14 of the coordinates there. That grows with the square root of the number of control points, to 5e-13 for a million, since inserting knots one at a time adds up rounding. Beyond the coordinates' last digits, it's never over a quarter of the slack.
 - For a place that lies between two float parameters, a tie is wider by about as much as the distance changes between them, up to a tenth of the slack. So a later place that's closer by less than that loses too.
-- A curve that's too long for a float still has parameters at lengths, and equal parts. An infinite length on it is refused as `out_of_range`, since the refusal can't give its length.
 - Where floats are coarse and two are equally good, the lower is given.
-- A mirrored knot is the float that's nearest to start + end − u, except that only a knot at one end of the domain lands on the other. Two knots that round to the same float become copies of one, unless there would be more copies than the degree, or the shape would change by more than the limit, which goes by the reversed curve's size. Then the inner knots that differed all stay different, by taking neighboring floats.
-- Reversing is refused as `knots_too_coarse` if the mirrored knots would still change the shape by more than the limit, and as `out_of_range` if an outer knot's mirror image is too large for a float.
+- A curve that's too long for a float still has parameters at lengths, and equal parts. An infinite length on it is refused as `out_of_range`, since the refusal can't give its length.

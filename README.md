@@ -54,11 +54,13 @@ A curve never changes, so each call returns a new one. Read it back by `degree`,
 
 One refinement keeps every position within the slack, which is defined below, however many knots it adds, since each new control point is rounded just once. It keeps the length too, except where that one rounding changes it by more. That takes very short spans far from the origin: a cubic that's 0.18 long near (500000, 4000000) has the slack 1.45e-8, and gains 3e-10 in 100,000 spans, but 2.6e-8 in a million. Separate calls each round again, so pass all of the knots to one `refine`.
 
+Raising rounds again at each step, so very many steps far from the origin can move a curve, and change its length, by more than the slack. That same cubic moves by a third of its slack in 10 steps, and by 10 slacks in 200.
+
 A computed parameter seldom hits a knot's last digit, so cutting and matching let a knot give way to a value that's *near* it: all of the knot's copies take that value. The knot has to be strictly inside the domain, and the two may differ by no more than both of these:
 - 1e-12 times the larger in size of the domain's two ends;
 - a billionth of the narrower of the two nonempty spans beside the knot.
 
-So splitting at `0.1 + 0.2` gives the pieces of a cut at the knot 0.3, on exactly the domains that you asked for. In matching, the second curve's knots give way, going by its own spans once it's moved. Each takes the closest of the first curve's, or the lower on a tie. The first curve's knots never move, and knots that differ within one curve stay different.
+So splitting at `0.1 + 0.2` gives the pieces of a cut at the knot 0.3, on exactly the domains that you asked for. In matching, the second curve's knots give way, going by its own spans once it's moved. Each takes the closest of the first curve's, or the lower on a tie. The first curve's knots never move, and knots that differ within one curve stay different. When nothing is near a knot, both use exactly the values that they're given.
 
 A sliver of a span has the right positions, but its derivatives are noise. One can still arise:
 - from `insert_knot` or `refine`, which use exactly the value that they're given, as `remove_knot` does;
@@ -77,7 +79,7 @@ Floats are finest near 0, so knots that crowd there may not fit at the other end
 
 An error bound is on the distance between the two curves at any one parameter, and includes rounding. So give even an unneeded knot some tolerance, such as 1e-12 of the largest coordinate, and more if the weights are far apart. The bound errs on the high side, most of all where weights differ.
 
-A curve is *closed* if its two end positions are within the slack of each other. After simplifying they're still within that distance, since a knot whose removal would open the curve stays, even if it fits the tolerance. `remove_knot` goes by the tolerance alone, so it can open a closed curve.
+A curve is *closed* if its two end positions are within the slack of each other. After simplifying they're still within that distance, since a knot whose removal would open the curve stays, even if it fits the tolerance. That's the slack of the curve that you passed in, and the simplified curve's own can be smaller. `remove_knot` goes by the tolerance alone, so it can open a closed curve.
 
 A cubic with a million control points took about half a second or less to sample, refine, raise, reverse, cut up or join, 2 seconds to cut up just beside each knot, and 4 to simplify. A short trim doesn't read the rest of the curve, unless giving way would change the shape by nearly the limit or more. A position takes time in proportion to the square of the degree, and so does each control point in each step of raising.
 
@@ -120,7 +122,7 @@ These calls take no tolerance. Their *slack* is the limit for moving a curve: a 
 | `outside_domain(u)`, `reversed_range` | A parameter is outside the domain, or the two are in the wrong order. |
 | `bad_length`, `beyond_end(whole)` | The length is negative or NaN, or it's longer than the curve. |
 | `no_length` | A curve of no length has no equal parts. |
-| `out_of_range` | The length or the distance is too large for a float. |
+| `out_of_range` | The length or the distance is too large for a float. When a length is right at the largest float, a part of it may be refused too. |
 
 On a smooth cubic with a million control points, a length or a closest point took under a second, and a million equal parts 2 or 3 seconds. Sharp turns cost more: with a hairpin in every span, those were about 10 and 20 seconds. On a hundred control points, a closest point took 0.05 ms, and 0.8 ms with such hairpins. `length_between` reads only its own stretch, but the others read the whole curve each time, so use `equal_parts` and not many calls of `parameter_at_length`.
 

@@ -1,4 +1,5 @@
 import nurbs { Curve, Invalid, Point, Problem, point }
+import ./model { bezier }
 
 const points: List<Point> = [point(0, 0), point(1, 2), point(3, 2, 1), point(4, 0)]
 const weights: List<F64> = [1, 2, 0.5, 1]
@@ -109,4 +110,21 @@ test message {
   :no_curves              => "there are no curves to join"
   :not_an_inner_knot(0.4) => "0.4 isn't a knot inside the curve's domain"
   :exceeds_tolerance(0.5) => "removing the knot could move the curve by 0.5"
+}
+
+fn refusal<T: Owned>(call: fn() -> T fails Problem) -> Text {
+  _ = call() catch problem { return message(problem) }
+  panic("the call wasn't refused")
+}
+
+test "a refused measurement says why" {
+  line = bezier([point(0, 0), point(3, 4)])
+  expect refusal(() => line.length_between(0.75, 0.25))
+    == "the second parameter is less than the first"
+  expect refusal(() => line.parameter_at_length(-1)) == "the length is negative or isn't a number"
+  expect refusal(() => line.parameter_at_length(6)) == "the curve is only 5 long"
+  expect refusal(() => line.closest_point(point(F64.nan(), 0))) == "the point isn't finite"
+
+  dot = bezier([point(1, 1), point(1, 1)])
+  expect refusal(() => dot.equal_parts(2)) == "the curve has no length to divide"
 }

@@ -19,6 +19,15 @@ test "a cubic can be cut at a click" {
   expect (left.length() + right.length()).is_near(curve.length(), 1e-12)
 }
 
+test "an ellipse has its known length and closest points" {
+  circle = nurbs.circle(point(0, 0), 1)
+  points = circle.points().map(p => point(5 * p.x, 3 * p.y))
+  ellipse = Curve.new(2, points, circle.weights(), circle.knots)
+  expect ellipse.length().is_near(25.5269989, digits)
+  expect_place(ellipse.closest_point(point(0, 0)), point(0, 3), 3)
+  expect_place(ellipse.closest_point(point(1.6, 0)), point(2.5, 2.5980762), 2.7495454)
+}
+
 test "the point may be off the curve's plane, or very far away" {
   circle = samples.circle()
   expect_place(circle.closest_point(point(6, 8, 12)), point(3, 4), 13)

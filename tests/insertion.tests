@@ -55,13 +55,7 @@ test "equal weights stay equal, and a flat curve stays flat" {
 }
 
 test "a small cubic in survey coordinates keeps its place and its length in 100,000 spans" {
-  curve = bezier([
-    point(500000, 4000000),
-    point(500000.05, 4000000.1),
-    point(500000.1, 3999999.95),
-    point(500000.15, 4000000),
-  ])
-
+  curve = samples.survey_cubic()
   finer = curve.refine(List.filled_by(99_999, i => F64(i + 1) / 100_000))
   expected = curve.sample(997)
   for i, found in finer.sample(997) { expect model.is_near(found, expected[i], 1.45e-8) }

@@ -2,6 +2,7 @@ import math { pi }
 import nurbs { Curve, arc, join, point }
 import random
 import ./model { bezier, expect_same_shape, is_near }
+import ./samples { digits, plain }
 
 test "two lines make a polyline" {
   joined = join([bezier([point(0, 0), point(1, 0)]), bezier([point(1, 0), point(1, 1)])], 0)
@@ -16,6 +17,31 @@ test "lines and an arc make a rounded corner" {
   expect joined.degree == 2 and joined.end() == 3.0
   expect is_near(joined.position(0.5), point(-1, -1)) and is_near(joined.position(2.5), point(1, 1))
   expect joined.position(1.3).length().is_near(1, 1e-15)
+}
+
+test "a slot of two lines and two arcs can be measured, searched and reversed" {
+  pieces = [
+    bezier([point(0, -5), point(20, -5)]),
+    arc(point(20, 0), 5, -pi / 2, pi),
+    bezier([point(20, 5), point(0, 5)]),
+    arc(point(0, 0), 5, pi / 2, pi),
+  ]
+
+  slot = join(pieces, 1e-9)
+  expect slot.degree == 2 and slot.controls.size == 13
+  expect slot.start() == 0.0 and slot.end() == 4.0 and slot.position(0) == slot.position(4)
+  expect slot.length().is_near(71.4159265, digits)
+
+  parts = slot.equal_parts(4)
+  for i, u in [0.0, 0.8926991, 2.0, 2.8926991, 4.0] { expect parts[i].is_near(u, digits) }
+
+  for (found, position, parameter) in [
+    (slot.closest_point(point(30, 0)), point(25, 0), 1.5),
+    (slot.closest_point(point(10, 0)), point(10, -5), 0.5),
+    (slot.reverse().closest_point(point(10, 0)), point(10, 5), 1.5),
+  ] {
+    expect is_near(found.position, position, digits) and found.parameter.is_near(parameter, digits)
+  }
 }
 
 test "joining undoes splitting" (seed: u64) {
@@ -160,6 +186,16 @@ test "a join whose parameters floats can't hold is refused" {
   expect join([Curve.new(1, ends, [1, 1], [0, 0, 1e20, 1e20]), back], 0) fails :knots_too_coarse
   wide = Curve.new(1, ends, [1, 1], [0, 0, 1e308, 1e308])
   expect join([wide, wide], 1) fails :out_of_range
+}
+
+test "a short piece far along a path is joined only once it has a wider domain" {
+  line = plain(1, [point(0, 0), point(100, 0)], [0, 0, 100_000, 100_000])
+  short = plain(3, samples.cubic().points(), [0, 0, 0, 0, 0.0005, 0.001, 0.001, 0.001, 0.001])
+  expect join([line, short], 0) fails :knots_too_coarse
+
+  path = join([line, short.with_domain(0, 1)], 0)
+  expect path.degree == 3 and path.controls.size == 8 and path.end() == 100_001.0
+  expect is_near(path.position(100_000.5), point(103.25, 2.25), digits)
 }
 
 expect "{nurbs.Problem.gap(2, 0.25)}" == "curve 2 starts 0.25 from the end of the one before it"

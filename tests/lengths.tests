@@ -16,6 +16,17 @@ test "smooth curves have their known lengths" {
   expect samples.unclamped().length().is_near(6, 1e-13)
 }
 
+test "a cubic that twists through space has its known lengths and derivatives" {
+  curve = model.bezier([point(0, 0, 0), point(1, 0, 0), point(2, 1, 0), point(3, 3, 2)])
+  expect curve.length().is_near(5, digits) and curve.length_between(0.5, 1).is_near(3.25, digits)
+  expect curve.parameter_at_length(1.75).is_near(0.5, digits)
+
+  found = curve.derivatives(0.5, 3)
+  for k, expected in [point(1.5, 0.75, 0.25), point(3, 3, 1.5), point(0, 6, 6), point(0, 0, 12)] {
+    expect model.is_near(found[k], expected, digits)
+  }
+}
+
 test "standing still and jumping add nothing" {
   expect samples.elbow().length() == 7.0
   expect samples.elbow().length_between(0.5, 2.5) == 3.5

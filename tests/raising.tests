@@ -1,6 +1,7 @@
 import nurbs { Curve, point }
 import random
 import ./model { bezier, expect_same_shape, is_near }
+import ./samples
 
 test "a parabola becomes the known cubic" {
   cubic = bezier([point(0, 0), point(3, 6), point(6, 0)]).raise_degree()
@@ -30,4 +31,13 @@ test "a high degree and knots that nearly meet lose no accuracy" {
   curve = Curve.new(3, points, [1, 9, 0.1, 1, 4, 0.2, 1], knots)
   raised = curve.raise_degree(30)
   for u in model.parameters(curve) { expect is_near(raised.position(u), model.position(curve, u)) }
+}
+
+test "a small cubic in survey coordinates stays within its slack for 10 steps" {
+  curve = samples.survey_cubic()
+  raised = curve.raise_degree(10)
+  expect raised.degree == 13 and raised.controls.size == 14
+  for i in 0..=97 {
+    expect is_near(raised.position(F64(i) / 97), curve.position(F64(i) / 97), 1.45e-8)
+  }
 }

@@ -15,6 +15,16 @@ pub fn cubic() -> Curve {
   plain(3, points, [0, 0, 0, 0, 0.3, 1, 1, 1, 1])
 }
 
+// It's 0.18 long, and so far from the origin that its slack is 1.45e-8.
+pub fn survey_cubic() -> Curve {
+  model.bezier([
+    point(500000, 4000000),
+    point(500000.05, 4000000.1),
+    point(500000.1, 3999999.95),
+    point(500000.15, 4000000),
+  ])
+}
+
 pub fn circle() -> Curve { nurbs.circle(point(0, 0), 5) }
 pub fn parabola() -> Curve { model.bezier([point(-2, 4), point(0, -4), point(2, 4)]) }
 

@@ -257,6 +257,22 @@ fn expect_length_kept(seed: u64) {
 }
 
 test "no float is nearer to a length than its parameter, however extreme the numbers" (seed: u64) {
+  expect_nearest_parameter(seed)
+}
+
+test "a part of a length that's right at the largest float may be refused" {
+  expect_nearest_parameter(7062)
+}
+
+// Rounding can take a part over the largest float, but only if the whole is in its last digits.
+fn length_up_to(curve: Curve, u: F64, whole: F64) -> F64 {
+  curve.length_between(curve.start(), u) catch :out_of_range {
+    expect whole >= F64.max_value() * (1 - 2 * F64.epsilon())
+    F64.max_value()
+  }
+}
+
+fn expect_nearest_parameter(seed: u64) {
   var rng = random.new(seed)
   curve = hard_curve(edit rng)
   whole = curve.length() catch :out_of_range {
@@ -266,13 +282,13 @@ test "no float is nearer to a length than its parameter, however extreme the num
 
   length = whole * rng.float()
   u = curve.parameter_at_length(length)
-  miss = (curve.length_between(curve.start(), u) - length).abs()
+  miss = (length_up_to(curve, u, whole) - length).abs()
   for other in [
     u.nextafter(curve.start()),
     u.nextafter(curve.end()),
     hard_parameter(edit rng, curve),
   ] {
-    other_miss = (curve.length_between(curve.start(), other) - length).abs()
+    other_miss = (length_up_to(curve, other, whole) - length).abs()
     expect miss - max(slack(curve), 1e-9 * length) <= other_miss
   }
 }

@@ -1,13 +1,16 @@
 // What can't be seen from outside the package. The rest of its tests are in tests/.
 import random
+import ./tests/expectations { is_near, rounding }
+import ./tests/generators { random_curve, random_parameter }
 import ./tests/model
+import ./tests/samples { bezier, with_knots }
 
 // A caller only sees the largest drift, which would usually hide one that's too low.
 fn expect_each_drift_holds(thinned: Thinned, original: Curve) {
   for u in model.parameters(original) {
     span = model.span_of(thinned.curve, u)
     (now, before) = (model.position(thinned.curve, u), model.position(original, u))
-    expect model.is_near(now, before, thinned.drifts[span] + model.rounding)
+    expect is_near(now, before, thinned.drifts[span] + rounding)
   }
 }
 
@@ -17,10 +20,10 @@ fn untouched(curve: Curve) -> Thinned {
 
 test "each span is within its own drift, in whatever order knots are removed" (seed: u64) {
   var rng = random.new(seed)
-  curve = model.random_curve(edit rng)
+  curve = random_curve(edit rng)
   var thinned = untouched(curve)
   for _ in 0..6 {
-    u = model.random_parameter(edit rng, curve)
+    u = random_parameter(edit rng, curve)
     index = thinned.curve.knots.find(u) else continue
     if curve.start() < u < curve.end() { _ = thinned.remove_if_within(index, F64.infinity(), none) }
     expect_each_drift_holds(thinned, curve)
@@ -29,7 +32,7 @@ test "each span is within its own drift, in whatever order knots are removed" (s
 
 test "each span is within its own drift after each pass" (seed: u64) {
   var rng = random.new(seed)
-  curve = model.random_curve(edit rng)
+  curve = random_curve(edit rng)
   var thinned = untouched(curve)
   for limit in [1.0, 10.0, 30.0, 1e3] {
     thinned = thinned.sweep(limit, none).0
@@ -42,7 +45,8 @@ test "each span is within its own drift after a pass, however far a weight's eff
   count = 3 * degree + 3
   for odd in 0..count {
     for far in 0..count {
-      curve = model.spike(degree, List.filled_by(count, i => if i == odd { 0.9 } else { 1.0 }), far)
+      curve =
+        samples.spike(degree, List.filled_by(count, i => if i == odd { 0.9 } else { 1.0 }), far)
       for limit in [1e-9, 0.5] {
         expect_each_drift_holds(untouched(curve).sweep(limit, none).0, curve)
       }
@@ -51,7 +55,7 @@ test "each span is within its own drift after a pass, however far a weight's eff
 }
 
 test "a move isn't lost when it's added to a far larger drift" {
-  curve = model.bezier([point(0, 0), point(1e-9, 0)]).insert_knot(0.3)
+  curve = bezier([point(0, 0), point(1e-9, 0)]).insert_knot(0.3)
   var thinned = Thinned { curve, drifts: [1, 1, 1] }
   expect thinned.remove_if_within(2, 2, none) is some(cost) and cost > 1.0
 }
@@ -77,7 +81,7 @@ test "a trim decides from its surroundings just as it would from the whole curve
     cut = knot + model.near_limit(curve, knot) * if rng.chance(0.5) { 0.99 } else { -0.99 }
     moved = whole.knots.map(other => if other == knot { cut } else { other })
     fits = whole.keeps_shape_with(moved, whole.leeway())
-    expected = if fits { model.with_knots(whole, moved) } else { whole }
+    expected = if fits { with_knots(whole, moved) } else { whole }
     (start, end) = (cut - 0.25, cut + 0.25)
     expect curve.trim(start, cut) == expected.piece(start, cut)
     expect curve.trim(cut, end) == expected.piece(cut, end)

@@ -1,7 +1,8 @@
 import math { pi, tau }
 import nurbs { Plane, arc, circle, point }
 import random
-import ./model { is_near }
+import ./expectations { is_near, rounding }
+import ./model
 
 const origin = point(0, 0)
 
@@ -110,7 +111,7 @@ test "a circle is round in any plane, even one whose axes are nearly parallel" (
 
   // Rounding the axes tilts their plane, and by more as they close up.
   expect is_near(curve.position(0) / radius, x_axis)
-  expect is_near(curve.position(0.25) / radius, across, model.rounding / slope)
+  expect is_near(curve.position(0.25) / radius, across, rounding / slope)
 }
 
 test "an arc can lie in any plane" {

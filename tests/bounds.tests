@@ -3,7 +3,8 @@
 import nurbs { Curve, point }
 import random
 import ./exact
-import ./model { expect_same_shape, spike }
+import ./expectations { expect_same_shape, rounding }
+import ./samples { bezier }
 
 // Inserts u and removes it again, so that the curve moves by nothing but rounding.
 fn expect_rounding_is_covered(curve: Curve, u: F64) {
@@ -21,13 +22,17 @@ test "a changed weight moves the curve by way of a point up to `degree` places a
   for odd in 0..count {
     for far in 0..count {
       for weight in [0.01, 0.9, 1.1] {
-        curve = spike(degree, List.filled_by(count, i => if i == odd { weight } else { 1.0 }), far)
+        curve = samples.spike(
+          degree,
+          List.filled_by(count, i => if i == odd { weight } else { 1.0 }),
+          far,
+        )
         removal = curve.remove_knot(knot, F64.infinity()) catch :exceeds_tolerance(_) {
           expect weight == 0.01  // The other two leave every weight positive.
           continue
         }
 
-        expect_same_shape(removal.curve, curve, removal.error_bound + model.rounding)
+        expect_same_shape(removal.curve, curve, removal.error_bound + rounding)
       }
     }
   }
@@ -38,19 +43,19 @@ test "the bound covers the rounding of positions, on a small curve that's far aw
   degree = rng.between(1, 3)
   far_away = [point(1e9, 0), point(0, -1e9), point(0, 0, 1e9)][rng.below(3)]
   points = List.filled_by(degree + 1, _ => far_away + point(rng.float(), rng.float(), rng.float()))
-  expect_rounding_is_covered(model.bezier(points), 0.05 + 0.9 * rng.float())
+  expect_rounding_is_covered(bezier(points), 0.05 + 0.9 * rng.float())
 }
 
 test "the bound covers the rounding of weights, where no position is rounded" (seed: u64) {
   var rng = random.new(seed)
   degree = rng.between(2, 3)
   weights = List.filled_by(degree + 3, _ => 0.5 + rng.float())
-  curve = spike(degree, weights, far: if rng.chance(0.5) { 0 } else { degree + 2 })
+  curve = samples.spike(degree, weights, far: if rng.chance(0.5) { 0 } else { degree + 2 })
   expect_rounding_is_covered(curve, F64(degree + 1) + 0.05 + 0.9 * rng.float())
 }
 
 test "the bound covers the rounding of numbers that have only a few digits" {
-  line = model.bezier([point(0, 0), point(7 * 5e-324, 0)])
+  line = bezier([point(0, 0), point(7 * 5e-324, 0)])
   expect_rounding_is_covered(line, each(0.1, 0.5, 0.7))
 }
 

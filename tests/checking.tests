@@ -1,5 +1,6 @@
 import nurbs { Curve, Invalid, Point, Problem, point }
-import ./model { bezier }
+import ./expectations { digits }
+import ./samples { bezier }
 
 const points: List<Point> = [point(0, 0), point(1, 2), point(3, 2, 1), point(4, 0)]
 const weights: List<F64> = [1, 2, 0.5, 1]

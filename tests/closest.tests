@@ -1,11 +1,13 @@
 import math { tau }
 import nurbs { Closest, Curve, Point, Side, point }
 import random { Rng }
+import ./expectations { digits, is_near }
+import ./generators { grid_curve, grid_point, random_curve, random_parameter }
 import ./model
-import ./samples { digits }
+import ./samples { bezier, with_knots }
 
 fn expect_place(found: Closest, position: Point, distance: F64, side: Side = :after) {
-  expect model.is_near(found.position, position, digits)
+  expect is_near(found.position, position, digits)
   expect found.distance.is_near(distance, digits) and found.side == side
 }
 
@@ -32,7 +34,7 @@ test "the point may be off the curve's plane, or very far away" {
   circle = samples.circle()
   expect_place(circle.closest_point(point(6, 8, 12)), point(3, 4), 13)
   far = circle.closest_point(point(-3, -4) * each(1e8, 1e20, 1e300))
-  expect model.is_near(far.position, point(-3, -4))
+  expect is_near(far.position, point(-3, -4))
 }
 
 test "an end, a corner or a cusp can be the closest" {
@@ -57,7 +59,7 @@ test "of separate places that tie, the lowest is given" {
 test "a click on a crossing far along a path gives the earlier pass" {
   corners =
     List.filled_by(601, i => point(F64(i - 600), 0)) + [point(10, 0), point(3, 5), point(3, -5)]
-  path = nurbs.join(List.filled_by(603, i => model.bezier(corners[i..i + 2])), 0)
+  path = nurbs.join(List.filled_by(603, i => bezier(corners[i..i + 2])), 0)
   expect path.closest_point(point(3, 0)).parameter == 600.3
   expect path.closest_point(point(3, 0.00001)).parameter.is_near(602.499999, digits)
   expect path.closest_point(point(3, 1e-11)).parameter.is_near(602.5, digits)
@@ -119,14 +121,14 @@ fn expect_axis_gives_start(seed: u64) {
 
 test "an arc in the middle of a path gives its first knot" {
   corner = nurbs.arc(point(0.3, 0.1), 0.1, -tau / 4, tau / 4)
-  before = model.bezier([point(0, 0), point(0.3, 0)])
-  path = nurbs.join([before, corner, model.bezier([point(0.4, 0.1), point(0.4, 1)])], 1e-9)
+  before = bezier([point(0, 0), point(0.3, 0)])
+  path = nurbs.join([before, corner, bezier([point(0.4, 0.1), point(0.4, 1)])], 1e-9)
   expect path.closest_point(point(0.3, 0.1)).parameter == 1.0
 }
 
 test "a point just off a circle's center is closest to that side" {
   found = samples.circle().closest_point(point(-3, 4) * 1e-11)
-  expect model.is_near(found.position, point(-3, 4), 1e-3)
+  expect is_near(found.position, point(-3, 4), 1e-3)
 }
 
 test "short spans that are level around the closest place don't blur it" {
@@ -240,7 +242,7 @@ test "a point that isn't finite is refused, and so is a distance that isn't" {
 // A point that's anywhere around the curve, or on it, or just off it.
 fn random_target(edit rng: Rng, curve: Curve) -> Point {
   offset = point(rng.float(), rng.float(), rng.float()) * 2 - 1
-  on_curve = curve.position(model.random_parameter(edit rng, curve))
+  on_curve = curve.position(random_parameter(edit rng, curve))
   on_curve + offset * [0.0, 1e-8, 0.1, 10.0, 10.0, 1e3][rng.below(6)]
 }
 
@@ -253,7 +255,7 @@ test "a search isn't held up by a valley that's only rounding" {
 
 fn expect_closest(seed: u64) {
   var rng = random.new(seed)
-  curve = model.random_curve(edit rng)
+  curve = random_curve(edit rng)
   target = random_target(edit rng, curve)
   found = curve.closest_point(target)
   expect found.position == curve.derivatives(found.parameter, 0, found.side)[0]
@@ -263,7 +265,7 @@ fn expect_closest(seed: u64) {
 
 test "inside a span, the line from the point meets the curve at a right angle" (seed: u64) {
   var rng = random.new(seed)
-  curve = model.random_curve(edit rng)
+  curve = random_curve(edit rng)
   target = random_target(edit rng, curve)
   found = curve.closest_point(target)
   if curve.knots.has(found.parameter) { return }
@@ -281,8 +283,8 @@ test "inside a span, the line from the point meets the curve at a right angle" (
 
 test "on coarse floats, no parameter gives a closer point" (seed: u64) {
   var rng = random.new(seed)
-  fine = model.random_curve(edit rng)
-  curve = model.with_knots(fine, fine.knots.map(knot => 1e16 + 2 * (64 * knot).round()))
+  fine = random_curve(edit rng)
+  curve = with_knots(fine, fine.knots.map(knot => 1e16 + 2 * (64 * knot).round()))
   target = random_target(edit rng, fine)
   found = curve.closest_point(target)
   var u = curve.start()
@@ -298,8 +300,8 @@ test "on coarse floats, no parameter gives a closer point" (seed: u64) {
 
 test "no earlier dip ties with the closest point, on curves that are full of ties" (seed: u64) {
   var rng = random.new(seed)
-  curve = samples.grid_curve(edit rng)
-  target = (samples.grid_point(edit rng) + samples.grid_point(edit rng)) / 2
+  curve = grid_curve(edit rng)
+  target = (grid_point(edit rng) + grid_point(edit rng)) / 2
   found = curve.closest_point(target)
   expect found.distance <= model.least_distance(curve, target) + model.slack(curve) + 1e-14
 
@@ -317,7 +319,7 @@ test "no earlier dip ties with the closest point, on curves that are full of tie
 fn pass_through(edit rng: Rng, place: Point, t: F64, degree: Int) -> Curve {
   points = List.filled_by(degree + 1, _ => point(rng.float(), rng.float(), rng.float()) * 10)
   weights = points.map(_ => 0.5 + rng.float())
-  curve = Curve.new(degree, points, weights, model.bezier(points).knots)
+  curve = Curve.new(degree, points, weights, bezier(points).knots)
   samples.moved(curve, 1, place - model.position(curve, t))
 }
 

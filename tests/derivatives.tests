@@ -1,6 +1,9 @@
 import nurbs { Curve, Side, point }
 import random { Rng }
-import ./model { bezier, is_near }
+import ./expectations { is_near }
+import ./generators { random_curve }
+import ./model
+import ./samples { bezier }
 
 test "a parabola's derivatives end at the second" {
   parabola = bezier([point(0, 0), point(1, 2), point(2, 0)])
@@ -17,7 +20,7 @@ test "a rational curve has derivatives beyond its degree" {
 
 test "derivatives agree with the definition" (seed: u64) {
   var rng = random.new(seed)
-  curve = model.random_curve(edit rng)
+  curve = random_curve(edit rng)
   for u in model.parameters(curve) {
     found = curve.derivatives(u, 3)
     expect found[0] == curve.position(u)

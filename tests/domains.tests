@@ -1,6 +1,8 @@
 import nurbs { Curve, Point, point }
 import random
-import ./model { is_near }
+import ./expectations { expect_same_spans, expect_within_limit, is_near }
+import ./generators { random_curve }
+import ./model
 
 fn zigzag(degree: Int, knots: [F64]) -> Curve {
   count = knots.size - degree - 1
@@ -14,10 +16,10 @@ test "knots are shifted and scaled" {
 
 test "each span keeps its shape on a new domain" (seed: u64) {
   var rng = random.new(seed)
-  curve = model.random_curve(edit rng)
+  curve = random_curve(edit rng)
   start = 20 * rng.float() - 10
   moved = curve.with_domain(start, start + 0.5 + 5 * rng.float())
-  model.expect_same_spans(model.parameters(moved), moved, curve)
+  expect_same_spans(model.parameters(moved), moved, curve)
 }
 
 test "knots that would round to the same number are kept apart" {
@@ -105,15 +107,15 @@ test "a curve far from the origin is allowed no more than its points' own roundi
 
 test "however coarse the domain, a curve that's moved there has kept its shape" (seed: u64) {
   var rng = random.new(seed)
-  curve = model.random_curve(edit rng).clamp()
-  for digits in 0..14 {
-    start = F64(10).powi(digits)
+  curve = random_curve(edit rng).clamp()
+  for power in 0..14 {
+    start = F64(10).powi(power)
     moved = curve.with_domain(start, start + 1) catch :knots_too_coarse {
-      expect digits > 3
+      expect power > 3
       continue
     }
 
-    model.expect_within_limit(moved, curve)
+    expect_within_limit(moved, curve)
   }
 }
 

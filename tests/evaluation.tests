@@ -1,6 +1,9 @@
 import nurbs { Curve, point }
 import random
-import ./model { bezier, is_near }
+import ./expectations { is_near }
+import ./generators { random_curve }
+import ./model
+import ./samples { bezier }
 
 test "a parabola has its known points" {
   parabola = bezier([point(0, 0), point(1, 2), point(2, 0)])
@@ -15,13 +18,13 @@ test "a weight pulls the curve toward its point" {
 
 test "positions agree with the definition" (seed: u64) {
   var rng = random.new(seed)
-  curve = model.random_curve(edit rng)
+  curve = random_curve(edit rng)
   for u in model.parameters(curve) { expect is_near(curve.position(u), model.position(curve, u)) }
 }
 
 test "samples are evenly spaced over any domain, and include both ends" (seed: u64) {
   var rng = random.new(seed)
-  curve = model.random_curve(edit rng)
+  curve = random_curve(edit rng)
   segments = rng.between(1, 9)
   samples = curve.sample(segments)
   expect samples[0] == curve.position(curve.start())

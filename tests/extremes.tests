@@ -3,7 +3,9 @@
 import nurbs { Curve, Point, point }
 import random { Rng }
 import ./exact
+import ./generators { random_curve, random_miss }
 import ./model
+import ./samples { bezier }
 
 const sizes: List<F64> = [
   0,
@@ -128,13 +130,13 @@ test "extreme numbers can be cut and matched beside their knots" (seed: u64) {
   var rng = random.new(seed)
   curve = extreme_curve(edit rng).clamp()
   for knot in model.inner_knots(curve) {
-    u = model.random_miss(edit rng, curve, knot, 1.0)
+    u = random_miss(edit rng, curve, knot, 1.0)
     if not (curve.start() < u < curve.end()) { continue }
 
     (left, right) = curve.split(u)
     expect_inside(left, curve.points())
     expect_inside(right, curve.points())
-    line = model.bezier([point(0, 0), point(1, 0)]).with_domain(curve.start(), curve.end())
+    line = bezier([point(0, 0), point(1, 0)]).with_domain(curve.start(), curve.end())
     expect_inside(nurbs.make_compatible(line.insert_knot(u), curve).1, curve.points())
   }
 }
@@ -165,7 +167,7 @@ fn slack(curve: Curve) -> F64 {
 fn hard_curve(edit rng: Rng) -> Curve {
   if rng.chance(0.5) { return extreme_curve(edit rng) }
 
-  curve = model.random_curve(edit rng)
+  curve = random_curve(edit rng)
   spread = [20.0, 100.0, 700.0][rng.below(3)]
   weights = curve.controls.map(_ => (spread * (2 * rng.float() - 1)).exp())
   zero = curve.knots[rng.between(curve.degree, curve.controls.size)]

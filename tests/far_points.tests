@@ -2,8 +2,10 @@
 import math { pi }
 import nurbs { Curve, point }
 import random { Rng }
-import ./model { is_near }
-import ./samples { digits }
+import ./expectations { digits, expect_same_shape, expect_within_limit, is_near }
+import ./generators { random_curve, random_parameter }
+import ./model
+import ./samples { bezier }
 
 // A half circle of radius 10 in one piece. The usual formula gives it this weight, the cosine of a
 // right angle.
@@ -54,7 +56,7 @@ test "a half circle has the same answers however far off its middle point is" {
 // A random curve in which some points are up to 1e300 times as far off, and as many times lighter.
 // At its knots, the curve itself stays near the origin.
 fn far_curve(edit rng: Rng) -> Curve {
-  var curve = model.random_curve(edit rng)
+  var curve = random_curve(edit rng)
   for _ in 0..curve.controls.size {
     var points = curve.points(), weights = curve.weights()
     i = rng.below(points.size)
@@ -81,7 +83,7 @@ test "no point is closer by more than the slack, wherever the control points are
   var rng = random.new(seed)
   curve = far_curve(edit rng)
   offset = (point(rng.float(), rng.float(), rng.float()) - 0.5) * [0.0, 0.1, 20.0][rng.below(3)]
-  target = curve.position(model.random_parameter(edit rng, curve)) + offset
+  target = curve.position(random_parameter(edit rng, curve)) + offset
   least = model.least_distance(curve, target)
   expect curve.closest_point(target).distance <= least + slack(curve)
 }
@@ -112,7 +114,7 @@ test "a move keeps the shape, and a usable domain is accepted, wherever the cont
       continue
     }
 
-    model.expect_within_limit(moved, curve.clamp())
+    expect_within_limit(moved, curve.clamp())
   }
 }
 
@@ -148,7 +150,7 @@ test "far points that cancel out count in full when a curve is moved" {
   // This is Chebyshev's polynomial of degree 16, which stays between -1 and 1.
   var heights: List<F64> = [1]
   for i in 0..16 { heights.push(-heights[i] * F64(31 - 2 * i) / F64(2 * i + 1)) }
-  wave = model.bezier(List.filled_by(17, i => point(F64(i) / 16, heights[i])))
+  wave = bezier(List.filled_by(17, i => point(F64(i) / 16, heights[i])))
   expect wave.closest_point(point(0.5, -2)).parameter < 0.5
   expect wave.insert_knot(0.3).with_domain(1, 2) succeeds
   expect wave.insert_knot(0.3).with_domain(1e6, 1e6 + 1) fails :knots_too_coarse
@@ -157,6 +159,6 @@ test "far points that cancel out count in full when a curve is moved" {
 test "refining keeps the shape, wherever the control points are" (seed: u64) {
   var rng = random.new(seed)
   curve = far_curve(edit rng)
-  finer = curve.refine(List.filled_by(20, _ => model.random_parameter(edit rng, curve)))
-  model.expect_same_shape(finer, curve, slack(curve))
+  finer = curve.refine(List.filled_by(20, _ => random_parameter(edit rng, curve)))
+  expect_same_shape(finer, curve, slack(curve))
 }

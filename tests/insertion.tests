@@ -1,7 +1,8 @@
 import nurbs { Curve, point }
 import random
-import ./model { bezier, expect_same_shape }
-import ./samples
+import ./expectations { expect_same_shape, is_near, rounding }
+import ./generators { random_curve, random_parameter }
+import ./samples { bezier }
 
 test "a knot in the middle of a parabola cuts its corner" {
   finer = bezier([point(0, 0), point(1, 2), point(2, 0)]).insert_knot(0.5)
@@ -11,22 +12,22 @@ test "a knot in the middle of a parabola cuts its corner" {
 
 test "inserting a knot adds one control point and keeps the shape" (seed: u64) {
   var rng = random.new(seed)
-  curve = model.random_curve(edit rng)
-  finer = curve.insert_knot(model.random_parameter(edit rng, curve))
+  curve = random_curve(edit rng)
+  finer = curve.insert_knot(random_parameter(edit rng, curve))
   expect finer.controls.size == curve.controls.size + 1
   expect_same_shape(finer, curve)
 }
 
 test "refining is the same as inserting each knot, from the lowest up" (seed: u64) {
   var rng = random.new(seed)
-  curve = model.random_curve(edit rng)
-  added = List.filled_by(rng.below(12), _ => model.random_parameter(edit rng, curve))
+  curve = random_curve(edit rng)
+  added = List.filled_by(rng.below(12), _ => random_parameter(edit rng, curve))
   var stepwise = curve
   for u in added.sorted() { stepwise = stepwise.insert_knot(u) }
   finer = curve.refine(added)
   expect finer.knots == stepwise.knots
   for i, control in stepwise.controls {
-    expect model.is_near(finer.controls[i].position, control.position, 2e-14)
+    expect is_near(finer.controls[i].position, control.position, 2e-14)
     expect finer.controls[i].weight.is_near(control.weight, 2e-15 * control.weight)
   }
 
@@ -58,7 +59,7 @@ test "a small cubic in survey coordinates keeps its place and its length in 100,
   curve = samples.survey_cubic()
   finer = curve.refine(List.filled_by(99_999, i => F64(i + 1) / 100_000))
   expected = curve.sample(997)
-  for i, found in finer.sample(997) { expect model.is_near(found, expected[i], 1.45e-8) }
+  for i, found in finer.sample(997) { expect is_near(found, expected[i], 1.45e-8) }
   expect finer.length().is_near(0.182189814, 2.9e-8)
 }
 
@@ -81,7 +82,7 @@ fn many_knots(edit rng: random.Rng, curve: Curve, count: Int) -> List<F64> {
 test "each new control point is rounded just once, however many knots are added" (seed: u64) {
   var rng = random.new(seed)
   shift = point(1, -1, 1) * [0.0, 4e6, 1e12][rng.below(3)]
-  curve = samples.moved(model.random_curve(edit rng), 1, shift)
+  curve = samples.moved(random_curve(edit rng), 1, shift)
   near_origin = samples.moved(curve, 1, -shift)
   finer = curve.refine(many_knots(edit rng, curve, 5000).filter(u => not curve.knots.has(u)))
   half_step = (shift.x.nextafter(F64.infinity()) - shift.x) / 2
@@ -89,7 +90,7 @@ test "each new control point is rounded just once, however many knots are added"
     own_knots = finer.knots[i + 1..i + 1 + curve.degree].filter(u => not curve.knots.has(u))
     found = finer.controls[i]
     expect near_origin.refine(own_knots).controls.any(control => {
-      (found.position - shift - control.position).max_abs_component() <= half_step + model.rounding
+      (found.position - shift - control.position).max_abs_component() <= half_step + rounding
         and found.weight.is_near(control.weight, 1e-14 * control.weight)
     })
   }

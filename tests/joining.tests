@@ -1,8 +1,10 @@
 import math { pi }
 import nurbs { Curve, arc, join, point }
 import random
-import ./model { bezier, expect_same_shape, is_near }
-import ./samples { digits, plain }
+import ./expectations { digits, expect_same_shape, expect_same_spans, is_near, rounding }
+import ./generators { random_curve }
+import ./model
+import ./samples { bezier, plain }
 
 test "two lines make a polyline" {
   joined = join([bezier([point(0, 0), point(1, 0)]), bezier([point(1, 0), point(1, 1)])], 0)
@@ -46,20 +48,20 @@ test "a slot of two lines and two arcs can be measured, searched and reversed" {
 
 test "joining undoes splitting" (seed: u64) {
   var rng = random.new(seed)
-  curve = model.random_curve(edit rng)
+  curve = random_curve(edit rng)
   (left, right) = curve.split(curve.start() + (curve.end() - curve.start()) * 0.37)
   expect_same_shape(join([left, right], 0), curve)
 }
 
 test "curves of any degrees, weights and domains keep their shapes" (seed: u64) {
   var rng = random.new(seed)
-  first = model.random_curve(edit rng)
-  other = model.random_curve(edit rng)
+  first = random_curve(edit rng)
+  other = random_curve(edit rng)
   offset = model.position(first, first.end()) - model.position(other, other.start())
   second =
     Curve.new(other.degree, other.points().map(p => p + offset), other.weights(), other.knots)
 
-  joined = join([first, second], model.rounding)
+  joined = join([first, second], rounding)
   expect joined.degree == max(first.degree, second.degree)
   for u in model.parameters(first) {
     expect is_near(model.position(joined, u), model.position(first, u))
@@ -67,7 +69,7 @@ test "curves of any degrees, weights and domains keep their shapes" (seed: u64) 
 
   // Curves of degree 0 lose the knot between them, so this puts one back to count spans from.
   later = model.parameters(joined.insert_knot(first.end())).filter(u => u >= first.end())
-  model.expect_same_spans(later, joined, second)
+  expect_same_spans(later, joined, second)
 }
 
 test "a gap is closed if it fits the tolerance, and otherwise refused with its position" {
@@ -95,10 +97,10 @@ test "a gap is measured in space, at any scale, and the refusal gives its size" 
 
 test "a gap between any two curves is refused unless it fits, to the last digit" (seed: u64) {
   var rng = random.new(seed)
-  (first, second) = (model.random_curve(edit rng), model.random_curve(edit rng))
+  (first, second) = (random_curve(edit rng), random_curve(edit rng))
   expected = (model.position(first, first.end()) - model.position(second, second.start())).length()
   _ = join([first, second], expected * rng.float() / 2) catch :gap(position, size) {
-    expect position == 1 and size.is_near(expected, model.rounding)
+    expect position == 1 and size.is_near(expected, rounding)
     expect join([first, second], size) succeeds
     expect join([first, second], size.nextafter(0)) fails :gap(1, _)
     return
@@ -111,9 +113,9 @@ test "closing gaps moves no curve of a chain by more than the tolerance" (seed: 
   var rng = random.new(seed)
 
   // The next test has a chain whose degrees are all 0.
-  var curves: List<Curve> = [model.random_curve(edit rng).raise_degree()]
+  var curves: List<Curve> = [random_curve(edit rng).raise_degree()]
   for _ in 0..3 {
-    (last, other) = (curves[curves.size - 1], model.random_curve(edit rng))
+    (last, other) = (curves[curves.size - 1], random_curve(edit rng))
     gap = point(rng.float(), rng.float(), rng.float()) * 0.1 - 0.05
     offset = model.position(last, last.end()) + gap - model.position(other, other.start())
     knots = other.knots.map(knot => last.end() + (knot - other.start()))

@@ -1,8 +1,10 @@
 import math { pi }
 import nurbs { Curve, point }
 import random
+import ./expectations { digits, is_near }
+import ./generators { grid_curve, random_curve, random_parameter }
 import ./model
-import ./samples { digits }
+import ./samples { bezier, with_knots }
 
 fn expect_length(curve: Curve, found: F64, expected: F64) {
   expect found.is_near(expected, max(model.slack(curve), 1e-9 * expected))
@@ -17,13 +19,13 @@ test "smooth curves have their known lengths" {
 }
 
 test "a cubic that twists through space has its known lengths and derivatives" {
-  curve = model.bezier([point(0, 0, 0), point(1, 0, 0), point(2, 1, 0), point(3, 3, 2)])
+  curve = bezier([point(0, 0, 0), point(1, 0, 0), point(2, 1, 0), point(3, 3, 2)])
   expect curve.length().is_near(5, digits) and curve.length_between(0.5, 1).is_near(3.25, digits)
   expect curve.parameter_at_length(1.75).is_near(0.5, digits)
 
   found = curve.derivatives(0.5, 3)
   for k, expected in [point(1.5, 0.75, 0.25), point(3, 3, 1.5), point(0, 6, 6), point(0, 0, 12)] {
-    expect model.is_near(found[k], expected, digits)
+    expect is_near(found[k], expected, digits)
   }
 }
 
@@ -45,7 +47,7 @@ test "a short step back counts, wherever it is" {
   // The speed along x is (t - turn)^2 - gap^2, so x goes back by 4/3 gap^3.
   (turn, gap) = (each(0.01, 0.2, 0.37, 0.5, 0.99), each(1e-2, 2e-3))
   speeds = [turn * turn, turn * (turn - 1), (1 - turn) * (1 - turn)].map(s => s - gap * gap)
-  curve = model.bezier(List.filled_by(4, i => point(speeds[..i].sum() / 3, 0)))
+  curve = bezier(List.filled_by(4, i => point(speeds[..i].sum() / 3, 0)))
   expect curve.length().is_near(speeds.sum() / 3 + 8 * gap.powi(3) / 3, 1e-11)
 }
 
@@ -66,7 +68,7 @@ test "weights that only change the pace don't change the length" {
 test "a curve is measured even between neighboring floats" {
   expect samples.coarse().length() == 8.0
   knots = List.filled(4, 1e16) + List.filled(4, 1e16 + 2)
-  expect model.with_knots(samples.cusp(), knots).length().is_near(2 * F64(2).sqrt() - 1, 1e-11)
+  expect with_knots(samples.cusp(), knots).length().is_near(2 * F64(2).sqrt() - 1, 1e-11)
 }
 
 test "a length scales with its curve, and is refused if a float can't hold it" {
@@ -97,8 +99,8 @@ test "the parameters have to be in the domain and in order" {
 
 test "a length is that of the textbook's curve" (seed: u64) {
   var rng = random.new(seed)
-  curve = model.random_curve(edit rng)
-  (a, b) = (model.random_parameter(edit rng, curve), model.random_parameter(edit rng, curve))
+  curve = random_curve(edit rng)
+  (a, b) = (random_parameter(edit rng, curve), random_parameter(edit rng, curve))
   (start, end) = (min(a, b), max(a, b))
   expect_length(curve, curve.length_between(start, end), model.length(curve, start, end))
 }
@@ -113,9 +115,9 @@ test "two rules that agree on a wrong length aren't believed" {
 
 fn expect_same_total(seed: u64) {
   var rng = random.new(seed)
-  curve = if rng.chance(0.5) { model.random_curve(edit rng) } else { samples.grid_curve(edit rng) }
+  curve = if rng.chance(0.5) { random_curve(edit rng) } else { grid_curve(edit rng) }
   whole = curve.length()
-  cuts = List.filled_by(3, _ => model.random_parameter(edit rng, curve))
+  cuts = List.filled_by(3, _ => random_parameter(edit rng, curve))
   expect_length(curve, curve.refine(cuts).length(), whole)
   expect_length(curve, curve.raise_degree(2).length(), whole)
 

@@ -1,6 +1,8 @@
 import nurbs { Curve, circle, make_compatible, point }
 import random
-import ./model { bezier, expect_same_shape }
+import ./expectations { expect_same_shape }
+import ./generators { random_curve }
+import ./samples { bezier }
 
 test "a cubic and a circle get just the knots that either needs" {
   cubic = bezier([point(0, 0), point(1, 1), point(2, 0), point(3, 1)]).refine([0.1, 0.5])
@@ -12,8 +14,8 @@ test "a cubic and a circle get just the knots that either needs" {
 
 test "any two curves get the same degree and knots, and keep their shapes" (seed: u64) {
   var rng = random.new(seed)
-  first = model.random_curve(edit rng)
-  second = model.random_curve(edit rng)
+  first = random_curve(edit rng)
+  second = random_curve(edit rng)
   (a, b) = make_compatible(first, second)
   expect a.degree == b.degree and a.knots == b.knots
   expect_same_shape(a, first)

@@ -1,7 +1,6 @@
-// What a description means, straight from the textbook's definition, and curves to try it on.
+// What a description means, straight from the textbook's definition.
 // It only reads a curve's description, and calls none of the package's algorithms.
 import nurbs { Curve, Point, point }
-import random { Rng }
 
 // The Cox-de Boor recursion for basis function i, on the given span.
 fn basis(knots: [F64], i: Int, degree: Int, span: Int, u: F64) -> F64 {
@@ -112,84 +111,6 @@ pub fn parameters(curve: Curve) -> List<F64> {
   found + [curve.end()]
 }
 
-// A random curve's coordinates are within 10 of the origin, so this is a few dozen roundings.
-pub const rounding = 1e-13
-
-pub fn is_near(a: Point, b: Point, tolerance: F64 = rounding) -> Bool {
-  (a - b).length() <= tolerance
-}
-
-// Checks that the curve agrees with the original all over its own domain, short of the end, where
-// the original may jump. At the end of both domains it has to agree too.
-pub fn expect_same_shape(curve: Curve, original: Curve, tolerance: F64 = rounding) {
-  for u in parameters(curve) + parameters(original) {
-    if curve.start() <= u < curve.end() or u == curve.end() == original.end() {
-      expect is_near(position(curve, u), position(original, u), tolerance)
-    }
-  }
-}
-
-// Checks that the curve follows the original on another domain. The parameters are the curve's, and
-// have to be those that `parameters` gives for the stretch that stands for the original. A moved
-// knot is rounded, and heavy weights magnify that, so the tolerance is wider than `rounding`.
-pub fn expect_same_spans(moved_parameters: [F64], curve: Curve, original: Curve) {
-  original_parameters = parameters(original)
-  expect moved_parameters.size == original_parameters.size
-  for i, u in original_parameters {
-    expect is_near(position(curve, moved_parameters[i]), position(original, u), 1e-10)
-  }
-}
-
-// A curve of degree 0 to 5. Its knots may be unclamped, unevenly spaced, or repeated so often that
-// it jumps or has points with no influence. Its weights may be equal, or a million times apart.
-pub fn random_curve(edit rng: Rng) -> Curve {
-  degree = rng.below(6)
-  count = degree + 1 + rng.below(8)
-  spread = [0.0, 1.0, 7.0][rng.below(3)]
-  var points = List<Point>(), weights = List<F64>()
-  for _ in 0..count {
-    points.push(point(rng.float(), rng.float(), rng.float()) * 20 - 10)
-    weights.push((spread * (2 * rng.float() - 1)).exp())
-  }
-
-  Curve.new(degree, points, weights, random_knots(edit rng, degree, count))
-}
-
-fn random_knots(edit rng: Rng, degree: Int, count: Int) -> List<F64> {
-  is_clamped = rng.chance(0.5)
-  repeat_chance = [0.0, 0.3, 0.7][rng.below(3)]
-  wide_span = degree + rng.below(count - degree)
-  var knots: List<F64> = [4 * rng.float() - 2]
-  for k in 0..count + degree {
-    repeats = (is_clamped and not (degree <= k < count)) or rng.chance(repeat_chance)
-    step = if repeats and k != wide_span { 0.0 } else { 0.02 + rng.float() }
-    knots.push(knots[k] + step)
-  }
-
-  knots
-}
-
-// A parameter of the domain, which is often a knot or an end.
-pub fn random_parameter(edit rng: Rng, curve: Curve) -> F64 {
-  if rng.chance(0.4) {
-    return curve.knots[rng.between(curve.degree, curve.controls.size)]
-  }
-
-  curve.start() + (curve.end() - curve.start()) * 0.999 * rng.float()
-}
-
-pub fn bezier(points: [Point]) -> Curve {
-  knots = List.filled(points.size, 0.0) + List.filled(points.size, 1.0)
-  Curve.new(points.size - 1, points, List.filled(points.size, 1.0), knots)
-}
-
-// A curve on the knots 0, 1, 2 and so on, whose points are all at the origin but for one. Changing
-// a weight moves it only by way of that point, however many places away that is.
-pub fn spike(degree: Int, weights: [F64], far: Int) -> Curve {
-  points = List.filled_by(weights.size, i => if i == far { point(1, 2, 2) } else { point(0, 0) })
-  Curve.new(degree, points, weights, List.filled_by(weights.size + degree + 1, k => F64(k)))
-}
-
 // The point that's the fraction t of the way through a span. Knots are taken relative to the span's
 // start, so this works even if no float lies inside it.
 pub fn position_in_span(curve: Curve, span: Int, t: F64) -> Point {
@@ -219,51 +140,6 @@ pub fn near_limit(curve: Curve, knot: F64) -> F64 {
   }
 
   limit
-}
-
-// A value on either side of an inner knot, within this fraction of the limit, or else next to it.
-pub fn random_miss(edit rng: Rng, curve: Curve, knot: F64, fraction: F64) -> F64 {
-  if rng.chance(0.2) { return knot.nextafter(knot + 2 * rng.float() - 1) }
-  knot + near_limit(curve, knot) * fraction * (2 * rng.float() - 1)
-}
-
-// Checks that a curve whose knots have moved has the same shape in each span. The limit of a
-// billionth of its size is on an estimate, so this allows a few times that.
-pub fn expect_within_limit(moved: Curve, curve: Curve) {
-  limit = 5 * slack(curve) + rounding
-  for span in curve.degree..curve.controls.size {
-    if curve.knots[span] == curve.knots[span + 1] { continue }
-    for t in [0.0, 0.001, 0.5, 0.999] {
-      expected = position_in_span(curve, span, t)
-      expect is_near(position_in_span(moved, span, t), expected, limit)
-    }
-  }
-}
-
-pub fn with_knots(curve: Curve, knots: [F64]) -> Curve {
-  Curve.new(curve.degree, curve.points(), curve.weights(), knots)
-}
-
-// A random curve whose domain is near 0, or so far off that it's the spans that limit what's near.
-pub fn random_shifted_curve(edit rng: Rng) -> Curve {
-  curve = random_curve(edit rng)
-  shift = [0.0, 1000.0, -1000.0][rng.below(3)]
-  with_knots(curve, curve.knots.map(knot => knot + shift))
-}
-
-// A quadratic of size 1 that starts at 1000, with a knot at 1000.5 + miss for each of `misses`, the
-// next 1 later, and so on. Moving one of those by d changes the shape by an estimated 4 * d, so it
-// can move 2.5e-10, which is half of what's near.
-pub fn touchy(misses: [F64]) -> Curve {
-  var points: List<Point> = [point(0, 0)], weights: List<F64> = [1]
-  var knots = List.filled(3, 1000.0)
-  for i, miss in misses {
-    points.extend([point(0, 1), point(1, 0), point(-1, 0)])
-    weights.extend([1e-6, 1, 1])
-    knots.extend([1000.5 + F64(i) + miss, 1001 + F64(i), 1001 + F64(i)])
-  }
-
-  Curve.new(2, points, weights, knots + [1000 + F64(misses.size)])
 }
 
 // A billionth of the largest size that the curve may be given, which is that of its clamped control

@@ -1,7 +1,11 @@
 // Cuts that miss a knot by rounding.
 import nurbs { Curve, Point, point }
 import random
-import ./model { is_near }
+import ./exact
+import ./expectations { is_near }
+import ./generators { random_miss, random_shifted_curve }
+import ./model
+import ./samples
 
 // Its one inner knot is 0.3 past the start, and its tangent there is (6.9, 0.3).
 fn cubic(start: F64 = 0.0) -> Curve {
@@ -90,9 +94,9 @@ fn expect_like(piece: Curve, start: F64, end: F64, exact: Curve) {
 // A tenth of the limit is too little to change any shape by more than is allowed.
 test "any split near a knot is like one at that knot, and its pieces meet" (seed: u64) {
   var rng = random.new(seed)
-  curve = model.random_shifted_curve(edit rng)
+  curve = random_shifted_curve(edit rng)
   for knot in model.inner_knots(curve) {
-    u = model.random_miss(edit rng, curve, knot, 0.1)
+    u = random_miss(edit rng, curve, knot, 0.1)
     (left, right) = curve.split(u)
     (exact_left, exact_right) = curve.split(knot)
     expect_like(left, curve.start(), u, exact_left)
@@ -105,12 +109,12 @@ test "any split near a knot is like one at that knot, and its pieces meet" (seed
 
 test "any trim near two knots is like one at those knots" (seed: u64) {
   var rng = random.new(seed)
-  curve = model.random_shifted_curve(edit rng)
+  curve = random_shifted_curve(edit rng)
   knots = model.inner_knots(curve)
   for i, low in knots {
     for high in knots[i + 1..] {
-      start = model.random_miss(edit rng, curve, low, 0.1)
-      end = model.random_miss(edit rng, curve, high, 0.1)
+      start = random_miss(edit rng, curve, low, 0.1)
+      end = random_miss(edit rng, curve, high, 0.1)
       expect_like(curve.trim(start, end), start, end, curve.trim(low, high))
     }
   }
@@ -118,7 +122,7 @@ test "any trim near two knots is like one at those knots" (seed: u64) {
 
 test "a cut beyond the limit leaves every knot where it was" (seed: u64) {
   var rng = random.new(seed)
-  curve = model.random_shifted_curve(edit rng)
+  curve = random_shifted_curve(edit rng)
   for knot in model.inner_knots(curve) {
     miss = 1.01 * model.near_limit(curve, knot)
     expect curve.split(knot + miss).0.knots.has(knot)
@@ -135,21 +139,21 @@ test "what's near goes by the whole curve's domain, and includes the limit itsel
 }
 
 test "a knot stays if giving way would change the shape by more than a new domain may" {
-  (side, curve) = (each(1.0, -1.0), model.touchy([0]))
-  expect model.touchy([side * 2.4e-10]).with_domain(1e9, 1e9 + 1) succeeds
+  (side, curve) = (each(1.0, -1.0), samples.touchy([0]))
+  expect samples.touchy([side * 2.4e-10]).with_domain(1e9, 1e9 + 1) succeeds
   expect split_sizes(curve, 1000.5 + side * 2.4e-10) == (3, 3)
-  expect model.touchy([side * 2.6e-10]).with_domain(1e9, 1e9 + 1) fails :knots_too_coarse
+  expect samples.touchy([side * 2.6e-10]).with_domain(1e9, 1e9 + 1) fails :knots_too_coarse
   expect split_sizes(curve, 1000.5 + side * 2.6e-10) == if side > 0.0 { (4, 3) } else { (3, 4) }
 }
 
 test "a knot that stays doesn't hold back the one at the other end" {
-  curve = model.touchy([0, 0])
+  curve = samples.touchy([0, 0])
   expect model.inner_knots(curve.trim(1000.5 - 3e-10, 1001.5 + 2e-10)) == [1000.5, 1001]
   expect model.inner_knots(curve.trim(1000.5 - 2e-10, 1001.5 + 3e-10)) == [1001, 1001.5]
 }
 
 test "the limit on the shape goes by the whole curve's size, once it's clamped" {
-  curve = model.touchy(List.filled(20, 0.0))
+  curve = samples.touchy(List.filled(20, 0.0))
   (points, far) = (curve.points(), point(-2, 0))
   expect curve.trim(1000, 1000.5 + 3e-10).controls.size == 4
   larger = Curve.new(2, points[..points.size - 1] + [far], curve.weights(), curve.knots)

@@ -1,7 +1,10 @@
 // Matching curves whose knots differ by rounding.
 import nurbs { Curve, Point, make_compatible, point }
 import random
-import ./model { is_near }
+import ./expectations { expect_within_limit }
+import ./generators { random_miss, random_shifted_curve }
+import ./model
+import ./samples { bezier, with_knots }
 
 fn clamped(degree: Int, points: [Point], inner: [F64], end: F64 = 1.0) -> Curve {
   knots = List.filled(degree + 1, 0.0) + inner + List.filled(degree + 1, end)
@@ -32,24 +35,24 @@ test "it's the second curve's knot that gives way, and only if it's near" {
 // A tenth of the limit is too little to change any shape by more than is allowed.
 test "any match of knots that are near is like one of knots that are equal" (seed: u64) {
   var rng = random.new(seed)
-  second = model.random_shifted_curve(edit rng)
+  second = random_shifted_curve(edit rng)
   start = [0.0, -0.5, 100.0][rng.below(3)]
   moved = second.with_domain(start, start + 1 + 4 * rng.float())
 
   // The first curve has a degree of its own, and a knot near some of the second's.
-  var first = model.bezier(List.filled_by(1 + rng.below(6), _ => point(rng.float(), rng.float())))
+  var first = bezier(List.filled_by(1 + rng.below(6), _ => point(rng.float(), rng.float())))
   first = first.with_domain(moved.start(), moved.end())
   var knots = copy moved.knots
   for knot in model.inner_knots(moved) {
     if rng.chance(0.3) { continue }
-    value = model.random_miss(edit rng, moved, knot, 0.1)
+    value = random_miss(edit rng, moved, knot, 0.1)
     first = first.refine(List.filled(1 + rng.below(3), value))
     knots = knots.map(other => if other == knot { value } else { other })
   }
 
   (a, b) = make_compatible(first, second)
-  expect model.inner_knots(b) == model.inner_knots(model.with_knots(moved, knots))
-  expect (a, b) == make_compatible(first, model.with_knots(moved, knots))
+  expect model.inner_knots(b) == model.inner_knots(with_knots(moved, knots))
+  expect (a, b) == make_compatible(first, with_knots(moved, knots))
 }
 
 test "even spans are matched without a new knot, however many and however rounded" {
@@ -86,8 +89,8 @@ test "what's near goes by the second curve's spans, and never by an end of the d
 }
 
 test "a knot stays if it would change the shape too much, and the others still give way" {
-  first = model.touchy([2.4e-10, 2.6e-10, -2.4e-10, -2.6e-10])
-  (a, _) = make_compatible(first, model.touchy([0, 0, 0, 0]))
+  first = samples.touchy([2.4e-10, 2.6e-10, -2.4e-10, -2.6e-10])
+  (a, _) = make_compatible(first, samples.touchy([0, 0, 0, 0]))
   expect a.knots == (first.knots + [1001.5, 1003.5]).sorted()
 }
 
@@ -96,29 +99,29 @@ test "knots that can't give way alone do so if together they keep the shape" {
   points = [point(0, 0), point(0, 1), point(0, 1), point(1, 0), point(-1, 0), point(-1, 0)]
   (start, end) = (List.filled(3, 1000.0), List.filled(3, 1010.0))
   second = Curve.new(2, points, [1e-6, 1e-6, 1e-6, 1, 1, 1], start + inner + end)
-  alone = model.with_knots(second, start + [inner[0] + 4e-10] + inner[1..] + end)
+  alone = with_knots(second, start + [inner[0] + 4e-10] + inner[1..] + end)
   expect make_compatible(alone, second).0.controls.size == 7
-  together = model.with_knots(second, start + inner.map(knot => knot + 4e-10) + end)
+  together = with_knots(second, start + inner.map(knot => knot + 4e-10) + end)
   expect make_compatible(together, second) == (together, together)
 }
 
 test "moving to the domain and giving way share one limit on the shape" {
   // Floats are 1.2e-10 apart here. The move takes 0.5e-10 off the knot, and giving way 2.3e-10.
-  first = model.touchy([-2.3e-10]).with_domain(1e6, 1e6 + 1)
-  expect make_compatible(first, model.touchy([0])).0.controls.size == 4
-  expect make_compatible(first, model.touchy([0.5e-10])).0.controls.size == 5
+  first = samples.touchy([-2.3e-10]).with_domain(1e6, 1e6 + 1)
+  expect make_compatible(first, samples.touchy([0])).0.controls.size == 4
+  expect make_compatible(first, samples.touchy([0.5e-10])).0.controls.size == 5
 }
 
 test "however far its knots give way, the second curve keeps its shape" (seed: u64) {
   var rng = random.new(seed)
-  second = model.random_shifted_curve(edit rng).clamp()
+  second = random_shifted_curve(edit rng).clamp()
   var knots = copy second.knots
   for knot in model.inner_knots(second) {
-    value = model.random_miss(edit rng, second, knot, 0.99)
+    value = random_miss(edit rng, second, knot, 0.99)
     knots = knots.map(other => if other == knot { value } else { other })
   }
 
-  first = model.with_knots(second, knots)
+  first = with_knots(second, knots)
   (a, b) = make_compatible(first, second)
   stayed = b.knots.filter(knot => not first.knots.has(knot))
   expect a == first.refine(stayed)
@@ -130,7 +133,7 @@ test "however far its knots give way, the second curve keeps its shape" (seed: u
     knots[i]
   })
 
-  lined_up = model.with_knots(second, taken)
+  lined_up = with_knots(second, taken)
   expect b == lined_up.refine(knots.filter(knot => not taken.has(knot)))
-  model.expect_within_limit(lined_up, second)
+  expect_within_limit(lined_up, second)
 }

@@ -1,7 +1,9 @@
 import nurbs { Curve, point }
 import random
-import ./model { bezier, expect_same_shape, is_near }
-import ./samples
+import ./expectations { expect_same_shape, is_near }
+import ./generators { random_curve }
+import ./model
+import ./samples { bezier }
 
 test "a parabola becomes the known cubic" {
   cubic = bezier([point(0, 0), point(3, 6), point(6, 0)]).raise_degree()
@@ -13,7 +15,7 @@ test "a parabola becomes the known cubic" {
 
 test "raising keeps the shape, and repeats each knot once more for each step" (seed: u64) {
   var rng = random.new(seed)
-  curve = model.random_curve(edit rng)
+  curve = random_curve(edit rng)
   steps = rng.below(4)
   raised = curve.raise_degree(steps)
   expect raised.degree == curve.degree + steps

@@ -1,7 +1,9 @@
-import nurbs { Curve, Problem, circle, point }
+import nurbs { Curve, circle, point }
 import random
 import ./exact
-import ./model { bezier, expect_same_shape }
+import ./expectations { expect_same_shape, rounding }
+import ./generators { random_curve, random_parameter }
+import ./samples { bezier }
 
 test "a polyline's corner goes only if the tolerance allows it" {
   curve = Curve.new(1, [point(0, 0), point(1, 0.5), point(2, 0)], [1, 1, 1], [0, 0, 1, 2, 2])
@@ -14,8 +16,8 @@ test "a polyline's corner goes only if the tolerance allows it" {
 
 test "removal undoes insertion, within a tiny bound that holds exactly" (seed: u64) {
   var rng = random.new(seed)
-  curve = model.random_curve(edit rng)
-  u = model.random_parameter(edit rng, curve)
+  curve = random_curve(edit rng)
+  u = random_parameter(edit rng, curve)
   if u == curve.start() or u == curve.end() { return }
 
   // A light point is recovered by subtracting heavy ones, which loses digits in proportion.
@@ -30,7 +32,7 @@ test "removal undoes insertion, within a tiny bound that holds exactly" (seed: u
 
 test "removing a knot that's needed never moves the curve by more than the bound" (seed: u64) {
   var rng = random.new(seed)
-  curve = model.random_curve(edit rng)
+  curve = random_curve(edit rng)
   for u in curve.knots.filter(knot => curve.start() < knot < curve.end()) {
     removal = curve.remove_knot(u, F64.infinity()) catch :exceeds_tolerance(bound) {
       // Without a limit, only a weight that wouldn't be positive can be in the way.
@@ -38,14 +40,14 @@ test "removing a knot that's needed never moves the curve by more than the bound
       continue
     }
 
-    expect_same_shape(removal.curve, curve, removal.error_bound + model.rounding)
+    expect_same_shape(removal.curve, curve, removal.error_bound + rounding)
   }
 }
 
 test "a refusal gives the bound that a looser tolerance gets" (seed: u64) {
   var rng = random.new(seed)
-  curve = model.random_curve(edit rng)
-  u = model.random_parameter(edit rng, curve)
+  curve = random_curve(edit rng)
+  u = random_parameter(edit rng, curve)
   removal = curve.remove_knot(u, F64.infinity()) catch :exceeds_tolerance(_)
       | :not_an_inner_knot(_) {
     return

@@ -1,8 +1,10 @@
 import nurbs { Curve, point }
 import random
 import ./exact
-import ./model { is_near }
-import ./samples { digits, plain }
+import ./expectations { digits, is_near, rounding }
+import ./generators { random_curve, random_shifted_curve }
+import ./model
+import ./samples { bezier, plain, with_knots }
 
 test "a reversed cubic runs the other way, and can be turned back" {
   cubic = samples.cubic()
@@ -46,18 +48,18 @@ test "the domain's ends are exact, though their sum isn't" {
 }
 
 test "the two sides of a jump change places" {
-  dashes = model.with_knots(samples.dashes(), [0, 0, 1, 1, 3, 3]).reverse()
+  dashes = with_knots(samples.dashes(), [0, 0, 1, 1, 3, 3]).reverse()
   expect dashes.knots == [0.0, 0.0, 2.0, 2.0, 3.0, 3.0]
   expect dashes.derivatives(2, 0, :before)[0] == point(5, 0) and dashes.position(2) == point(1, 0)
 
-  dots = model.with_knots(samples.dots(), [0, 1, 3]).reverse()
+  dots = with_knots(samples.dots(), [0, 1, 3]).reverse()
   expect dots.knots == [0.0, 2.0, 3.0]
   expect dots.position(1.5) == point(5, 0) and dots.position(2) == point(0, 0)
 }
 
 test "a piece that runs the wrong way joins only once it's reversed" {
-  along = model.bezier([point(0, 0), point(3, 0)])
-  down = model.bezier([point(3, 4), point(3, 0)])
+  along = bezier([point(0, 0), point(3, 0)])
+  down = bezier([point(3, 4), point(3, 0)])
   expect nurbs.join([along, down], 0) fails :gap(1, gap) and gap == 4.0
 
   corner = plain(1, [point(0, 0), point(3, 0), point(3, 4)], [0, 0, 1, 2, 2])
@@ -72,7 +74,7 @@ test "a reversed circle keeps its knots, and goes clockwise" {
 
 test "each knot is the float that's nearest to its mirror image" (seed: u64) {
   var rng = random.new(seed)
-  curve = model.random_shifted_curve(edit rng)
+  curve = random_shifted_curve(edit rng)
   back = curve.reverse()
   expect back.degree == curve.degree and back.controls == curve.controls.reversed()
   for i, knot in curve.knots.reversed() {
@@ -84,12 +86,12 @@ test "a start that's far too small to add still breaks a tie" {
   // Without it, the mirror image is halfway between 0.5 and the next float, or that and the next.
   step = F64.epsilon() / 2
   (start, knot) = each((1e-300, 0.5 - step / 2), (-1e-300, 0.5 - 3 * step / 2))
-  expect model.with_knots(samples.dots(), [start, knot, 1]).reverse().knots[1] == 0.5 + step
+  expect with_knots(samples.dots(), [start, knot, 1]).reverse().knots[1] == 0.5 + step
 }
 
 test "each span is the textbook's, run backward" (seed: u64) {
   var rng = random.new(seed)
-  curve = model.random_curve(edit rng)
+  curve = random_curve(edit rng)
   back = curve.reverse()
   for span in curve.degree..curve.controls.size {
     if curve.knots[span] == curve.knots[span + 1] { continue }
@@ -112,21 +114,21 @@ test "a knot that would round onto an end stays inside, so the end point is kept
 }
 
 test "a curve that's all but clamped stays unclamped" {
-  line = model.bezier([point(0, 0), point(1, 0)])
-  expect model.with_knots(line, [-1e-20, 0, 1, 1]).reverse().knots[3] == 1.0.nextafter(2)
-  expect model.with_knots(line, [-1, -1, 0, 1e-20]).reverse().knots[0] == (-1.0).nextafter(-2)
+  line = bezier([point(0, 0), point(1, 0)])
+  expect with_knots(line, [-1e-20, 0, 1, 1]).reverse().knots[3] == 1.0.nextafter(2)
+  expect with_knots(line, [-1, -1, 0, 1e-20]).reverse().knots[0] == (-1.0).nextafter(-2)
 }
 
 test "only a mirror image that's too large is refused, and not a sum on the way to it" {
   huge = F64.max_value()
   (half, most) = (huge / 2, huge.nextafter(0))
-  dots = model.with_knots(samples.dots(), [half, most, huge])
+  dots = with_knots(samples.dots(), [half, most, huge])
   expect dots.reverse().knots == [half, half + (huge - most), huge]
-  expect model.with_knots(dots, [-huge, -half, huge]).reverse().knots == [-huge, half, huge]
+  expect with_knots(dots, [-huge, -half, huge]).reverse().knots == [-huge, half, huge]
 
-  line = model.bezier([point(0, 0), point(1, 0)])
-  expect model.with_knots(line, [-1e308, 0, 1e308, 1e308]).reverse() fails :out_of_range
-  expect model.with_knots(line, [-1e308, -1e308, 0, 1e308]).reverse() fails :out_of_range
+  line = bezier([point(0, 0), point(1, 0)])
+  expect with_knots(line, [-1e308, 0, 1e308, 1e308]).reverse() fails :out_of_range
+  expect with_knots(line, [-1e308, -1e308, 0, 1e308]).reverse() fails :out_of_range
 }
 
 fn zigzag(degree: Int, inner: [F64]) -> Curve {
@@ -188,7 +190,7 @@ test "a far point that has no influence doesn't widen that limit" {
 
 test "however its knots crowd, a reversed curve has kept its shape and its ends" (seed: u64) {
   var rng = random.new(seed)
-  curve = model.random_curve(edit rng)
+  curve = random_curve(edit rng)
   middle = curve.knots[rng.between(curve.degree, curve.controls.size)]
   reach = 2 * rng.float()
   for power in 0..24 {
@@ -196,7 +198,7 @@ test "however its knots crowd, a reversed curve has kept its shape and its ends"
       (knot - middle) * if (knot - middle).abs() < reach { F64(10).powi(-power) } else { 1.0 }
     })
 
-    crowded = model.with_knots(curve, squeezed)
+    crowded = with_knots(curve, squeezed)
     back = crowded.reverse() catch :knots_too_coarse {
       expect power > 3 and curve.degree > 1
       continue
@@ -208,7 +210,7 @@ test "however its knots crowd, a reversed curve has kept its shape and its ends"
 
 // The limit is on an estimate, so this allows a few times it. A span may have been merged away.
 fn expect_same_backward(back: Curve, curve: Curve) {
-  limit = 5 * model.slack(curve) + model.rounding
+  limit = 5 * model.slack(curve) + rounding
   expect is_near(back.position(back.start()), curve.position(curve.end()), limit)
   expect is_near(back.position(back.end()), curve.position(curve.start()), limit)
   for span in curve.degree..curve.controls.size {

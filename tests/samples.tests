@@ -1,13 +1,21 @@
-// Curves with known lengths and closest points, which several files of tests share.
+// Ways to write a curve down, and particular curves that several files of tests share.
 import nurbs { Curve, Point, point }
-import random { Rng }
-import ./model
-
-// The known numbers are given to this much.
-pub const digits = 5e-8
 
 pub fn plain(degree: Int, points: [Point], knots: [F64]) -> Curve {
   Curve.new(degree, points, List.filled(points.size, 1.0), knots)
+}
+
+pub fn bezier(points: [Point]) -> Curve {
+  knots = List.filled(points.size, 0.0) + List.filled(points.size, 1.0)
+  Curve.new(points.size - 1, points, List.filled(points.size, 1.0), knots)
+}
+
+pub fn with_knots(curve: Curve, knots: [F64]) -> Curve {
+  Curve.new(curve.degree, curve.points(), curve.weights(), knots)
+}
+
+pub fn moved(curve: Curve, scale: F64, shift: Point) -> Curve {
+  Curve.new(curve.degree, curve.points().map(p => p * scale + shift), curve.weights(), curve.knots)
 }
 
 pub fn cubic() -> Curve {
@@ -17,7 +25,7 @@ pub fn cubic() -> Curve {
 
 // It's 0.18 long, and so far from the origin that its slack is 1.45e-8.
 pub fn survey_cubic() -> Curve {
-  model.bezier([
+  bezier([
     point(500000, 4000000),
     point(500000.05, 4000000.1),
     point(500000.1, 3999999.95),
@@ -26,7 +34,7 @@ pub fn survey_cubic() -> Curve {
 }
 
 pub fn circle() -> Curve { nurbs.circle(point(0, 0), 5) }
-pub fn parabola() -> Curve { model.bezier([point(-2, 4), point(0, -4), point(2, 4)]) }
+pub fn parabola() -> Curve { bezier([point(-2, 4), point(0, -4), point(2, 4)]) }
 
 // It stands still at its corner, from 1 to 2.
 pub fn elbow() -> Curve {
@@ -39,11 +47,9 @@ pub fn dashes() -> Curve {
 
 pub fn dots() -> Curve { plain(0, [point(0, 0), point(5, 0)], [0, 1, 2]) }
 
-pub fn cusp() -> Curve {
-  model.bezier([point(0, 0), point(1, 1), point(0, 1), point(1, 0)])
-}
+pub fn cusp() -> Curve { bezier([point(0, 0), point(1, 1), point(0, 1), point(1, 0)]) }
 
-pub fn doubling_back() -> Curve { model.bezier([point(0, 0), point(3, 0), point(1, 0)]) }
+pub fn doubling_back() -> Curve { bezier([point(0, 0), point(3, 0), point(1, 0)]) }
 
 pub fn unclamped() -> Curve {
   plain(3, [point(0, 0), point(6, 0), point(12, 0), point(18, 0)], [0, 1, 2, 3, 4, 5, 6, 7])
@@ -62,18 +68,26 @@ pub fn coarse() -> Curve {
   plain(1, [point(0, 0), point(8, 0)], [1e15, 1e15, 1e15 + 1, 1e15 + 1])
 }
 
-pub fn vast() -> Curve { model.bezier([point(-1e308, 0), point(1e308, 0)]) }
+pub fn vast() -> Curve { bezier([point(-1e308, 0), point(1e308, 0)]) }
 
-pub fn moved(curve: Curve, scale: F64, shift: Point) -> Curve {
-  Curve.new(curve.degree, curve.points().map(p => p * scale + shift), curve.weights(), curve.knots)
+// A curve on the knots 0, 1, 2 and so on, whose points are all at the origin but for one. Changing
+// a weight moves it only by way of that point, however many places away that is.
+pub fn spike(degree: Int, weights: [F64], far: Int) -> Curve {
+  points = List.filled_by(weights.size, i => if i == far { point(1, 2, 2) } else { point(0, 0) })
+  Curve.new(degree, points, weights, List.filled_by(weights.size + degree + 1, k => F64(k)))
 }
 
-// Points from a small grid often repeat, line up or mirror each other, which makes for cusps,
-// loops, stops and exact ties.
-pub fn grid_point(edit rng: Rng) -> Point { point(F64(rng.below(3)), F64(rng.below(3))) }
+// A quadratic of size 1 that starts at 1000, with a knot at 1000.5 + miss for each of `misses`, the
+// next 1 later, and so on. Moving one of those by d changes the shape by an estimated 4 * d, so it
+// can move 2.5e-10, which is half of what's near.
+pub fn touchy(misses: [F64]) -> Curve {
+  var points: List<Point> = [point(0, 0)], weights: List<F64> = [1]
+  var knots = List.filled(3, 1000.0)
+  for i, miss in misses {
+    points.extend([point(0, 1), point(1, 0), point(-1, 0)])
+    weights.extend([1e-6, 1, 1])
+    knots.extend([1000.5 + F64(i) + miss, 1001 + F64(i), 1001 + F64(i)])
+  }
 
-pub fn grid_curve(edit rng: Rng) -> Curve {
-  curve = model.random_curve(edit rng)
-  points = curve.controls.map(_ => grid_point(edit rng))
-  plain(curve.degree, points, curve.knots.map(knot => (64 * knot).round()))
+  Curve.new(2, points, weights, knots + [1000 + F64(misses.size)])
 }

@@ -2,7 +2,9 @@ import math { tau }
 import nurbs { Curve, circle, point }
 import random
 import ./exact
-import ./model { expect_same_shape }
+import ./expectations { expect_same_shape, rounding }
+import ./generators { random_curve, random_parameter }
+import ./model
 import ./samples
 
 fn polyline(heights: [F64]) -> Curve {
@@ -37,12 +39,12 @@ test "simplifying undoes a thorough refinement, and keeps the knots that matter"
 
 test "the curve never moves by more than the bound" (seed: u64) {
   var rng = random.new(seed)
-  coarse = model.random_curve(edit rng)
-  curve = coarse.refine(List.filled_by(rng.below(9), _ => model.random_parameter(edit rng, coarse)))
+  coarse = random_curve(edit rng)
+  curve = coarse.refine(List.filled_by(rng.below(9), _ => random_parameter(edit rng, coarse)))
   tolerance = [1e-9, 0.1, 3.0, 30.0, F64.infinity()][rng.below(5)]
   simple = curve.simplify(tolerance)
   expect simple.error_bound <= tolerance
-  expect_same_shape(simple.curve, curve, simple.error_bound + model.rounding)
+  expect_same_shape(simple.curve, curve, simple.error_bound + rounding)
 }
 
 test "a bound that's made of rounding errors holds exactly" {
@@ -70,8 +72,8 @@ test "errors in different places don't add up" {
 
 test "no knot is left that would fit the rest of the tolerance" (seed: u64) {
   var rng = random.new(seed)
-  coarse = model.random_curve(edit rng)
-  curve = coarse.refine(List.filled_by(rng.below(9), _ => model.random_parameter(edit rng, coarse)))
+  coarse = random_curve(edit rng)
+  curve = coarse.refine(List.filled_by(rng.below(9), _ => random_parameter(edit rng, coarse)))
   tolerance = [1e-9, 0.1, 3.0, 30.0][rng.below(4)]
   simple = curve.simplify(tolerance)
   rest = max(tolerance * (1 - 1e-12) - simple.error_bound, 0.0)
@@ -105,7 +107,7 @@ test "a closed outline that isn't clamped stays closed" {
 
 // A random curve that's closed by moving the control point with the most influence on its gap.
 fn closed_curve(edit rng: random.Rng) -> Curve {
-  curve = model.random_curve(edit rng)
+  curve = random_curve(edit rng)
   var points = curve.points()
   influences = List.filled_by(points.size, i => {
     marked = List.filled_by(points.size, j => point(F64(Int(i == j)), 0))
@@ -119,13 +121,13 @@ fn closed_curve(edit rng: random.Rng) -> Curve {
   across = model.position(curve, curve.end()) - model.position(curve, curve.start())
   points[i] -= across / influences[i]
   closed = Curve.new(curve.degree, points, curve.weights(), curve.knots)
-  closed.refine(List.filled_by(rng.below(9), _ => model.random_parameter(edit rng, closed)))
+  closed.refine(List.filled_by(rng.below(9), _ => random_parameter(edit rng, closed)))
 }
 
 test "a closed curve stays closed, and keeps only the knots that it needs" (seed: u64) {
   var rng = random.new(seed)
   curve = closed_curve(edit rng)
-  slack = model.slack(curve) + model.rounding
+  slack = model.slack(curve) + rounding
   expect gap(curve) <= slack
 
   tolerance = [1e-9, 0.1, 3.0, 30.0, 1e6][rng.below(5)]

@@ -1,8 +1,10 @@
 import math { pi }
 import nurbs { Curve, point }
 import random
+import ./expectations { digits, is_near }
+import ./generators { random_curve }
 import ./model
-import ./samples { digits }
+import ./samples { bezier, with_knots }
 
 test "the parameter at a length is the known one" {
   expect samples.cubic().parameter_at_length(5).is_near(0.500372903, digits)
@@ -12,9 +14,9 @@ test "the parameter at a length is the known one" {
 
 test "a length is found however far apart the weights are" {
   line = samples.lopsided(1, each(1e9, 1e30, 1e300))
-  expect model.is_near(line.position(line.parameter_at_length(2.5)), point(1.5, 2))
+  expect is_near(line.position(line.parameter_at_length(2.5)), point(1.5, 2))
   peak = samples.peak(each(1e20, 1e200))
-  expect model.is_near(peak.position(peak.parameter_at_length(F64(0.5).sqrt())), point(0.5, 0.5))
+  expect is_near(peak.position(peak.parameter_at_length(F64(0.5).sqrt())), point(0.5, 0.5))
 }
 
 test "where the curve stands still, the lowest parameter is given" {
@@ -79,7 +81,7 @@ test "coarse floats give the nearest length that they can, or the lower of two" 
   expect samples.coarse().parameter_at_length(0.4) == 1e15
 
   // Every parameter after the start is all but at the end.
-  sudden = model.with_knots(samples.lopsided(1, 1e30), [1, 1, 2, 2])
+  sudden = with_knots(samples.lopsided(1, 1e30), [1, 1, 2, 2])
   expect sudden.parameter_at_length(2) == 1.0
   expect sudden.parameter_at_length(3) == 2.0
 }
@@ -91,7 +93,7 @@ test "a curve that's too long for a float still has a parameter at each length" 
 
 test "the textbook's length up to the parameter is the one asked for" (seed: u64) {
   var rng = random.new(seed)
-  curve = model.random_curve(edit rng)
+  curve = random_curve(edit rng)
   length = curve.length() * rng.float()
   found = model.length(curve, curve.start(), curve.parameter_at_length(length))
   expect found.is_near(length, max(model.slack(curve), 1e-9 * length))
@@ -99,7 +101,7 @@ test "the textbook's length up to the parameter is the one asked for" (seed: u64
 
 test "the length up to a knot leads back to it, or to a lower one at the same length" (seed: u64) {
   var rng = random.new(seed)
-  curve = model.random_curve(edit rng)
+  curve = random_curve(edit rng)
   whole = curve.length()
   if whole > 0.0 { expect curve.parameter_at_length(whole) == curve.end() }
   for knot in model.inner_knots(curve) {
@@ -117,7 +119,7 @@ test "twelve equal parts of a circle are 30 degrees each" {
   expect [0, 3, 6, 9, 12].map(i => found[i]) == [0, 0.25, 0.5, 0.75, 1]
   for i, u in found {
     angle = F64(i) * pi / 6
-    expect model.is_near(circle.position(u), point(angle.cos(), angle.sin()) * 5, 1e-12)
+    expect is_near(circle.position(u), point(angle.cos(), angle.sin()) * 5, 1e-12)
   }
 }
 
@@ -131,12 +133,12 @@ test "equal parts run from the start to the end, past stops and jumps" {
 
 test "a curve of no length has no equal parts" {
   expect samples.dots().equal_parts(each(1, 2)) fails :no_length
-  expect model.bezier(List.filled(4, point(0.1, 0.7))).equal_parts(3) fails :no_length
+  expect bezier(List.filled(4, point(0.1, 0.7))).equal_parts(3) fails :no_length
 }
 
 test "the largest and smallest curves have equal parts" {
   expect samples.vast().equal_parts(4) == [0, 0.25, 0.5, 0.75, 1]
-  expect model.bezier([point(0, 0), point(5e-324, 0)]).equal_parts(2) == [0, 0.5, 1]
+  expect bezier([point(0, 0), point(5e-324, 0)]).equal_parts(2) == [0, 0.5, 1]
 }
 
 test "parts that are finer than the floats repeat their parameters" {
@@ -146,7 +148,7 @@ test "parts that are finer than the floats repeat their parameters" {
 
 test "equal parts are at the parameters for their lengths" (seed: u64) {
   var rng = random.new(seed)
-  curve = model.random_curve(edit rng)
+  curve = random_curve(edit rng)
   (count, whole) = (rng.between(1, 40), curve.length())
   if whole == 0.0 { return }
 

@@ -1,6 +1,8 @@
 import nurbs { Curve, point }
 import random
-import ./model { bezier, expect_same_shape, is_near }
+import ./expectations { expect_same_shape, is_near }
+import ./generators { random_curve, random_parameter }
+import ./samples { bezier }
 
 test "a parabola splits into its halves" {
   (left, right) = bezier([point(0, 0), point(1, 2), point(2, 0)]).split(0.5)
@@ -12,8 +14,8 @@ test "a parabola splits into its halves" {
 
 test "the pieces keep the shape, and meet exactly unless the curve jumps there" (seed: u64) {
   var rng = random.new(seed)
-  curve = model.random_curve(edit rng)
-  u = model.random_parameter(edit rng, curve)
+  curve = random_curve(edit rng)
+  u = random_parameter(edit rng, curve)
   if u == curve.start() or u == curve.end() {
     expect curve.split(u) fails :empty_range
     return
@@ -30,9 +32,9 @@ test "the pieces keep the shape, and meet exactly unless the curve jumps there" 
 
 test "a trimmed piece keeps the shape" (seed: u64) {
   var rng = random.new(seed)
-  curve = model.random_curve(edit rng)
-  start = model.random_parameter(edit rng, curve)
-  end = model.random_parameter(edit rng, curve)
+  curve = random_curve(edit rng)
+  start = random_parameter(edit rng, curve)
+  end = random_parameter(edit rng, curve)
   if start < end {
     expect_same_shape(curve.trim(start, end), curve)
   } else {
@@ -42,7 +44,7 @@ test "a trimmed piece keeps the shape" (seed: u64) {
 
 test "clamping keeps the shape, and changes nothing the second time" (seed: u64) {
   var rng = random.new(seed)
-  curve = model.random_curve(edit rng)
+  curve = random_curve(edit rng)
   clamped = curve.clamp()
   expect_same_shape(clamped, curve)
   expect clamped.clamp() == clamped

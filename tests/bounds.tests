@@ -4,7 +4,7 @@ import nurbs { Curve, point }
 import random
 import ./exact
 import ./expectations { expect_same_shape, rounding }
-import ./samples { bezier }
+import ./samples { bezier, plain }
 
 // Inserts u and removes it again, so that the curve moves by nothing but rounding.
 fn expect_rounding_is_covered(curve: Curve, u: F64) {
@@ -62,7 +62,7 @@ test "the bound covers the rounding of numbers that have only a few digits" {
 test "the bound covers its own rounding, when it's just the size of a jump" (seed: u64) {
   var rng = random.new(seed)
   points = List.filled_by(2, _ => point(rng.normal(), rng.normal(), rng.normal()))
-  steps = Curve.new(0, points, [1, 1], [0, 1, 2])
+  steps = plain(0, points, [0, 1, 2])
   removal = steps.remove_knot(1, F64.infinity())
   expect removal.error_bound.is_near((points[0] - points[1]).length(), 1e-12)
   for probe in [0.5, 1.5] {
@@ -74,7 +74,7 @@ test "the bound covers a move that's too small for a float to hold" {
   // The first jumps by 1.41 times the smallest float, and the second's weights move it by less.
   (origin, tiny) = (point(0, 0), point(1e-310, 0))
   curve = each(
-    Curve.new(0, [origin, point(5e-324, 5e-324)], [1, 1], [0, 1, 2]),
+    plain(0, [origin, point(5e-324, 5e-324)], [0, 1, 2]),
     Curve.new(1, [origin, tiny, tiny, origin], [1, 1, 1.0.nextafter(2), 1], [0, 0, 1, 1, 2, 2]),
   )
 

@@ -4,7 +4,7 @@ import random { Rng }
 import ./expectations { digits, is_near }
 import ./generators { grid_curve, grid_point, random_curve, random_parameter }
 import ./model
-import ./samples { bezier, with_knots }
+import ./samples { bezier, plain, with_knots }
 
 fn expect_place(found: Closest, position: Point, distance: F64, side: Side = :after) {
   expect is_near(found.position, position, digits)
@@ -67,7 +67,7 @@ test "a click on a crossing far along a path gives the earlier pass" {
 
 test "a click on a retraced line gives the way out, on a far domain" {
   points = [point(0, 0), point(10, 0), point(0, 0)]
-  line = samples.plain(1, points, [1000, 1000, 1001, 1003, 1003])
+  line = plain(1, points, [1000, 1000, 1001, 1003, 1003])
   x = F64(each(1..=9))
   expect line.closest_point(point(x, 0)).parameter.is_near(1000 + x / 10, digits)
 }
@@ -133,8 +133,7 @@ test "a point just off a circle's center is closest to that side" {
 
 test "short spans that are level around the closest place don't blur it" {
   points = List.filled_by(101, i => point(1 + F64(i) * 1e-8, 0))
-  line =
-    samples.plain(1, [point(0, 0)] + points, [0.0] + List.filled_by(102, k => F64(k)) + [101.0])
+  line = plain(1, [point(0, 0)] + points, [0.0] + List.filled_by(102, k => F64(k)) + [101.0])
   expect line.closest_point(point(1 + 50.5e-8, 1)).position.x.is_near(1 + 50.5e-8, 1e-14)
 }
 
@@ -148,7 +147,7 @@ test "a place that's closer by more than rounding wins" {
 test "a knot doesn't tie with a closer place just beside it" {
   expect samples.elbow().closest_point(point(2.999997, -1)).parameter.is_near(0.999999, 1e-15)
 
-  line = samples.plain(1, [0.0, 1.0, 1.0, 2.0].map(x => point(x, 0)), [0, 0, 1, 2, 3, 3])
+  line = plain(1, [0.0, 1.0, 1.0, 2.0].map(x => point(x, 0)), [0, 0, 1, 2, 3, 3])
   x = each(2e-9, 1 - 2e-9, 1 + 2e-9, 2 - 2e-9)
   expect line.closest_point(point(x, each(1.0, 1000.0))).position.x.is_near(x, 1e-11)
 }
@@ -166,14 +165,14 @@ test "a place within a tenth of the slack of a knot is the lowest such knot" {
 test "the way to a knot is measured along the curve" {
   // It goes 3e-11 back and forth between the knots, so only three spans fit in the 1e-10.
   points = [0.0, 0.5, 0.5 + 3e-11, 0.5, 0.5 + 3e-11, 0.5].map(x => point(x, 0)) + [point(0, 1)]
-  curve = samples.plain(1, points, [0, 0, 1, 2, 3, 4, 5, 6, 6])
+  curve = plain(1, points, [0, 0, 1, 2, 3, 4, 5, 6, 6])
   along = point(-1, 2) / F64(5).sqrt()
   expect curve.closest_point(point(0.5, 0) + along * 5e-12).parameter == 2.0
 }
 
 test "a knot doesn't pull across a jump" {
   points = [0.0, 1.0, 1.0, 5.0, 6.0].map(x => point(x, 0))
-  curve = samples.plain(1, points, [0, 0, 1, 2, 2, 3, 3])
+  curve = plain(1, points, [0, 0, 1, 2, 2, 3, 3])
   leaving = curve.closest_point(point(5 + 1e-10, 1))
   expect leaving.parameter == 2.0 and leaving.side == :after
 
@@ -202,7 +201,7 @@ test "both sides of a jump count, and the arriving one wins a tie" {
 
 test "the side is the arriving one only where the curve really jumps" {
   points = [point(0, 0), point(1, 0), point(1, 0), point(1, 1)]
-  found = samples.plain(1, points, [0, 0, 1, 1, 2, 2]).closest_point(point(2, -1))
+  found = plain(1, points, [0, 0, 1, 1, 2, 2]).closest_point(point(2, -1))
   expect found.parameter == 1.0 and found.side == :after
   expect samples.dashes().closest_point(point(7, 0)).side == :after
 }
@@ -228,7 +227,7 @@ test "coarse floats give the closest point that they can, or the lower of two" {
 
 test "a place that no float reaches loses to one that a float does" {
   points = [point(0, 0), point(8, 0), point(3.5, 0.25)]
-  curve = samples.plain(1, points, [0.0, 0.0, 1.0, 2.0, 2.0].map(knot => knot + 1e15))
+  curve = plain(1, points, [0.0, 0.0, 1.0, 2.0, 2.0].map(knot => knot + 1e15))
   expect_place(curve.closest_point(point(3.5, 0)), point(3.5, 0.25), 0.25)
 }
 
@@ -346,7 +345,7 @@ test "an earlier pass wins only while a float comes within a tenth of the slack 
   // Floats reach whole values of x on the way out, and the click itself on the way back.
   (miss, is_held) = each((7.9e-10, true), (-7.9e-10, true), (8.1e-10, false), (-8.1e-10, false))
   points = [point(0, 0), point(8, 0), point(3 + miss, 0)]
-  line = samples.plain(1, points, [0.0, 0.0, 1.0, 2.0, 2.0].map(knot => knot + 1e15))
+  line = plain(1, points, [0.0, 0.0, 1.0, 2.0, 2.0].map(knot => knot + 1e15))
   expect line.closest_point(points[2]).parameter == 1e15 + if is_held { 0.375 } else { 2.0 }
 }
 
@@ -357,6 +356,6 @@ test "a near miss before two passes doesn't hide the first of them" {
   // From 4e6, floats miss the first pass by 1.9e-9, and a tenth of the slack is 7e-10.
   (start, expected) = each((1e6, 2.3), (2e6, 2.3), (4e6, 5.0))
   knots = [0.0, 0.0, 1.0, 2.0, 3.0, 4.0, 5.0, 5.0].map(knot => start + knot)
-  found = samples.plain(1, points, knots).closest_point(point(3, 0))
+  found = plain(1, points, knots).closest_point(point(3, 0))
   expect found.parameter.is_near(start + expected, digits)
 }

@@ -3,7 +3,7 @@ import random { Rng }
 import ./expectations { is_near }
 import ./generators { random_curve }
 import ./model
-import ./samples { bezier }
+import ./samples { bezier, plain }
 
 test "a parabola's derivatives end at the second" {
   parabola = bezier([point(0, 0), point(1, 2), point(2, 0)])
@@ -73,7 +73,7 @@ test "scaling all of the weights changes no derivative" {
 }
 
 test "a corner has a derivative on each side, and an end has only one" {
-  corner = Curve.new(1, [point(0, 0), point(1, 0), point(1, 1)], [1, 1, 1], [0, 0, 1, 2, 2])
+  corner = plain(1, [point(0, 0), point(1, 0), point(1, 1)], [0, 0, 1, 2, 2])
   expect corner.derivatives(1, 1)[1] == point(0, 1)
   expect corner.derivatives(1, 1, :before)[1] == point(1, 0)
   expect corner.derivatives(0, 1, :before)[1] == point(1, 0)
@@ -93,6 +93,6 @@ test "a curve far from the origin keeps its derivatives' digits" {
 
 test "a domain that's wider than the largest float has the right slope" {
   huge = F64.max_value()
-  line = Curve.new(1, [point(0, 0), point(huge, 0)], [1, 1], [-huge, -huge, huge, huge])
+  line = plain(1, [point(0, 0), point(huge, 0)], [-huge, -huge, huge, huge])
   expect line.derivatives(0, 1)[1] == point(0.5, 0)
 }

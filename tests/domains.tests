@@ -3,15 +3,10 @@ import random
 import ./expectations { expect_same_spans, expect_within_limit, is_near }
 import ./generators { random_curve }
 import ./model
-
-fn zigzag(degree: Int, knots: [F64]) -> Curve {
-  count = knots.size - degree - 1
-  points = List.filled_by(count, i => point(F64(i), F64(i % 2)))
-  Curve.new(degree, points, List.filled(count, 1.0), knots)
-}
+import ./samples { clamped, plain, zigzag }
 
 test "knots are shifted and scaled" {
-  expect zigzag(1, [0, 0, 1, 3, 3]).with_domain(10, 16).knots == [10.0, 10.0, 12.0, 16.0, 16.0]
+  expect zigzag(1, [1], end: 3).with_domain(10, 16).knots == [10.0, 10.0, 12.0, 16.0, 16.0]
 }
 
 test "each span keeps its shape on a new domain" (seed: u64) {
@@ -23,30 +18,30 @@ test "each span keeps its shape on a new domain" (seed: u64) {
 }
 
 test "knots that would round to the same number are kept apart" {
-  curve = zigzag(1, [0, 0, 1e-30, 2e-30, 1.0.nextafter(0), 1, 1])
+  curve = zigzag(1, [1e-30, 2e-30, 1.0.nextafter(0)])
   moved = curve.with_domain(10, 11)
   expect moved.knots[1..6].map(u => moved.position(u)) == curve.points()
 }
 
 test "a cut that just misses a knot leaves a curve that can be moved" {
-  curve = zigzag(3, [0, 0, 0, 0, 0.3, 0.6, 1, 1, 1, 1])
+  curve = zigzag(3, [0.3, 0.6])
   piece = curve.trim(0.3.nextafter(0), 0.6.nextafter(1))
   expect is_near(piece.with_domain(100, 101).position(100.5), curve.position(0.45))
 }
 
 test "a curve with a sliver at each end can be moved" {
-  curve = zigzag(3, [0, 0, 0, 0, 0.3, 0.6, 1, 1, 1, 1])
+  curve = zigzag(3, [0.3, 0.6])
   piece = curve.trim(0.3, 0.6).refine([0.3.nextafter(1), 0.6.nextafter(0)])
   expect is_near(piece.with_domain(100, 101).position(100.5), curve.position(0.45))
 }
 
 test "a domain that's too coarse for the knots is refused" {
-  curve = zigzag(2, [0, 0, 0, 0.3, 1, 1, 1])
+  curve = zigzag(2, [0.3])
   expect curve.with_domain(1e15, 1e15 + 1) fails :knots_too_coarse
   expect curve.with_domain(1, 1.0.nextafter(2)) fails :knots_too_coarse
 
   // These knots are exact there, so nothing is lost.
-  expect zigzag(2, [0, 0, 0, 0.25, 1, 1, 1]).with_domain(1e15, 1e15 + 1) succeeds
+  expect zigzag(2, [0.25]).with_domain(1e15, 1e15 + 1) succeeds
 }
 
 // Where floats are 1e-7 apart, this curve's inner knot loses its excess over a half.
@@ -66,8 +61,7 @@ test "the limit applies to every edge that a knot divides, at any degree" {
   degree = each(2..=5)
   edge = each(2..=degree)
   points = List.filled_by(degree + 2, i => point(if i < edge { 0.0 } else { 1.0 }, 0))
-  knots = List.filled(degree + 1, 0.0) + [0.5 + 1.1e-9] + List.filled(degree + 1, 1.0)
-  curve = Curve.new(degree, points, List.filled(degree + 2, 1.0), knots)
+  curve = clamped(degree, points, [0.5 + 1.1e-9])
   expect curve.with_domain(1e9, 1e9 + 1) fails :knots_too_coarse
 }
 
@@ -81,7 +75,7 @@ test "a knot's rounding counts when it changes a weight, though no point slides"
 }
 
 test "a changed weight counts by the size of its own part of a long curve" {
-  curve = zigzag(2, [0.0, 0.0] + List.filled_by(1001, k => F64(k) / 1000) + [1.0, 1.0])
+  curve = zigzag(2, List.filled_by(999, k => F64(k + 1) / 1000))
   weights = List.filled_by(curve.controls.size, i => F64(1 + i % 2))
   expect Curve.new(2, curve.points(), weights, curve.knots).with_domain(1e5, 1e5 + 1) succeeds
 }
@@ -120,14 +114,14 @@ test "however coarse the domain, a curve that's moved there has kept its shape" 
 }
 
 test "joining and matching refuse to change a shape too" {
-  line = Curve.new(1, [point(-1, 0), point(0, 0)], [1, 1], [1e9, 1e9, 1e9 + 1, 1e9 + 1])
-  curve = zigzag(2, [0, 0, 0, 0.3, 1, 1, 1])
+  line = plain(1, [point(-1, 0), point(0, 0)], [1e9, 1e9, 1e9 + 1, 1e9 + 1])
+  curve = zigzag(2, [0.3])
   expect nurbs.join([line, curve], 0) fails :knots_too_coarse
   expect nurbs.make_compatible(line, curve) fails :knots_too_coarse
 }
 
 test "a domain has to be finite, and end after it starts" {
-  curve = zigzag(1, [0, 0, 1, 1])
+  curve = zigzag(1, [])
   expect curve.with_domain(1, each(1.0, 0.0, F64.nan())) fails :empty_range
   expect curve.with_domain(0, F64.infinity()) fails :out_of_range
 }

@@ -3,7 +3,7 @@ import random
 import ./expectations { is_near }
 import ./generators { random_curve }
 import ./model
-import ./samples { bezier }
+import ./samples { bezier, plain }
 
 test "a parabola has its known points" {
   parabola = bezier([point(0, 0), point(1, 2), point(2, 0)])
@@ -54,13 +54,13 @@ test "a parameter outside the domain is refused" {
 }
 
 test "a curve of degree 0 steps at each knot" {
-  steps = Curve.new(0, [point(1, 0), point(2, 0)], [1, 1], [0, 1, 2])
+  steps = plain(0, [point(1, 0), point(2, 0)], [0, 1, 2])
   expect steps.sample(4).map(p => p.x) == [1.0, 1.0, 2.0, 2.0, 2.0]
 }
 
 test "a sample that falls on a jump is the point after it" {
   points = List.filled_by(22, i => point(F64(i), 0))
-  steps = Curve.new(0, points, List.filled(22, 1.0), List.filled_by(23, k => F64(k)))
+  steps = plain(0, points, List.filled_by(23, k => F64(k)))
   expect steps.sample(22)[15].x == 15.0
   expect steps.sample(22)[..22] == points
 }

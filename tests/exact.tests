@@ -54,8 +54,8 @@ pub fn rescaled(x: F64, low: F64, high: F64, start: F64, end: F64) -> F64 {
 pub fn is_nearest(found: F64, x: F64, low: F64, high: F64, start: F64, end: F64) -> Bool {
   exact = place(x, low, high, start, end)
   least = exactly(rescaled(x, low, high, start, end)).minus(exact).abs()
-  slack = exactly(max(start.abs(), end.abs())).times(exactly(1e-30))
-  least.plus(slack).minus(exactly(found).minus(exact).abs()).top.sign() >= 0
+  allowance = exactly(max(start.abs(), end.abs())).times(exactly(1e-30))
+  least.plus(allowance).minus(exactly(found).minus(exact).abs()).top.sign() >= 0
 }
 
 // The float that's nearest to start + end - u, or none if that's too large.

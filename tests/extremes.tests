@@ -5,7 +5,7 @@ import random { Rng }
 import ./exact
 import ./generators { random_curve, random_miss }
 import ./model
-import ./samples { bezier }
+import ./samples { bezier, plain }
 
 const sizes: List<F64> = [
   0,
@@ -59,7 +59,7 @@ test "a position is right to rounding, however extreme the numbers" (seed: u64) 
   var rng = random.new(seed)
   curve = extreme_curve(edit rng)
   u = number(edit rng).clamp(curve.start(), curve.end().nextafter(curve.start()))
-  answer = Curve.new(0, [curve.position(u)], [1], [curve.start(), curve.end()])
+  answer = plain(0, [curve.position(u)], [curve.start(), curve.end()])
   size = curve.points().map(p => p.max_abs_component()).max() else panic("there's a point")
   expect exact.distance_at(answer, curve, u) <= 1e-14 * size + F64.smallest_normal()
 }
@@ -153,12 +153,14 @@ test "an arc of extreme numbers is built or refused" (seed: u64) {
   expect_inside(curve, curve.points())
 }
 
-fn gap(a: Point, b: Point) -> F64 { (a.x - b.x).hypot(a.y - b.y).hypot(a.z - b.z) }
+// Unlike a vector's length, this takes numbers whose squares don't fit in a float.
+fn distance(a: Point, b: Point) -> F64 { (a.x - b.x).hypot(a.y - b.y).hypot(a.z - b.z) }
 
-// The slack, with the rounding of the coordinates, for numbers whose squares don't fit in a float.
-fn slack(curve: Curve) -> F64 {
+// At least the slack, with the rounding of the coordinates. The model's arithmetic would overflow
+// on these numbers, so this goes by the package's clamped control points alone.
+fn loose_slack(curve: Curve) -> F64 {
   points = curve.clamp().points().map(p => p / 4)
-  size = points.map(p => gap(p, points[0])).max() else panic("there's a point")
+  size = points.map(p => distance(p, points[0])).max() else panic("there's a point")
   largest = curve.points().map(p => p.max_abs_component()).max() else panic("there's a point")
   max(4e-9 * size, 4e-15 * largest + 1e-322)
 }
@@ -196,11 +198,11 @@ test "a reversed curve keeps its domain and swaps its ends, however extreme the 
       continue
     }
 
-    limit = if original == curve.clamp() { 0.0 } else { 2 * slack(curve) }
+    limit = if original == curve.clamp() { 0.0 } else { 2 * loose_slack(curve) }
     expect back.start() == start and back.end() == end
     expect back.controls == original.controls.reversed()
-    expect gap(back.position(start), original.position(end)) <= limit
-    expect gap(back.position(end), original.position(start)) <= limit
+    expect distance(back.position(start), original.position(end)) <= limit
+    expect distance(back.position(end), original.position(start)) <= limit
   }
 }
 
@@ -211,13 +213,14 @@ test "no parameter is closer than the closest point, however extreme the numbers
   anywhere = point(number(edit rng), number(edit rng), number(edit rng))
   target = if rng.chance(0.5) { on_curve } else { anywhere }
   found = curve.closest_point(target) catch :out_of_range {
-    expect gap(on_curve, target) > 1.79e308
+    expect distance(on_curve, target) > 1.79e308
     return
   }
 
-  limit = slack(curve) + 1e-15 * found.distance
+  limit = loose_slack(curve) + 1e-15 * found.distance
   for _ in 0..30 {
-    expect found.distance - limit <= gap(curve.position(hard_parameter(edit rng, curve)), target)
+    expect found.distance - limit
+      <= distance(curve.position(hard_parameter(edit rng, curve)), target)
   }
 }
 
@@ -225,19 +228,19 @@ test "a length is between its chord and its polygon, however extreme the numbers
   var rng = random.new(seed)
   curve = hard_curve(edit rng).clamp()
   points = curve.points()
-  polygon = List.filled_by(points.size - 1, i => gap(points[i], points[i + 1])).sum()
+  polygon = List.filled_by(points.size - 1, i => distance(points[i], points[i + 1])).sum()
   whole = curve.length() catch :out_of_range {
     expect polygon > 1.79e308
     return
   }
 
-  limit = max(slack(curve), 1e-9 * whole)
+  limit = max(loose_slack(curve), 1e-9 * whole)
   expect whole - limit <= polygon
 
   u = hard_parameter(edit rng, curve)
   if u == curve.end() { return }
   end = curve.knots.first_where(knot => knot > u) else panic("the end is a knot")
-  chord = gap(curve.position(u), curve.derivatives(end, 0, :before)[0])
+  chord = distance(curve.position(u), curve.derivatives(end, 0, :before)[0])
   expect chord - limit <= curve.length_between(u, end)
 }
 
@@ -255,7 +258,7 @@ fn expect_length_kept(seed: u64) {
   curve = hard_curve(edit rng)
   finer = curve.refine(List.filled_by(3, _ => hard_parameter(edit rng, curve))).raise_degree()
   (whole, after) = (curve.length(), finer.length()) catch :out_of_range { return }
-  expect after.is_near(whole, max(slack(curve), 1e-9 * whole))
+  expect after.is_near(whole, max(loose_slack(curve), 1e-9 * whole))
 }
 
 test "no float is nearer to a length than its parameter, however extreme the numbers" (seed: u64) {
@@ -291,6 +294,6 @@ fn expect_nearest_parameter(seed: u64) {
     hard_parameter(edit rng, curve),
   ] {
     other_miss = (length_up_to(curve, other, whole) - length).abs()
-    expect miss - max(slack(curve), 1e-9 * length) <= other_miss
+    expect miss - max(loose_slack(curve), 1e-9 * length) <= other_miss
   }
 }

@@ -5,7 +5,7 @@ import random { Rng }
 import ./expectations { digits, expect_same_shape, expect_within_limit, is_near }
 import ./generators { random_curve, random_parameter }
 import ./model
-import ./samples { bezier }
+import ./samples { bezier, plain }
 
 // A half circle of radius 10 in one piece. The usual formula gives it this weight, the cosine of a
 // right angle.
@@ -43,7 +43,7 @@ test "a half circle in one piece has its closest points and lengths" {
 
 test "a path that holds a half circle isn't moved to a domain that's too coarse" {
   points = [point(-10, 0), point(-10, -10), point(10, -10), point(10, 0)]
-  path = nurbs.join([half_circle(), samples.plain(2, points, [0, 0, 0, 0.3, 1, 1, 1])], 0)
+  path = nurbs.join([half_circle(), plain(2, points, [0, 0, 0, 0.3, 1, 1, 1])], 0)
   expect path.with_domain(1e15, 1e15 + 2) fails :knots_too_coarse
 }
 
@@ -76,8 +76,8 @@ fn far_curve(edit rng: Rng) -> Curve {
   curve
 }
 
-// This includes the rounding of coordinates as large as 100.
-fn slack(curve: Curve) -> F64 { model.slack(curve) + 4e-13 }
+// The rounding is that of coordinates as large as 100.
+fn slack_with_rounding(curve: Curve) -> F64 { model.slack(curve) + 4e-13 }
 
 test "no point is closer by more than the slack, wherever the control points are" (seed: u64) {
   var rng = random.new(seed)
@@ -85,20 +85,20 @@ test "no point is closer by more than the slack, wherever the control points are
   offset = (point(rng.float(), rng.float(), rng.float()) - 0.5) * [0.0, 0.1, 20.0][rng.below(3)]
   target = curve.position(random_parameter(edit rng, curve)) + offset
   least = model.least_distance(curve, target)
-  expect curve.closest_point(target).distance <= least + slack(curve)
+  expect curve.closest_point(target).distance <= least + slack_with_rounding(curve)
 }
 
 test "lengths are right to within the slack, wherever the control points are" (seed: u64) {
   var rng = random.new(seed)
   curve = far_curve(edit rng)
   whole = model.length(curve, curve.start(), curve.end())
-  limit = max(slack(curve), 1e-9 * whole)
+  limit = max(slack_with_rounding(curve), 1e-9 * whole)
   expect curve.length().is_near(whole, limit)
   expect curve.parameter_at_length(whole + 2 * limit) fails :beyond_end(_)
 
   length = whole * rng.float()
   found = model.length(curve, curve.start(), curve.parameter_at_length(length))
-  expect found.is_near(length, max(slack(curve), 1e-9 * length))
+  expect found.is_near(length, max(slack_with_rounding(curve), 1e-9 * length))
 }
 
 test "a move keeps the shape, and a usable domain is accepted, wherever the control points are" (
@@ -132,7 +132,7 @@ test "a far point doesn't widen what counts as a tie" {
 
 test "a far point with no influence doesn't widen the slack" {
   points = [0.0, 1.0, each(1e17, 1e308), 1.0, 2.0].map(x => point(x, 0))
-  line = samples.plain(1, points, [0, 0, 1, 1, 1, 2, 2])
+  line = plain(1, points, [0, 0, 1, 1, 1, 2, 2])
   expect line.equal_parts(4) == [0, 0.5, 1, 1.5, 2]
   expect line.closest_point(point(1.5, 1)).parameter == 1.5
 }
@@ -160,5 +160,5 @@ test "refining keeps the shape, wherever the control points are" (seed: u64) {
   var rng = random.new(seed)
   curve = far_curve(edit rng)
   finer = curve.refine(List.filled_by(20, _ => random_parameter(edit rng, curve)))
-  expect_same_shape(finer, curve, slack(curve))
+  expect_same_shape(finer, curve, slack_with_rounding(curve))
 }

@@ -2,7 +2,7 @@ import nurbs { Curve, point }
 import random
 import ./expectations { expect_same_shape, is_near, rounding }
 import ./generators { random_curve, random_parameter }
-import ./samples { bezier }
+import ./samples { bezier, plain }
 
 test "a knot in the middle of a parabola cuts its corner" {
   finer = bezier([point(0, 0), point(1, 2), point(2, 0)]).insert_knot(0.5)
@@ -43,7 +43,7 @@ test "a knot can be repeated any number of times, even at an end" {
 }
 
 test "a knot outside the domain is refused" {
-  curve = Curve.new(1, [point(0, 0), point(1, 0)], [1, 1], [0, 1, 2, 3])
+  curve = plain(1, [point(0, 0), point(1, 0)], [0, 1, 2, 3])
   expect curve.insert_knot(each(0.5, 2.5, F64.nan())) fails :outside_domain(_)
   expect curve.refine([1.5, 2.5]) fails :outside_domain(_)
 }

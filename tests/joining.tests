@@ -4,7 +4,7 @@ import random
 import ./expectations { digits, expect_same_shape, expect_same_spans, is_near, rounding }
 import ./generators { random_curve }
 import ./model
-import ./samples { bezier, plain }
+import ./samples { bezier, plain, with_knots }
 
 test "two lines make a polyline" {
   joined = join([bezier([point(0, 0), point(1, 0)]), bezier([point(1, 0), point(1, 1)])], 0)
@@ -58,8 +58,7 @@ test "curves of any degrees, weights and domains keep their shapes" (seed: u64) 
   first = random_curve(edit rng)
   other = random_curve(edit rng)
   offset = model.position(first, first.end()) - model.position(other, other.start())
-  second =
-    Curve.new(other.degree, other.points().map(p => p + offset), other.weights(), other.knots)
+  second = samples.moved(other, 1, offset)
 
   joined = join([first, second], rounding)
   expect joined.degree == max(first.degree, second.degree)
@@ -119,9 +118,7 @@ test "closing gaps moves no curve of a chain by more than the tolerance" (seed: 
     gap = point(rng.float(), rng.float(), rng.float()) * 0.1 - 0.05
     offset = model.position(last, last.end()) + gap - model.position(other, other.start())
     knots = other.knots.map(knot => last.end() + (knot - other.start()))
-    curves.push(
-      Curve.new(other.degree, other.points().map(p => p + offset), other.weights(), knots)
-    )
+    curves.push(with_knots(samples.moved(other, 1, offset), knots))
   }
 
   joined = join(curves, 0.1)
@@ -185,8 +182,8 @@ test "a curve whose weights can't be scaled keeps them, and its gap is still clo
 test "a join whose parameters floats can't hold is refused" {
   ends = [point(0, 0), point(1, 0)]
   back = Curve.new(1, ends.reversed(), [1, 1e200], [0, 0, 1, 1])
-  expect join([Curve.new(1, ends, [1, 1], [0, 0, 1e20, 1e20]), back], 0) fails :knots_too_coarse
-  wide = Curve.new(1, ends, [1, 1], [0, 0, 1e308, 1e308])
+  expect join([plain(1, ends, [0, 0, 1e20, 1e20]), back], 0) fails :knots_too_coarse
+  wide = plain(1, ends, [0, 0, 1e308, 1e308])
   expect join([wide, wide], 1) fails :out_of_range
 }
 

@@ -4,7 +4,7 @@ import random
 import ./expectations { digits, is_near }
 import ./generators { grid_curve, random_curve, random_parameter }
 import ./model
-import ./samples { bezier, with_knots }
+import ./samples { bezier, plain, with_knots }
 
 fn expect_length(curve: Curve, found: F64, expected: F64) {
   expect found.is_near(expected, max(model.slack(curve), 1e-9 * expected))
@@ -83,7 +83,7 @@ test "a length scales with its curve, and is refused if a float can't hold it" {
 
 test "rounding doesn't add up over the spans of a curve that's far from the origin" {
   points = List.filled_by(2000, i => point(F64(i) / 2048, F64(i * i % 7) / 4096))
-  curve = samples.plain(3, points, List.filled_by(2004, k => F64(k)))
+  curve = plain(3, points, List.filled_by(2004, k => F64(k)))
   expect samples.moved(curve, 1, point(1e11, -1e11)).length().is_near(curve.length(), 1e-12)
 }
 

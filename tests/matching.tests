@@ -1,8 +1,8 @@
-import nurbs { Curve, circle, make_compatible, point }
+import nurbs { circle, make_compatible, point }
 import random
 import ./expectations { expect_same_shape }
 import ./generators { random_curve }
-import ./samples { bezier }
+import ./samples { bezier, zigzag }
 
 test "a cubic and a circle get just the knots that either needs" {
   cubic = bezier([point(0, 0), point(1, 1), point(2, 0), point(3, 1)]).refine([0.1, 0.5])
@@ -36,17 +36,14 @@ test "knots that differ by their last digit are merged only between the two curv
 }
 
 test "0 and -0 are the same knot" {
-  points = [point(0, 0), point(1, 1), point(2, 0)]
-  a = Curve.new(1, points, [1, 1, 1], [-1, -1, 0.0, 1, 1])
-  b = Curve.new(1, points, [1, 1, 1], [-1, -1, -0.0, 1, 1])
+  (a, b) = (zigzag(1, [0.0], start: -1), zigzag(1, [-0.0], start: -1))
   expect make_compatible(a, b) == (a, b)
 }
 
 test "one curve on two domains is matched as it is, and keeps its derivatives" {
-  points = List.filled_by(11, i => point(F64(i), F64(i % 2)))
-  whole: List<F64> = [0, 0, 1, 2, 3, 4, 5, 6, 7, 8, 9, 10, 10]
-  tenths = Curve.new(1, points, List.filled(11, 1.0), whole.map(knot => knot / 10))
-  (a, b) = make_compatible(tenths, Curve.new(1, points, tenths.weights(), whole))
+  whole: List<F64> = [1, 2, 3, 4, 5, 6, 7, 8, 9]
+  tenths = zigzag(1, whole.map(knot => knot / 10))
+  (a, b) = make_compatible(tenths, zigzag(1, whole, end: 10))
   expect b.derivatives(0.3, 1)[1].x.is_near(10, 1e-12)
   expect a == tenths and b == tenths
 }

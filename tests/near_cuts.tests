@@ -5,15 +5,9 @@ import ./exact
 import ./expectations { is_near }
 import ./generators { random_miss, random_shifted_curve }
 import ./model
-import ./samples
+import ./samples { plain, zigzag }
 
-// Its one inner knot is 0.3 past the start, and its tangent there is (6.9, 0.3).
-fn cubic(start: F64 = 0.0) -> Curve {
-  points = [point(100, 0), point(101, 2), point(103, 3), point(106, 1), point(110, 0)]
-  knots = List.filled(4, start) + [start + 0.3] + List.filled(4, start + 1)
-  Curve.new(3, points, List.filled(5, 1.0), knots)
-}
-
+// The control points of the sample cubic on each side of its knot.
 const before_knot = [point(100, 0), point(101, 2), point(101.6, 2.3), point(102.29, 2.33)]
 const after_knot = [point(102.29, 2.33), point(103.9, 2.4), point(106, 1), point(110, 0)]
 
@@ -31,7 +25,7 @@ fn split_sizes(curve: Curve, u: F64) -> (Int, Int) {
 
 test "a split that misses a knot by its last digit keeps the tangent" {
   u = 0.1 + 0.2
-  (left, right) = cubic().split(u)
+  (left, right) = samples.cubic().split(u)
   expect is_near(tangent(left, u), point(6.9, 0.3), 1e-9)
   expect is_near(tangent(right, u), point(6.9, 0.3), 1e-9)
   expect_points(left, before_knot)
@@ -41,7 +35,7 @@ test "a split that misses a knot by its last digit keeps the tangent" {
 }
 
 test "a trim that misses a knot by its last digit keeps the tangent" {
-  piece = cubic().trim(0.7 - 0.4, 1)
+  piece = samples.cubic().trim(0.7 - 0.4, 1)
   expect piece.start() == 0.29999999999999993
   expect is_near(tangent(piece, piece.start()), point(6.9, 0.3), 1e-9)
   expect_points(piece, after_knot)
@@ -49,34 +43,35 @@ test "a trim that misses a knot by its last digit keeps the tangent" {
 
 test "a knot stays if both ends of a trim are near it" {
   (start, end) = (0.7 - 0.4, 0.1 + 0.2)
-  expect cubic().trim(start, end).knots == List.filled(4, start) + [0.3] + List.filled(4, end)
-  expect cubic().trim(start, 0.3).knots == List.filled(4, start) + List.filled(4, 0.3)
-  expect cubic().trim(0.3, end).knots == List.filled(4, 0.3) + List.filled(4, end)
+  expect samples.cubic().trim(start, end).knots
+    == List.filled(4, start) + [0.3] + List.filled(4, end)
+  expect samples.cubic().trim(start, 0.3).knots == List.filled(4, start) + List.filled(4, 0.3)
+  expect samples.cubic().trim(0.3, end).knots == List.filled(4, 0.3) + List.filled(4, end)
 }
 
 test "a cut is near a knot only within 1e-12 of the domain's larger end" {
-  expect split_sizes(cubic(), 0.3 + 9e-13) == (4, 4)
-  expect split_sizes(cubic(), 0.3 + 2e-12) == (5, 4)
+  expect split_sizes(samples.cubic(), 0.3 + 9e-13) == (4, 4)
+  expect split_sizes(samples.cubic(), 0.3 + 2e-12) == (5, 4)
 }
 
 test "a cut is near a knot only within a billionth of the narrower span" {
-  expect split_sizes(cubic(1000), 1000.3 + 1e-10) == (4, 4)
-  expect split_sizes(cubic(1000), 1000.3 + 5e-10) == (5, 4)
+  expect split_sizes(samples.cubic(1000), 1000.3 + 1e-10) == (4, 4)
+  expect split_sizes(samples.cubic(1000), 1000.3 + 5e-10) == (5, 4)
 }
 
 test "a narrow span that the curve was given can be cut in two" {
   points = [point(0, 0), point(1, 0), point(1, 4), point(2, 4)]
-  curve = Curve.new(1, points, [1, 1, 1, 1], [0, 0, 0.5, 0.5 + F64(1).ldexp(-44), 1, 1])
+  curve = plain(1, points, [0, 0, 0.5, 0.5 + F64(1).ldexp(-44), 1, 1])
   (left, right) = curve.split(0.5 + F64(1).ldexp(-45))
   expect_points(left, [point(0, 0), point(1, 0), point(1, 2)])
   expect_points(right, [point(1, 2), point(1, 4), point(2, 4)])
 }
 
 test "inserting, refining and removing use exactly the value that they're given" {
-  finer = cubic().insert_knot(0.1 + 0.2)
+  finer = samples.cubic().insert_knot(0.1 + 0.2)
   expect finer.controls.size == 6 and finer.knots[4..6] == [0.3, 0.30000000000000004]
-  expect cubic().refine([0.1 + 0.2]) == finer
-  expect cubic().remove_knot(0.1 + 0.2, F64.infinity()) fails :not_an_inner_knot(_)
+  expect samples.cubic().refine([0.1 + 0.2]) == finer
+  expect samples.cubic().remove_knot(0.1 + 0.2, F64.infinity()) fails :not_an_inner_knot(_)
 }
 
 // Checks a piece against the one that was cut exactly at the knots.
@@ -131,9 +126,7 @@ test "a cut beyond the limit leaves every knot where it was" (seed: u64) {
 }
 
 test "what's near goes by the whole curve's domain, and includes the limit itself" {
-  knots = [-1.0] + List.filled_by(21, k => F64(k - 1)) + [1000.0, 1000.0]
-  points = List.filled_by(22, i => point(F64(i), F64(i % 2)))
-  curve = Curve.new(1, points, List.filled(22, 1.0), knots)
+  curve = zigzag(1, List.filled_by(20, k => F64(k)), start: -1, end: 1000)
   expect curve.trim(-1e-9, 1).controls.size == 2
   expect curve.trim((-1e-9).nextafter(-1), 1).controls.size == 3
 }
@@ -167,7 +160,7 @@ test "the limit on the shape goes by the whole curve's size, once it's clamped" 
 test "a ten-span cubic has the right tangents at each multiple of 0.1" {
   knots = List.filled_by(17, k => F64((k - 3).clamp(0, 10)) / 10)
   points = List.filled_by(13, i => point(F64(i), F64(i % 3)))
-  curve = Curve.new(3, points, List.filled(13, 1.0), knots)
+  curve = plain(3, points, knots)
   pieces = List.filled_by(10, i => curve.trim(F64(i) * 0.1, F64(i + 1) * 0.1))
   for i, piece in pieces {
     expect_like(piece, F64(i) * 0.1, F64(i + 1) * 0.1, curve.trim(knots[i + 3], knots[i + 4]))
@@ -177,7 +170,6 @@ test "a ten-span cubic has the right tangents at each multiple of 0.1" {
 }
 
 test "a knot at 0 gives way whichever signs its copies have" {
-  points = List.filled_by(5, i => point(F64(i), F64(i % 2)))
-  curve = Curve.new(2, points, List.filled(5, 1.0), [-1, -1, -1, -0.0, 0.0, 1, 1, 1])
+  curve = zigzag(2, [-0.0, 0.0], start: -1)
   expect split_sizes(curve, each(5e-324, -5e-324, 0.1 + 0.2 - 0.3)) == (3, 3)
 }

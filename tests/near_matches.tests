@@ -1,15 +1,10 @@
 // Matching curves whose knots differ by rounding.
-import nurbs { Curve, Point, make_compatible, point }
+import nurbs { Curve, make_compatible, point }
 import random
 import ./expectations { expect_within_limit }
 import ./generators { random_miss, random_shifted_curve }
 import ./model
-import ./samples { bezier, with_knots }
-
-fn clamped(degree: Int, points: [Point], inner: [F64], end: F64 = 1.0) -> Curve {
-  knots = List.filled(degree + 1, 0.0) + inner + List.filled(degree + 1, end)
-  Curve.new(degree, points, List.filled(points.size, 1.0), knots)
-}
+import ./samples { bezier, clamped, with_knots, zigzag }
 
 test "two cubics with ten even spans keep their own points" {
   tenths: List<F64> = [0.1, 0.2, 0.3, 0.4, 0.5, 0.6, 0.7, 0.8, 0.9]
@@ -63,13 +58,9 @@ test "even spans are matched without a new knot, however many and however rounde
   expect make_compatible(first, second).0.controls.size == points.size
 }
 
-fn polyline(inner: [F64]) -> Curve {
-  clamped(1, List.filled_by(inner.size + 2, i => point(F64(i), F64(i % 2))), inner)
-}
-
 // The second curve's corners are its only points with a whole number as x.
 fn corners_after_match(first: [F64], second: [F64]) -> List<F64> {
-  (_, b) = make_compatible(polyline(first), polyline(second))
+  (_, b) = make_compatible(zigzag(1, first), zigzag(1, second))
   model.inner_knots(b).filter(knot => b.position(knot).x == b.position(knot).x.round())
 }
 

@@ -3,10 +3,10 @@ import random
 import ./exact
 import ./expectations { expect_same_shape, rounding }
 import ./generators { random_curve, random_parameter }
-import ./samples { bezier }
+import ./samples { bezier, plain }
 
 test "a polyline's corner goes only if the tolerance allows it" {
-  curve = Curve.new(1, [point(0, 0), point(1, 0.5), point(2, 0)], [1, 1, 1], [0, 0, 1, 2, 2])
+  curve = plain(1, [point(0, 0), point(1, 0.5), point(2, 0)], [0, 0, 1, 2, 2])
   removal = curve.remove_knot(1, 0.6)
   expect removal.curve.points() == [point(0, 0), point(2, 0)]
   expect 0.5 <= removal.error_bound <= 0.5 + 1e-13

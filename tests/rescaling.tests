@@ -1,8 +1,9 @@
 // A parameter that's off by its last digit can be on the wrong side of a knot, so these tests want
 // the nearest float. Round numbers matter most, since those are the ones that coincide.
-import nurbs { Curve, point }
+import nurbs { Curve }
 import random { Rng }
 import ./exact
+import ./samples { zigzag }
 
 // Ascending numbers, which may be whole, in tenths, or random, and of almost any size.
 fn ascending(edit rng: Rng, count: Int) -> List<F64> {
@@ -16,10 +17,10 @@ fn ascending(edit rng: Rng, count: Int) -> List<F64> {
   })
 }
 
-fn polyline(corners: [F64]) -> Curve {
-  points = List.filled_by(corners.size, i => point(F64(i), F64(i % 2)))
-  knots = corners[..1] + corners + corners[corners.size - 1..]
-  Curve.new(1, points, List.filled(points.size, 1.0), knots)
+// A line that has an end or a corner at each of these parameters.
+fn cornered_at(parameters: [F64]) -> Curve {
+  last = parameters.size - 1
+  zigzag(1, parameters[1..last], parameters[0], parameters[last])
 }
 
 fn expect_nearest_knots(curve: Curve, start: F64, end: F64) {
@@ -30,27 +31,27 @@ fn expect_nearest_knots(curve: Curve, start: F64, end: F64) {
 
 test "each moved knot is the float that's nearest to its place" (seed: u64) {
   var rng = random.new(seed)
-  curve = polyline(ascending(edit rng, 12))
+  curve = cornered_at(ascending(edit rng, 12))
   domain = ascending(edit rng, 2)
   expect_nearest_knots(curve, domain[0], domain[1])
 }
 
 test "a knot whose place is halfway between two floats takes one of them" {
-  curve = polyline([-1.739640899248717e-123, 1.210184973390412e-123, 4.160010846029541e-123])
+  curve = cornered_at([-1.739640899248717e-123, 1.210184973390412e-123, 4.160010846029541e-123])
   expect_nearest_knots(curve, -23.500774497990868, -21.759976387028583)
-  expect_nearest_knots(polyline([-0.7, 0.1, 4.1]), 0, 0.4)  // This is 3e-34 from halfway.
+  expect_nearest_knots(cornered_at([-0.7, 0.1, 4.1]), 0, 0.4)  // This is 3e-34 from halfway.
 }
 
 test "a knot whose place is 0 lands on it exactly" {
   (before, after) = (F64(each(1..=12)), F64(each(1..=12)))
-  curve = polyline([0, 7 * before, 7 * (before + after)])
-  expect curve.with_domain(-before, after) == polyline([-before, 0, after])
+  curve = cornered_at([0, 7 * before, 7 * (before + after)])
+  expect curve.with_domain(-before, after) == cornered_at([-before, 0, after])
 }
 
 test "a curve can be moved between the narrowest and the widest domains" {
   (narrow, wide) = ([-5e-324, 0.0, 5e-324], [-F64.max_value(), 0.0, F64.max_value()])
-  expect polyline(narrow).with_domain(wide[0], wide[2]) == polyline(wide)
-  expect polyline(wide).with_domain(narrow[0], narrow[2]) == polyline(narrow)
+  expect cornered_at(narrow).with_domain(wide[0], wide[2]) == cornered_at(wide)
+  expect cornered_at(wide).with_domain(narrow[0], narrow[2]) == cornered_at(narrow)
 }
 
 test "each sample is at the float that's nearest to its place" (seed: u64) {
@@ -62,14 +63,14 @@ test "each sample is at the float that's nearest to its place" (seed: u64) {
   })
 
   // A sample is a corner of this polyline only if it's taken right at the knot.
-  curve = polyline(places)
+  curve = cornered_at(places)
   expect curve.sample(segments) == curve.points()
 }
 
 test "whole knots match the same ones written as fractions" {
   spans = each(1..=100)
   start = each(0, 1, -1)
-  whole = polyline(List.filled_by(spans + 1, k => F64(k)))
-  fractions = polyline(List.filled_by(spans + 1, k => F64(start * spans + k) / F64(spans)))
+  whole = cornered_at(List.filled_by(spans + 1, k => F64(k)))
+  fractions = cornered_at(List.filled_by(spans + 1, k => F64(start * spans + k) / F64(spans)))
   expect nurbs.make_compatible(fractions, whole) == (fractions, fractions)
 }

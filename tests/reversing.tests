@@ -4,7 +4,7 @@ import ./exact
 import ./expectations { digits, is_near, rounding }
 import ./generators { random_curve, random_shifted_curve }
 import ./model
-import ./samples { bezier, plain, with_knots }
+import ./samples { bezier, plain, with_knots, zigzag }
 
 test "a reversed cubic runs the other way, and can be turned back" {
   cubic = samples.cubic()
@@ -129,11 +129,6 @@ test "only a mirror image that's too large is refused, and not a sum on the way 
   line = bezier([point(0, 0), point(1, 0)])
   expect with_knots(line, [-1e308, 0, 1e308, 1e308]).reverse() fails :out_of_range
   expect with_knots(line, [-1e308, -1e308, 0, 1e308]).reverse() fails :out_of_range
-}
-
-fn zigzag(degree: Int, inner: [F64]) -> Curve {
-  points = List.filled_by(inner.size + degree + 1, i => point(F64(i), F64(i % 2)))
-  plain(degree, points, List.filled(degree + 1, 0.0) + inner + List.filled(degree + 1, 1.0))
 }
 
 test "knots that round to one float become its copies, if nothing is lost" {

@@ -1,13 +1,26 @@
 // Ways to write a curve down, and particular curves that several files of tests share.
 import nurbs { Curve, Point, point }
 
+// A curve whose weights are all 1.
 pub fn plain(degree: Int, points: [Point], knots: [F64]) -> Curve {
   Curve.new(degree, points, List.filled(points.size, 1.0), knots)
 }
 
-pub fn bezier(points: [Point]) -> Curve {
-  knots = List.filled(points.size, 0.0) + List.filled(points.size, 1.0)
-  Curve.new(points.size - 1, points, List.filled(points.size, 1.0), knots)
+pub fn clamped_knots(degree: Int, inner: [F64], start: F64 = 0.0, end: F64 = 1.0) -> List<F64> {
+  List.filled(degree + 1, start) + inner + List.filled(degree + 1, end)
+}
+
+// A plain curve that's clamped on 0 to `end`.
+pub fn clamped(degree: Int, points: [Point], inner: [F64], end: F64 = 1.0) -> Curve {
+  plain(degree, points, clamped_knots(degree, inner, 0, end))
+}
+
+pub fn bezier(points: [Point]) -> Curve { clamped(points.size - 1, points, []) }
+
+// A plain, clamped curve on the control points (0, 0), (1, 1), (2, 0), (3, 1) and so on.
+pub fn zigzag(degree: Int, inner: [F64], start: F64 = 0.0, end: F64 = 1.0) -> Curve {
+  points = List.filled_by(inner.size + degree + 1, i => point(F64(i), F64(i % 2)))
+  plain(degree, points, clamped_knots(degree, inner, start, end))
 }
 
 pub fn with_knots(curve: Curve, knots: [F64]) -> Curve {
@@ -18,9 +31,10 @@ pub fn moved(curve: Curve, scale: F64, shift: Point) -> Curve {
   Curve.new(curve.degree, curve.points().map(p => p * scale + shift), curve.weights(), curve.knots)
 }
 
-pub fn cubic() -> Curve {
+// Its one inner knot is 0.3 past the start, and its tangent there is (6.9, 0.3).
+pub fn cubic(start: F64 = 0.0) -> Curve {
   points = [point(100, 0), point(101, 2), point(103, 3), point(106, 1), point(110, 0)]
-  plain(3, points, [0, 0, 0, 0, 0.3, 1, 1, 1, 1])
+  plain(3, points, clamped_knots(3, [start + 0.3], start, start + 1))
 }
 
 // It's 0.18 long, and so far from the origin that its slack is 1.45e-8.

@@ -5,12 +5,12 @@ import ./exact
 import ./expectations { expect_same_shape, rounding }
 import ./generators { random_curve, random_parameter }
 import ./model
-import ./samples
+import ./samples { plain }
 
 fn polyline(heights: [F64]) -> Curve {
   points = List.filled_by(heights.size, i => point(F64(i), heights[i]))
   knots = [0.0] + points.map(p => p.x) + [F64(points.size - 1)]
-  Curve.new(1, points, List.filled(points.size, 1.0), knots)
+  plain(1, points, knots)
 }
 
 test "a polyline loses the points that are in line" {
@@ -89,7 +89,7 @@ test "the cheaper of two knots goes first, on whichever side it is" {
   expect simple.curve.points().map(p => p.y) == [0.0, 1.0, 0.0]
 }
 
-fn gap(curve: Curve) -> F64 {
+fn end_gap(curve: Curve) -> F64 {
   (curve.position(curve.start()) - curve.position(curve.end())).length()
 }
 
@@ -99,9 +99,9 @@ test "a closed outline that isn't clamped stays closed" {
     point(angle.cos(), angle.sin()) * 10
   })
 
-  outline = samples.plain(3, points, List.filled_by(19, k => F64(k)))
+  outline = plain(3, points, List.filled_by(19, k => F64(k)))
   simple = outline.simplify(each(0.5, 1.0))
-  expect simple.curve.controls.size < 15 and gap(simple.curve) <= 2e-8
+  expect simple.curve.controls.size < 15 and end_gap(simple.curve) <= 2e-8
   expect_same_shape(simple.curve, outline, simple.error_bound)
 }
 
@@ -128,33 +128,33 @@ test "a closed curve stays closed, and keeps only the knots that it needs" (seed
   var rng = random.new(seed)
   curve = closed_curve(edit rng)
   slack = model.slack(curve) + rounding
-  expect gap(curve) <= slack
+  expect end_gap(curve) <= slack
 
   tolerance = [1e-9, 0.1, 3.0, 30.0, 1e6][rng.below(5)]
   simple = curve.simplify(tolerance)
-  expect gap(simple.curve) <= slack
+  expect end_gap(simple.curve) <= slack
   expect_same_shape(simple.curve, curve, simple.error_bound + slack)
 
   rest = max(tolerance * (1 - 1e-12) - simple.error_bound, 0.0)
   for u in model.inner_knots(simple.curve) {
     removal = simple.curve.remove_knot(u, rest) catch :exceeds_tolerance(_) { continue }
-    expect gap(removal.curve) > model.slack(curve) / 2
+    expect end_gap(removal.curve) > model.slack(curve) / 2
   }
 }
 
 // A curve of size 1 that jumps to 1, to `last_but_one` and to `last`. Without its last inner knot,
 // it ends at `last_but_one`.
 fn steps(last_but_one: F64, last: F64) -> Curve {
-  samples.plain(0, [0.0, 1.0, last_but_one, last].map(x => point(x, 0)), [0, 1, 2, 3, 4])
+  plain(0, [0.0, 1.0, last_but_one, last].map(x => point(x, 0)), [0, 1, 2, 3, 4])
 }
 
 test "a curve is closed if its ends are within the slack, and may open that far" {
-  expect gap(steps(0.01, 0.99e-9).simplify(0.1).curve) == 0.99e-9
-  expect gap(steps(0.01, 1.01e-9).simplify(0.1).curve) == 0.01
-  expect gap(steps(0.99e-9, 0).simplify(0.1).curve) == 0.99e-9
-  expect gap(steps(1.01e-9, 0).simplify(0.1).curve) == 0.0
+  expect end_gap(steps(0.01, 0.99e-9).simplify(0.1).curve) == 0.99e-9
+  expect end_gap(steps(0.01, 1.01e-9).simplify(0.1).curve) == 0.01
+  expect end_gap(steps(0.99e-9, 0).simplify(0.1).curve) == 0.99e-9
+  expect end_gap(steps(1.01e-9, 0).simplify(0.1).curve) == 0.0
 }
 
 test "removing one named knot can open a closed curve" {
-  expect gap(steps(0.01, 0).remove_knot(3, 0.1).curve) == 0.01
+  expect end_gap(steps(0.01, 0).remove_knot(3, 0.1).curve) == 0.01
 }

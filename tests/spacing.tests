@@ -4,7 +4,7 @@ import random
 import ./expectations { digits, is_near }
 import ./generators { random_curve }
 import ./model
-import ./samples { bezier, with_knots }
+import ./samples { bezier, plain, with_knots }
 
 test "the parameter at a length is the known one" {
   expect samples.cubic().parameter_at_length(5).is_near(0.500372903, digits)
@@ -24,7 +24,7 @@ test "where the curve stands still, the lowest parameter is given" {
 
   // It stands still from 1 to 2, between two jumps.
   points = [0.0, 0.3, 2.0, 2.0, 4.0, 5.0].map(x => point(x, 0))
-  curve = samples.plain(1, points, [0, 0, 1, 1, 2, 2, 3, 3])
+  curve = plain(1, points, [0, 0, 1, 1, 2, 2, 3, 3])
   expect curve.parameter_at_length(each(0.3, 0.1 + 0.2)) == 1.0
 }
 
@@ -39,17 +39,17 @@ test "a place within a tenth of the slack of a knot is the lowest such knot" {
 
 test "a knot doesn't pull across a jump" {
   points = [0.0, 1.0, 1.0, 5.0, 6.0].map(x => point(x, 0))
-  curve = samples.plain(1, points, [0, 0, 1, 2, 2, 3, 3])
+  curve = plain(1, points, [0, 0, 1, 2, 2, 3, 3])
   expect curve.parameter_at_length(1 - 1e-10) == 1.0
   expect curve.parameter_at_length(1 + 1e-10) == 2.0
 
   // With the same point on both sides, there's no jump.
-  unbroken = samples.plain(1, [0.0, 1.0, 1.0, 1.0, 6.0].map(x => point(x, 0)), curve.knots)
+  unbroken = plain(1, [0.0, 1.0, 1.0, 1.0, 6.0].map(x => point(x, 0)), curve.knots)
   expect unbroken.parameter_at_length(1 + 1e-10) == 1.0
 }
 
 test "0 is the start and the whole is the end, even if the curve stands still there" {
-  curve = samples.plain(1, [0.0, 0.0, 1.0, 1.0].map(x => point(x, 0)), [0, 0, 1, 2, 3, 3])
+  curve = plain(1, [0.0, 0.0, 1.0, 1.0].map(x => point(x, 0)), [0, 0, 1, 2, 3, 3])
   expect curve.parameter_at_length(0) == 0.0
   expect curve.parameter_at_length(1) == 3.0
   expect curve.parameter_at_length(1 - 1e-12) == 2.0
@@ -124,7 +124,7 @@ test "twelve equal parts of a circle are 30 degrees each" {
 }
 
 test "equal parts run from the start to the end, past stops and jumps" {
-  curve = samples.plain(1, [0.0, 0.0, 1.0, 1.0].map(x => point(x, 0)), [0, 0, 1, 2, 3, 3])
+  curve = plain(1, [0.0, 0.0, 1.0, 1.0].map(x => point(x, 0)), [0, 0, 1, 2, 3, 3])
   expect curve.equal_parts(1) == [0, 3]
   expect curve.equal_parts(2) == [0, 1.5, 3]
   expect samples.elbow().equal_parts(7)[3..] == [1, 2.25, 2.5, 2.75, 3]

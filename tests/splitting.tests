@@ -1,8 +1,8 @@
-import nurbs { Curve, point }
+import nurbs { point }
 import random
 import ./expectations { expect_same_shape, is_near }
 import ./generators { random_curve, random_parameter }
-import ./samples { bezier }
+import ./samples { bezier, plain }
 
 test "a parabola splits into its halves" {
   (left, right) = bezier([point(0, 0), point(1, 2), point(2, 0)]).split(0.5)
@@ -51,7 +51,7 @@ test "clamping keeps the shape, and changes nothing the second time" (seed: u64)
 }
 
 test "a cut outside the domain is refused" {
-  curve = Curve.new(1, [point(0, 0), point(1, 0)], [1, 1], [0, 1, 2, 3])
+  curve = plain(1, [point(0, 0), point(1, 0)], [0, 1, 2, 3])
   u = each(0.5, 2.5, F64.nan())
   expect curve.split(u) fails :outside_domain(_)
   expect curve.trim(u, 2) fails :outside_domain(_)

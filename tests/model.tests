@@ -1,6 +1,7 @@
 // What a description means, straight from the textbook's definition.
 // It only reads a curve's description, and calls none of the package's algorithms.
 import nurbs { Curve, Point, point }
+import vectors { Vec4 }
 
 // The Cox-de Boor recursion for basis function i, on the given span.
 fn basis(knots: [F64], i: Int, degree: Int, span: Int, u: F64) -> F64 {
@@ -142,10 +143,35 @@ pub fn near_limit(curve: Curve, knot: F64) -> F64 {
   limit
 }
 
+// The control points of the same curve with clamped knots. Boehm's formula inserts each end of the
+// domain `degree` times, which leaves the points before and after these with no influence.
+pub fn clamped_points(curve: Curve) -> List<Point> {
+  degree = curve.degree
+  (first, last) = (span_of(curve, curve.start()), span_of(curve, curve.end()))
+  at_end = List.filled(degree, (last, curve.end()))
+  at_start = List.filled_by(degree, k => (first + k, curve.start()))
+
+  var knots = copy curve.knots
+  var weighted = curve.controls.map(c => Vec4.of(c.position * c.weight, c.weight))
+  for (span, u) in at_end + at_start {
+    weighted = List.filled_by(weighted.size + 1, i => {
+      if i <= span - degree { return weighted[i] }
+      if i > span { return weighted[i - 1] }
+
+      (low, high) = (knots[i], knots[i + degree])
+      weighted[i - 1] * ((high - u) / (high - low)) + weighted[i] * ((u - low) / (high - low))
+    })
+
+    knots.insert(span + 1, u)
+  }
+
+  weighted[first..=last + degree].map(p => p.xyz() / p.w)
+}
+
 // A billionth of the largest size that the curve may be given, which is that of its clamped control
-// points, or ten times how far it gets. This is the one helper that uses the package, to clamp.
+// points, or ten times how far it gets.
 pub fn slack(curve: Curve) -> F64 {
-  points = curve.clamp().points()
+  points = clamped_points(curve)
   size = points.map(p => (p - points[0]).length()).max() else panic("there's a point")
   var farthest = 0.0
   for t in crowded_fractions() {

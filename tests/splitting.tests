@@ -2,6 +2,7 @@ import nurbs { point }
 import random
 import ./expectations { expect_same_shape, is_near }
 import ./generators { random_curve, random_parameter }
+import ./model
 import ./samples { bezier, plain }
 
 test "a parabola splits into its halves" {
@@ -48,6 +49,10 @@ test "clamping keeps the shape, and changes nothing the second time" (seed: u64)
   clamped = curve.clamp()
   expect_same_shape(clamped, curve)
   expect clamped.clamp() == clamped
+
+  expected = model.clamped_points(curve)
+  expect clamped.controls.size == expected.size
+  for i, p in clamped.points() { expect is_near(p, expected[i]) }
 }
 
 test "a cut outside the domain is refused" {

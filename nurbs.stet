@@ -7,6 +7,9 @@ pub module
 
 must only panic explicitly
 
+part src/floats
+part src/controls
+part src/knots
 part src/blending
 part src/rescaling
 part src/evaluation
@@ -38,22 +41,6 @@ pub type Point = Vec3<F64>
 
 // Leave out z for a curve in the plane.
 pub fn point(x: F64, y: F64, z: F64 = 0.0) -> Point { Vec3 { x, y, z } }
-
-// Unlike a vector's length, this doesn't overflow or vanish on the way. hypot is much slower than
-// a square root, so it's kept for the distances that need it.
-fn distance(a: Point, b: Point) -> F64 {
-  spec x = (a.x - b.x).abs()
-  spec y = (a.y - b.y).abs()
-  spec z = (a.z - b.z).abs()
-  spec sum = x * x + y * y + z * z
-
-  claim if 1e-280 < sum < 1e280 { result == sum.sqrt() }
-
-  gap = (a - b).abs()
-  squared = gap.length_squared()
-  if 1e-280 < squared < 1e280 or a == b { return squared.sqrt() }
-  gap.x.hypot(gap.y).hypot(gap.z)
-}
 
 // The position is the one that a designer sees. It isn't multiplied by the weight.
 pub type ControlPoint { pub readonly position: Point, pub readonly weight: F64 }
@@ -193,16 +180,6 @@ pub fn Curve.covers(self, u: F64) -> Bool {
 
 pub fn Curve.points(self) -> List<Point> { @controls.map(control => control.position) }
 pub fn Curve.weights(self) -> List<F64> { @controls.map(control => control.weight) }
-
-spec fn is_ascending(values: [F64]) -> Bool {
-  every j in 0..values.size {
-    every i in 0..j { values[i] <= values[j] }
-  }
-}
-
-spec fn are_knots(values: [F64]) -> Bool {
-  is_ascending(values) and every value in values { value.is_finite() }
-}
 
 spec fn are_weights(values: [F64]) -> Bool {
   every weight in values { F64.smallest_normal() <= weight < F64.infinity() }

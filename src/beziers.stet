@@ -15,12 +15,6 @@ const working_size = F64(1).ldexp(400)
 // can. Scaled by that, lengths can be multiplied together, and tiny ones keep their digits.
 fn working_scale(largest: F64) -> F64 { F64(1).ldexp(min(400 - largest.frexp().1, 1000)) }
 
-fn largest_coordinate(controls: [ControlPoint]) -> F64 {
-  var largest = 0.0
-  for control in controls { largest = max(largest, control.position.max_abs_component()) }
-  largest
-}
-
 // The working scale has room for control points that are this many times as far out as their curve.
 const max_outlier = 1e100
 
@@ -62,11 +56,6 @@ fn Curve.bezier(self, span: Size, low: F64, high: F64, scale: F64) -> Bezier {
   }
 
   Bezier { low, high, origin, controls }
-}
-
-fn ControlPoint.moved_to(self, position: Point) -> ControlPoint {
-  if not position.is_finite() { panic("scaled coordinates are far from overflowing") }
-  ControlPoint { position, weight: @weight }
 }
 
 fn Bezier.degree(self) -> Size { @controls.size - 1 }
@@ -120,9 +109,3 @@ fn Bezier.middle(self) -> F64? {
 }
 
 fn Bezier.parameter_at(self, fraction: F64) -> F64 { rescale(fraction, 0, 1, @low, @high) }
-
-// Returns the float that's nearest to u of those strictly between low and high, if there are any.
-fn nearest_between(u: F64, low: F64, high: F64) -> F64? {
-  inside = if u <= low { low.nextafter(high) } else if u >= high { high.nextafter(low) } else { u }
-  if low < inside < high { inside } else { none }
-}

@@ -33,14 +33,6 @@ fn parts(a: F64, b: F64, low: F64, high: F64, u: F64) -> (F64, F64) {
   (scale_by(a, high - u, high - low), scale_by(b, u - low, high - low))
 }
 
-// Returns x * top / bottom, without overflowing or vanishing on the way.
-fn scale_by(x: F64, top: F64, bottom: F64) -> F64 {
-  (x_digits, x_power) = x.frexp()
-  (top_digits, top_power) = top.frexp()
-  (bottom_digits, bottom_power) = bottom.frexp()
-  (x_digits * top_digits / bottom_digits).ldexp(x_power + top_power - bottom_power)
-}
-
 // Returns 1 - t and t, where t is how far u is from low to high. Each is worked out by itself,
 // since subtracting from 1 would lose the digits of a small share of a heavy point.
 fn shares(low: F64, high: F64, u: F64) -> (F64, F64) {
@@ -63,13 +55,4 @@ fn mix(a: ControlPoint, b: ControlPoint, part_a: F64, part_b: F64) -> ControlPoi
   )
 
   ControlPoint { position, weight }
-}
-
-// A mean of a and b lies between them, but rounding can take it just outside.
-fn keep_between(mean: F64, a: F64, b: F64) -> F64 {
-  claim if a <= b { a <= result <= b }
-  claim if b <= a { b <= result <= a }
-
-  if mean.is_nan() { panic("a mean of finite numbers is a number") }
-  if a <= b { mean.clamp(a, b) } else { mean.clamp(b, a) }
 }

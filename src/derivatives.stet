@@ -6,9 +6,6 @@ part of nurbs
 // Which side of a knot to look at. It matters where the curve has a corner or a jump.
 pub type Side = before | after
 
-// A control point's position times its weight, with the weight as w.
-type Homogeneous = Vec4<F64>
-
 // Returns the position at u and then its derivatives by u, so item k is the kth derivative.
 // At an end of the domain there's only one side, and that's the one used.
 pub fn Curve.derivatives(self, u: F64, order: Size, side: Side = :after) -> List<Point>

@@ -30,31 +30,6 @@ pub fn Curve.with_domain(self, start: F64, end: F64) -> Curve fails Problem {
   Curve { degree: @degree, controls: curve.controls, knots }
 }
 
-// Knots that differed can round to the same number, which would lose the stretch of curve between
-// them. This moves them to neighboring floats, and away from the ends if there's room.
-fn spread_out(take moved: List<F64>, original: [F64], start: F64, end: F64) -> List<F64> {
-  require moved.size == original.size
-
-  claim result.size == original.size and is_ascending(result)
-
-  var previous = start
-  for i, knot in original {
-    is_repeat = i > 0 and knot == original[i - 1]
-    if not is_repeat { previous = max(moved[i], previous.nextafter(F64.infinity())) }
-    moved[i] = previous
-  }
-
-  var next = end
-  for i, knot in reverse original {
-    is_repeat = i + 1 < original.size and knot == original[i + 1]
-    if not is_repeat { next = min(moved[i], next.nextafter(-F64.infinity())) }
-    moved[i] = next
-  }
-
-  if not moved.is_sorted() { panic("each knot was put at or below the next") }
-  moved
-}
-
 // Knots affect the shape only through the ratios in which they divide each edge of the control
 // polygon, so this looks at how far those points of division would slide. Their weights count too,
 // as in a removal's bound, since a point that's beside a heavy one hardly slides at any ratio.
@@ -98,10 +73,8 @@ fn Curve.can_shift(
   room = leeway.allowed - pull * distance(before.position, after.position)
   weight_change = pull * ((after.weight - before.weight).abs() / max(before.weight, after.weight))
 
-  // A weight counts by its point's distance from the curve. The reach is the slower bound on that.
+  // A weight counts by its point's distance from the curve. Its neighbors give a slower bound on
+  // that.
   weight_change * 2 * max(leeway.size, from_anchor) <= room
-    or weight_change * capped(@reach(i)) <= room
+    or weight_change * capped(@furthest_neighbor(i)) <= room
 }
-
-// The distance between two finite points can overflow, and any fraction of that would be infinite.
-fn capped(length: F64) -> F64 { min(length, F64.max_value()) }

@@ -27,41 +27,6 @@ pub fn Curve.sample(self, segments: Size) -> List<Point> {
   })
 }
 
-// Span k runs from knots[k] to knots[k + 1], and depends on the controls from k - degree to k.
-// This returns the one that u is in or starts, or the last one if u ends the domain.
-fn Curve.span_after(self, u: F64) -> Size {
-  proved require @covers(u)
-  claim @is_span_of(result, u)
-  claim u < @knots[result + 1] or u == @end()
-
-  if u == @end() { return @span_before(u) }
-  @degree + @knots[@degree + 1..@controls.size].partition_point(knot => knot <= u)
-}
-
-// Returns the span that u is in or ends.
-fn Curve.span_before(self, u: F64) -> Size {
-  proved require @start() < u <= @end()
-  claim @is_span_of(result, u) and @knots[result] < u
-
-  @degree + @knots[@degree + 1..@controls.size].partition_point(knot => knot < u)
-}
-
-// Whether the curve's two sides at u are different points.
-fn Curve.jumps_at(self, u: F64) -> Bool {
-  claim if result { @start() < u < @end() and repeats(@knots, u) > @degree }
-
-  if not (@start() < u < @end()) { return false }
-
-  (before, after) = (@span_before(u), @span_after(u))
-  after - before > @degree and @controls[before].position != @controls[after - @degree].position
-}
-
-spec fn Curve.is_span_of(self, span: Int, u: F64) -> Bool {
-  @degree <= span < @controls.size
-    and @knots[span] <= u <= @knots[span + 1]
-    and @knots[span] < @knots[span + 1]
-}
-
 fn Curve.evaluate(self, span: Size, u: F64) -> ControlPoint {
   require @degree <= span < @controls.size
 

@@ -58,11 +58,11 @@ fn Curve.insert_ascending(self, added: [F64]) -> Curve {
     invariant are_knots(knots)
     invariant is_permutation(knots, @knots[..copied] + added[..inserted])
 
-    reach = @span_after(u) + 1
-    knots.extend(@knots[copied..reach])
-    controls.extend(@controls[copied..reach])
-    for k in 0..rests.size { rests[k] = rests.get(k + reach - copied) else Vec4.zero() }
-    copied = reach
+    needed = @span_after(u) + 1
+    knots.extend(@knots[copied..needed])
+    controls.extend(@controls[copied..needed])
+    for k in 0..rests.size { rests[k] = rests.get(k + needed - copied) else Vec4.zero() }
+    copied = needed
 
     first = controls.size - @degree
     controls.insert(first, controls[first - 1])
@@ -118,5 +118,3 @@ fn blend_precisely(a: Unrounded, b: Unrounded, low: F64, high: F64, u: F64) -> U
   control = ControlPoint { position: end.xyz(), weight: end.w }
   Unrounded { control, rest: step - (end - start) }
 }
-
-spec fn Curve.has_domain(self, start: F64, end: F64) -> Bool { @start() == start and @end() == end }

@@ -96,8 +96,6 @@ fn Curve.starting_at(self, start: F64) -> Curve fails Problem {
   @with_domain(start, end)
 }
 
-fn Curve.last_control(self) -> ControlPoint { @controls[@controls.size - 1] }
-
 // The two curves come to share this one's last control point, if next's weights can be scaled to
 // match. Scales multiply along a path, so they can run out of floats. Then next keeps its own
 // weights, and starts on a control point of its own at the same position.

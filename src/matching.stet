@@ -191,8 +191,6 @@ fn missing_knots(a: [F64], b: [F64]) -> (List<F64>, List<F64>) {
   (for_a, for_b)
 }
 
-spec fn repeats(knots: [F64], x: F64) -> Int { knots.count(knot => knot == x) }
-
 proof fn clamped_by_repeats(curve: Curve) {
   spec (knots, order, count) = (curve.knots, curve.degree + 1, curve.controls.size)
 

@@ -32,18 +32,6 @@ spec fn Curve.is_near_knot(self, value: F64, knot: F64) -> Bool {
     })
 }
 
-fn Curve.knot_before(self, u: F64) -> F64 {
-  proved require @start() < u <= @end()
-
-  @knots[@span_before(u)]
-}
-
-fn Curve.knot_after(self, u: F64) -> F64 {
-  proved require @start() <= u < @end()
-
-  @knots[@span_after(u) + 1]
-}
-
 // Gives each inner knot the value at its place in `wanted`, which has to be near it. If together
 // they'd take the shape too far from the original's, they go one at a time, and any that would do
 // so stays. The original is this curve, before any move that it has already had.

@@ -129,10 +129,6 @@ spec fn Curve.repeats_at_degree(self, degree: Int, x: F64) -> Int {
   if repeats(@knots, x) == 0 { 0 } else { repeats(@knots, x) + degree - @degree }
 }
 
-spec fn Curve.has_ends_of(self, original: Curve) -> Bool {
-  @controls[0] == original.controls[0] and @last_control() == original.last_control()
-}
-
 spec fn Curve.has_raised_knots_of(self, original: Curve) -> Bool {
   every x: F64 {
     if @start() < x < @end() { repeats(@knots, x) == original.repeats_at_degree(@degree, x) }

@@ -157,28 +157,5 @@ fn Curve.bound_move(self, i: Size, a: ControlPoint, b: ControlPoint, u: F64) -> 
 
   shift += F64.smallest_normal()  // Below this, rounding errors stop shrinking.
 
-  (shift + weight_change * @reach(i)) * bound_margin
-}
-
-// How far controls[i] is from the furthest control point that it shares a span with.
-fn Curve.reach(self, i: Size) -> F64 {
-  require i < @controls.size
-
-  var reach = 0.0
-  for neighbor in @controls[max(i - @degree, 0)..min(i + @degree + 1, @controls.size)] {
-    reach = max(reach, distance(@controls[i].position, neighbor.position))
-  }
-
-  reach
-}
-
-// Returns 0 if there are none, and NaN if any of them is.
-fn largest(bounds: [F64]) -> F64 {
-  claim result.is_nan() or (result >= 0.0 and every bound in bounds { bound <= result })
-  claim result == 0.0 or any bound in bounds { bound == result or bound.is_nan() }
-
-  var found = 0.0
-  for bound in bounds { found = max(found, bound) }
-
-  found
+  (shift + weight_change * @furthest_neighbor(i)) * bound_margin
 }

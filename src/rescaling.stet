@@ -49,3 +49,28 @@ fn Precise.over(self, divisor: Precise) -> F64 {
   guess = @rounded / divisor.rounded
   guess + @plus(divisor.times(-guess)).rounded / divisor.rounded
 }
+
+// Knots that differed can round to the same number, which would lose the stretch of curve between
+// them. This moves them to neighboring floats, and away from the ends if there's room.
+fn spread_out(take moved: List<F64>, original: [F64], start: F64, end: F64) -> List<F64> {
+  require moved.size == original.size
+
+  claim result.size == original.size and is_ascending(result)
+
+  var previous = start
+  for i, knot in original {
+    is_repeat = i > 0 and knot == original[i - 1]
+    if not is_repeat { previous = max(moved[i], previous.nextafter(F64.infinity())) }
+    moved[i] = previous
+  }
+
+  var next = end
+  for i, knot in reverse original {
+    is_repeat = i + 1 < original.size and knot == original[i + 1]
+    if not is_repeat { next = min(moved[i], next.nextafter(-F64.infinity())) }
+    moved[i] = next
+  }
+
+  if not moved.is_sorted() { panic("each knot was put at or below the next") }
+  moved
+}

@@ -71,9 +71,9 @@ fn Thinned.sweep(self, limit: F64, max_gap: F64?) -> (Thinned, F64?) {
     }
 
     // A removal's bound depends on the next `degree` control points.
-    reach = min(index + degree + 1, @curve.controls.size)
-    thinned.extend(self, copied, reach)
-    copied = reach
+    needed = min(index + degree + 1, @curve.controls.size)
+    thinned.extend(self, copied, needed)
+    copied = needed
 
     at = thinned.curve.controls.size - (copied - index)
     u = thinned.curve.knots[at]

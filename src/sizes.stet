@@ -89,12 +89,3 @@ fn furthest_on_bezier(controls: [ControlPoint], anchor: Point, known: F64) -> F6
 
   furthest / scale
 }
-
-fn furthest_control(controls: [ControlPoint], anchor: Point) -> F64 {
-  var furthest = 0.0
-  for control in controls {
-    furthest = max(furthest, capped(distance(anchor, control.position)))
-  }
-
-  furthest
-}

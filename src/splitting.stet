@@ -157,14 +157,7 @@ fn Curve.piece_of_spans(self, first: Size, last: Size, start: F64, end: F64) -> 
   Curve { degree: @degree, controls, knots }
 }
 
-// Whether each knot strictly inside this curve's domain is repeated as often as in the original.
-spec fn Curve.has_inner_knots_of(self, original: Curve) -> Bool {
-  every x: F64 {
-    if @start() < x < @end() { repeats(@knots, x) == repeats(original.knots, x) }
-  }
-}
-
-// The same, except that a knot may be gone if it's near just one of the two cuts.
+// This is `has_inner_knots_of`, except that a knot may be gone if it's near just one of the cuts.
 spec fn Curve.is_cut_from(self, whole: Curve, start: F64, end: F64) -> Bool {
   every x: F64 {
     may_give_way = whole.is_near_knot(start, x) != whole.is_near_knot(end, x)
@@ -172,9 +165,4 @@ spec fn Curve.is_cut_from(self, whole: Curve, start: F64, end: F64) -> Bool {
       repeats(@knots, x) == repeats(whole.knots, x) or (may_give_way and repeats(@knots, x) == 0)
     }
   }
-}
-
-spec fn Curve.is_clamped(self) -> Bool {
-  @knots[0] == @start() < @knots[@degree + 1]
-    and @knots[@controls.size - 1] < @end() == @knots[@knots.size - 1]
 }

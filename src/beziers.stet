@@ -49,12 +49,7 @@ fn Curve.bezier(self, span: Size, low: F64, high: F64, scale: F64) -> Bezier {
   })
 
   de_boor(edit controls, knots, high, blend)
-  for level in 1..controls.size {
-    for i in 0..controls.size - level {
-      controls[i] = blend(controls[i], controls[i + 1], knots[i + level], high, low)
-    }
-  }
-
+  de_boor_mirrored(edit controls, knots, low, high)
   Bezier { low, high, origin, controls }
 }
 

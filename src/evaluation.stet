@@ -56,3 +56,24 @@ fn de_boor<T: Plain>(edit controls: [T], knots: [F64], u: F64, step: fn(T, T, F6
     }
   }
 }
+
+// This is de Boor's algorithm in a mirror. It takes the control points of the span that `start` is
+// in, once the curve has been cut off at `end`, and leaves those of the curve that begins at start.
+// The knots are those from the first control point's on, as they were before either cut.
+fn de_boor_mirrored(edit controls: [ControlPoint], knots: [F64], start: F64, end: F64) {
+  require knots.size >= 2 * controls.size
+
+  // A curve that's already clamped at start keeps its control points.
+  spec is_clamped = every knot in knots[..controls.size] { knot == start }
+
+  claim if is_clamped { identical(controls, old controls) }
+
+  for level in 1..controls.size {
+    invariant if is_clamped { identical(controls, old controls) }
+
+    for i in 0..controls.size - level {
+      high = min(knots[i + controls.size], end)
+      controls[i] = blend(controls[i], controls[i + 1], knots[i + level], high, start)
+    }
+  }
+}

@@ -143,17 +143,7 @@ fn Curve.piece_of_spans(self, first: Size, last: Size, start: F64, end: F64) -> 
   knots = List.filled(order, start) + @knots[first + 1..last + 1] + List.filled(order, end)
   var controls = copy @controls[first - @degree..=last]
   de_boor(edit controls[last - first..], @knots[last - @degree..], end, blend)
-
-  // This is de Boor's algorithm in a mirror, which leaves the curve that begins at start.
-  for level in 1..order {
-    invariant if @is_clamped() and @has_domain(start, end) { identical(controls, @controls) }
-
-    for i in 0..order - level {
-      low = @knots[first - @degree + i + level]
-      controls[i] = blend(controls[i], controls[i + 1], low, knots[i + order], start)
-    }
-  }
-
+  de_boor_mirrored(edit controls[..order], @knots[first - @degree..], start, end)
   Curve { degree: @degree, controls, knots }
 }
 

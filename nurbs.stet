@@ -8,6 +8,7 @@ pub module
 must only panic explicitly
 
 part src/floats
+part src/precise
 part src/controls
 part src/knots
 part src/blending

@@ -68,10 +68,10 @@ fn Curve.insert_ascending(self, added: [F64]) -> Curve {
     controls.insert(first, controls[first - 1])
     for k in 0..@degree {
       i = first + k
-      a = Unrounded { control: controls[i], rest: rests[k] }
-      b = Unrounded { control: controls[i + 1], rest: rests[k + 1] }
+      a = PreciseControl { rounded: controls[i], rest: rests[k] }
+      b = PreciseControl { rounded: controls[i + 1], rest: rests[k + 1] }
       blended = blend_precisely(a, b, knots[i], @knots[i + @degree - inserted], u)
-      controls[i] = blended.control
+      controls[i] = blended.rounded
       rests[k] = blended.rest
     }
 
@@ -81,40 +81,4 @@ fn Curve.insert_ascending(self, added: [F64]) -> Curve {
   knots.extend(@knots[copied..])
   controls.extend(@controls[copied..])
   Curve { degree: @degree, controls, knots }
-}
-
-// A control point, and what rounding left out of its position and, as w, of its weight.
-type Unrounded { control: ControlPoint, rest: Vec4<F64> }
-
-// This is `blend` as a step from the nearer point, so its error is in proportion to that step.
-fn blend_precisely(a: Unrounded, b: Unrounded, low: F64, high: F64, u: F64) -> Unrounded {
-  if u <= low { return a }
-  if u >= high { return b }
-
-  (share_a, share_b) = shares(low, high, u)
-  (part_a, part_b) = parts(a.control.weight, b.control.weight, low, high, u)
-  total = capped(part_a + part_b)
-  gap = (b.control.position - a.control.position) + (b.rest - a.rest).xyz()
-  (position, move) = if part_b <= part_a {
-    (a.control.position, a.rest.xyz() + gap * (part_b / total))
-  } else {
-    (b.control.position, b.rest.xyz() - gap * (part_a / total))
-  }
-
-  (weight, gain) = if share_b <= share_a {
-    (a.control.weight, a.rest.w + (part_b - a.control.weight * share_b))
-  } else {
-    (b.control.weight, b.rest.w + (part_a - b.control.weight * share_a))
-  }
-
-  (start, step) = (Vec4.of(position, weight), Vec4.of(move, gain))
-  end = start + step
-
-  // At the limits of a float, a step can overflow where a mean can't.
-  if not (end.xyz().is_finite() and is_weight(end.w)) {
-    return Unrounded { control: mix(a.control, b.control, part_a, part_b), rest: Vec4.zero() }
-  }
-
-  control = ControlPoint { position: end.xyz(), weight: end.w }
-  Unrounded { control, rest: step - (end - start) }
 }

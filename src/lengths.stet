@@ -58,10 +58,10 @@ pub fn Curve.length_between(self, start: F64, end: F64) -> F64 fails Problem {
 
   (first, last) = (@span_after(start), @span_before(end))
   scale = working_scale(@largest_in(first, last))
-  var total = Precise { rounded: 0, rest: 0 }
+  var total = Precise { rounded: 0 }
   for span in first..last + 1 {
     (low, high) = (max(start, @knots[span]), min(end, @knots[span + 1]))
-    total = total.plus(Precise { rounded: @length_in_span(span, low, high, scale), rest: 0 })
+    total = total.plus(Precise { rounded: @length_in_span(span, low, high, scale) })
   }
 
   length = total.rounded / scale

@@ -15,8 +15,8 @@ fn rescale(x: F64, low: F64, high: F64, start: F64, end: F64) -> F64 {
   if x >= high { return end }
 
   (from, to) = (working_power(low, high), working_power(start, end))
-  before = exact_sum(x.ldexp(from), -low.ldexp(from))
-  after = exact_sum(high.ldexp(from), -x.ldexp(from))
+  before = Precise.sum(x.ldexp(from), -low.ldexp(from))
+  after = Precise.sum(high.ldexp(from), -x.ldexp(from))
   total = after.times(start.ldexp(to)).plus(before.times(end.ldexp(to)))
   keep_between(total.over(before.plus(after)).ldexp(-to), start, end)
 }
@@ -24,31 +24,6 @@ fn rescale(x: F64, low: F64, high: F64, start: F64, end: F64) -> F64 {
 // The power of 2 that brings a range's larger end to about 2^500. That's as far above the smallest
 // floats as it can go, if two such numbers are to be multiplied.
 fn working_power(low: F64, high: F64) -> Int { 500 - max(low.abs(), high.abs()).frexp().1 }
-
-// A number that's kept as a float and what rounding it to that float left out.
-type Precise { rounded: F64, rest: F64 }
-
-// This is Knuth's two-sum.
-fn exact_sum(a: F64, b: F64) -> Precise {
-  rounded = a + b
-  from_b = rounded - a
-  Precise { rounded, rest: (a - (rounded - from_b)) + (b - from_b) }
-}
-
-fn Precise.plus(self, other: Precise) -> Precise {
-  sum = exact_sum(@rounded, other.rounded)
-  exact_sum(sum.rounded, sum.rest + (@rest + other.rest))
-}
-
-fn Precise.times(self, factor: F64) -> Precise {
-  rounded = @rounded * factor
-  exact_sum(rounded, @rounded.mul_add(factor, -rounded) + @rest * factor)
-}
-
-fn Precise.over(self, divisor: Precise) -> F64 {
-  guess = @rounded / divisor.rounded
-  guess + @plus(divisor.times(-guess)).rounded / divisor.rounded
-}
 
 // Knots that differed can round to the same number, which would lose the stretch of curve between
 // them. This moves them to neighboring floats, and away from the ends if there's room.

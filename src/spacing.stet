@@ -64,14 +64,14 @@ type Mark { knot: F64, length: F64, unbroken_from: F64 }
 fn Curve.ruler(self) -> Ruler {
   (first, last) = (@span_after(@start()), @span_before(@end()))
   scale = working_scale(@largest_in(first, last))
-  var total = Precise { rounded: 0, rest: 0 }, unbroken_from = @start()
+  var total = Precise { rounded: 0 }, unbroken_from = @start()
   var marks: List<Mark> = [Mark { knot: @start(), length: 0, unbroken_from }]
   for span in first..last + 1 {
     (low, high) = (@knots[span], @knots[span + 1])
     if low == high { continue }
 
     if @jumps_at(low) { unbroken_from = low }
-    total = total.plus(Precise { rounded: @length_in_span(span, low, high, scale), rest: 0 })
+    total = total.plus(Precise { rounded: @length_in_span(span, low, high, scale) })
     marks.push(Mark { knot: high, length: total.rounded, unbroken_from })
   }
 

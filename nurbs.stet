@@ -20,7 +20,9 @@ part src/near_knots
 part src/splitting
 part src/raising
 part src/arcs
-part src/sizes
+part src/furthest
+part src/slack
+part src/distortion
 part src/domains
 part src/reversing
 part src/joining

@@ -80,7 +80,7 @@ test "a trim decides from its surroundings just as it would from the whole curve
   for knot in model.inner_knots(curve) {
     cut = knot + model.near_limit(curve, knot) * if rng.chance(0.5) { 0.99 } else { -0.99 }
     moved = whole.knots.map(other => if other == knot { cut } else { other })
-    fits = whole.keeps_shape_with(moved, whole.leeway())
+    fits = whole.keeps_shape_with(moved, whole.sizing())
     expected = if fits { with_knots(whole, moved) } else { whole }
     (start, end) = (cut - 0.25, cut + 0.25)
     expect curve.trim(start, cut) == expected.piece(start, cut)
@@ -107,5 +107,5 @@ test "a size is eight times as far as the curve gets, or the control points' if 
   // These weights keep the shape, but can crowd it all between two floats.
   pace = F64(10).pow([0.0, 3.0, 45.0][rng.below(3)] * (2 * rng.float() - 1))
   paced = List.filled_by(degree + 1, i => weights[i] * pace.powi(i))
-  expect 0.9 * expected <= Curve.new(degree, points, paced, knots).leeway().size <= 1.01 * expected
+  expect 0.9 * expected <= Curve.new(degree, points, paced, knots).sizing().size <= 1.01 * expected
 }

@@ -20,7 +20,7 @@ pub BadArc is Shown {
 }
 
 // A sweep this close to a full turn is one, since a file may hold tau to only ten digits.
-const full_turn_slack = 1e-9
+const full_turn_margin = 1e-9
 
 // Below this sine of the angle between two axes, rounding would choose their plane.
 const min_axis_sine = 1e-12
@@ -49,10 +49,10 @@ pub fn arc(
   if not center.is_finite() { fail :bad_center }
   if not (radius > 0.0 and radius.is_finite()) { fail :bad_radius }
   if not start_angle.is_finite() { fail :bad_start }
-  if not (0.0 < sweep.abs() <= tau + full_turn_slack) { fail :bad_sweep }
+  if not (0.0 < sweep.abs() <= tau + full_turn_margin) { fail :bad_sweep }
   (x_axis, y_axis) = plane.unit_axes() else fail :bad_plane
 
-  is_full = sweep.abs() >= tau - full_turn_slack
+  is_full = sweep.abs() >= tau - full_turn_margin
   quarters = if is_full { F64(4).copysign(sweep) } else { sweep / (pi / 2) }
   pieces = max(quarters.abs().ceil(), 1.0).to_int(1, 4) else panic("a turn has four quarters")
   start = direction(start_angle / (pi / 2))

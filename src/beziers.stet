@@ -23,7 +23,8 @@ fn Curve.largest_in(self, first: Size, last: Size) -> F64 {
   require @degree <= first <= last < @controls.size
 
   largest = largest_coordinate(@controls[first - @degree..=last])
-  @limit_size(largest, max_outlier, point(0, 0), first, last)
+  furthest = @furthest_in_spans(first, last, point(0, 0), found => max_outlier * found >= largest)
+  min(largest, max_outlier * furthest)
 }
 
 // A point that's too far out for a working scale is brought in, and made as many times heavier. So

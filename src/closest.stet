@@ -31,8 +31,8 @@ pub fn Curve.closest_point(self, target: Point) -> Closest fails Problem {
 
   if not target.is_finite() { fail :bad_point }
 
-  leeway = @clamp().leeway()
-  spot = @pulled_to_knot(@search(target, leeway), knot_pull * leeway.allowed)
+  sizing = @clamp().sizing()
+  spot = @pulled_to_knot(@search(target, sizing), knot_pull * sizing.slack)
   (parameter, side) = (spot.parameter, @side_of(spot))
   span = if side is :before { @span_before(parameter) } else { @span_after(parameter) }
   position = @evaluate(span, parameter).position
@@ -91,7 +91,7 @@ type Search {
   scale: F64,
   largest: F64,  // The largest coordinate of any control point but the far, light ones.
   size: F64,
-  slack: F64,
+  scaled_slack: F64,
   best: Candidate? = none,
   found: List<Candidate> = [],    // Each was the best, or could tie with it, when it was offered.
   bottom: Spot? = none,           // The lowest place since the distance last rose.
@@ -102,7 +102,7 @@ type Search {
   claim if @bottom is some(bottom) { @curve.holds(bottom) }
   claim if @level_from is some(first) { @curve.holds(first.spot) }
 
-fn Curve.search(self, target: Point, leeway: Leeway) -> Spot {
+fn Curve.search(self, target: Point, sizing: Sizing) -> Spot {
   claim @holds(result)
 
   (first, last) = (@span_after(@start()), @span_before(@end()))
@@ -112,9 +112,9 @@ fn Curve.search(self, target: Point, leeway: Leeway) -> Spot {
     curve: self,
     target: target * scale,
     scale,
-    largest: min(largest, leeway.anchor.max_abs_component() + leeway.full_pull) * scale,
-    size: leeway.size * scale,
-    slack: leeway.allowed * scale,
+    largest: min(largest, sizing.largest_heavy_coordinate()) * scale,
+    size: sizing.size * scale,
+    scaled_slack: sizing.slack * scale,
   }
 
   for span in first..last + 1 {
@@ -159,7 +159,7 @@ fn Search.rounding_in(self, span: Bezier) -> F64 {
   // Three ties can add up on the way to an answer, and mustn't use up the slack. But a few last
   // digits of the curve's own points always tie, even those of the smallest floats.
   last_digit = F64.epsilon() * max(offset, min(extent, 2 * @size)) + 5e-324 * @scale
-  min(likely, @slack / 4) + 4 * last_digit
+  min(likely, @scaled_slack / 4) + 4 * last_digit
 }
 
 // Along an arc about the target, only rounding makes the distance rise and fall, and all of it
@@ -247,7 +247,7 @@ fn Search.step_over(edit self, stretch: Stretch, spot: Spot) {
     @bottom = Spot { ..spot, parameter: bezier.low }
   }
 
-  @rise(hidden_dip: min(profile.change(), max_float_miss * @slack))
+  @rise(hidden_dip: min(profile.change(), max_float_miss * @scaled_slack))
   if has_separate_ends { @bottom = end }
 }
 

@@ -34,9 +34,6 @@ const lobatto_rule: List<(F64, F64)> = [
   (0.4173605211668065, 0.16376988059194872),
 ]
 
-// Lengths and distances are right to within this, which is the limit for moving a curve.
-fn Curve.slack(self) -> F64 { @clamp().leeway().allowed }
-
 // Returns the whole curve's length. A jump adds nothing to it.
 pub fn Curve.length(self) -> F64 fails Problem {
   claim if succeeds { result.is_finite() } else { fails :out_of_range }

@@ -69,9 +69,9 @@ fn Curve.lined_up_with(self, other: Curve) -> Curve fails Problem {
 
   if wanted == moved.knots { return moved }
 
-  // The move may have changed the shape already, and the two changes share one limit.
+  // The move may have changed the shape already, and the two changes share one slack.
   original = @clamp()
-  moved.give_way(wanted, original, original.leeway())
+  moved.give_way(wanted, original, original.sizing())
 }
 
 // On a tie, this returns the lower.

@@ -35,14 +35,14 @@ spec fn Curve.is_near_knot(self, value: F64, knot: F64) -> Bool {
 // Gives each inner knot the value at its place in `wanted`, which has to be near it. If together
 // they'd take the shape too far from the original's, they go one at a time, and any that would do
 // so stays. The original is this curve, before any move that it has already had.
-fn Curve.give_way(self, wanted: [F64], original: Curve, leeway: Leeway) -> Curve {
+fn Curve.give_way(self, wanted: [F64], original: Curve, sizing: Sizing) -> Curve {
   require wanted.size == @knots.size, original.knots.size == @knots.size
   proved require @is_clamped()
   claim result.degree == @degree and identical(result.controls, @controls)
   claim result.has_domain(@start(), @end()) and result.is_clamped() and result.has_spans_of(self)
   claim every i, knot in result.knots { knot == @knots[i] or knot == wanted[i] }
 
-  if original.keeps_shape_with(wanted, leeway) { return @with_knots(wanted) }
+  if original.keeps_shape_with(wanted, sizing) { return @with_knots(wanted) }
 
   var knots = copy @knots
   var first = 0
@@ -52,7 +52,7 @@ fn Curve.give_way(self, wanted: [F64], original: Curve, leeway: Leeway) -> Curve
     if @knots[past] == @knots[first] { continue }
 
     knots[first..past].copy_from(wanted[first..past])
-    if not original.keeps_shape_around(first, past, knots, leeway) {
+    if not original.keeps_shape_around(first, past, knots, sizing) {
       knots[first..past].copy_from(@knots[first..past])
     }
 

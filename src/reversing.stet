@@ -74,14 +74,16 @@ fn Curve.rounded_to(self, take knots: List<F64>) -> Curve? {
 
 // Compares two clamped curves. Rounding an outer knot shows in the control points near that end.
 fn Curve.is_close_to(self, other: Curve) -> Bool {
+  proved require @is_clamped()
+
   if other.controls.size != @controls.size or other.degree != @degree {
     panic("inner knots stay inside the domain")
   }
 
-  leeway = @leeway()
+  sizing = @sizing()
   for i, control in @controls {
-    if not @can_shift(i, control, other.controls[i], leeway) { return false }
+    if not @can_shift(i, control, other.controls[i], sizing) { return false }
   }
 
-  @keeps_shape_with(other.knots, leeway)
+  @keeps_shape_with(other.knots, sizing)
 }

@@ -2,15 +2,15 @@
 
 part of nurbs
 
-// A closed curve arrives at this point at the parameter `end`, within max_gap of where it started.
-type Seam { end: F64, arrival: Point, max_gap: F64 }
+// A closed curve arrives at this point at the parameter `end`, within slack of where it started.
+type Seam { end: F64, arrival: Point, slack: F64 }
 
-// Returns none if the curve's ends are further apart than max_gap.
-fn Curve.seam(self, max_gap: F64) -> Seam? {
+// Returns none if the curve's ends are further apart than slack.
+fn Curve.seam(self, slack: F64) -> Seam? {
   departure = @evaluate(@span_after(@start()), @start()).position
   arrival = @evaluate(@span_after(@end()), @end()).position
-  if distance(departure, arrival) > max_gap { return none }
-  Seam { end: @end(), arrival, max_gap }
+  if distance(departure, arrival) > slack { return none }
+  Seam { end: @end(), arrival, slack }
 }
 
 // Whether the closed curve's ends would part if knots[index] were removed. It's enough to pass the
@@ -23,7 +23,7 @@ fn Seam.would_open(self, head: Curve, index: Size, reduced: [ControlPoint]) -> B
 
   departure = head.position_without(index, reduced, head.start())
   arrival = if head.covers(@end) { head.position_without(index, reduced, @end) } else { @arrival }
-  distance(departure, arrival) > @max_gap
+  distance(departure, arrival) > @slack
 }
 
 // Returns the position at an end u that `remove_at` would leave, without copying the whole curve.

@@ -18,7 +18,7 @@ pub fn Curve.simplify(self, tolerance: F64) -> Removal fails Problem {
 
   if not (tolerance >= 0.0) { fail :bad_tolerance }
 
-  max_gap = @seam(@slack())?.max_gap
+  slack = @seam(@slack())?.slack
   var thinned = Thinned { curve: self, drifts: List.filled(@controls.size, 0.0) }, limit = 0.0
   loop {
     invariant 0.0 <= limit <= tolerance and thinned.is_within(limit)
@@ -26,7 +26,7 @@ pub fn Curve.simplify(self, tolerance: F64) -> Removal fails Problem {
     decreases (thinned.curve.controls.size, u64.max_value() - limit.ordered_bits())
 
     size = thinned.curve.controls.size
-    (next, cheapest) = thinned.sweep(limit, max_gap)
+    (next, cheapest) = thinned.sweep(limit, slack)
     thinned = next
     if cheapest is some(cost) and cost <= tolerance {
       raised = min(cost * limit_growth, tolerance)
@@ -47,17 +47,17 @@ type Thinned { curve: Curve, drifts: List<F64> }
   claim @drifts.size == @curve.controls.size
 
 // Removes each knot that fits the limit, from left to right. It also returns the lowest cost of
-// those that didn't fit. A closed curve has a max_gap, which its ends are within and stay within.
+// those that didn't fit. A closed curve has a slack, which its ends are within and stay within.
 //
 // The new curve only reaches a little past the knot that's being tried, so a removal shifts just a
 // few items, and a pass takes linear time.
-fn Thinned.sweep(self, limit: F64, max_gap: F64?) -> (Thinned, F64?) {
+fn Thinned.sweep(self, limit: F64, slack: F64?) -> (Thinned, F64?) {
   proved require @is_within(limit)
   claim result.0.is_within(limit) and result.0.curve.could_stand_for(@curve)
   claim if result.1 is some(cost) { cost > limit }
 
   degree = @curve.degree
-  seam = if max_gap is some(gap) { @curve.seam(gap) } else { none }
+  seam = if slack is some(gap) { @curve.seam(gap) } else { none }
   first = @curve.span_after(@curve.start()) + 1
   var thinned = @head(first), copied = first, cheapest: F64? = none
   for index in first..@curve.controls.size {

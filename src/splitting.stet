@@ -60,11 +60,11 @@ pub fn Curve.trim(self, start: F64, end: F64) -> Curve fails Problem {
     if at_start == knot { start } else if at_end == knot { end } else { knot }
   })
 
-  // The limit goes by the whole curve's size, which takes long to measure. The nearby points give a
-  // size that's no larger, and nearly always large enough.
-  var leeway = nearby.leeway_from(@position(@start()))
-  if not nearby.keeps_shape_with(wanted, leeway) { leeway = @clamp().leeway() }
-  moved = nearby.give_way(wanted, nearby, leeway)
+  // The whole curve's slack takes long to measure. The nearby points give a
+  // slack that's no larger, and nearly always large enough.
+  var sizing = nearby.sizing_from(@position(@start()))
+  if not nearby.keeps_shape_with(wanted, sizing) { sizing = @clamp().sizing() }
+  moved = nearby.give_way(wanted, nearby, sizing)
 
   prove every x: F64 {
     if start < x < end {

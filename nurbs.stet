@@ -30,9 +30,11 @@ part src/matching
 part src/removal
 part src/seams
 part src/simplifying
+part src/sections
 part src/beziers
 part src/lengths
 part src/spacing
+part src/knot_pull
 part src/profiles
 part src/closest
 

@@ -8,36 +8,6 @@ part of nurbs
 type Bezier { low: F64, high: F64, origin: Point, controls: List<ControlPoint> }
   where controls.size >= 1
 
-// No scaled coordinate is larger than this.
-const working_size = F64(1).ldexp(400)
-
-// Returns the power of 2 that brings a coordinate of this size to about 2^400, or as near as it
-// can. Scaled by that, lengths can be multiplied together, and tiny ones keep their digits.
-fn working_scale(largest: F64) -> F64 { F64(1).ldexp(min(400 - largest.frexp().1, 1000)) }
-
-// The working scale has room for control points that are this many times as far out as their curve.
-const max_outlier = 1e100
-
-// Returns the largest coordinate that a working scale for these spans has to hold.
-fn Curve.largest_in(self, first: Size, last: Size) -> F64 {
-  require @degree <= first <= last < @controls.size
-
-  largest = largest_coordinate(@controls[first - @degree..=last])
-  furthest = @furthest_in_spans(first, last, point(0, 0), found => max_outlier * found >= largest)
-  min(largest, max_outlier * furthest)
-}
-
-// A point that's too far out for a working scale is brought in, and made as many times heavier. So
-// it draws the curve just as far, and is still far too light to matter in any other way.
-fn ControlPoint.scaled(self, scale: F64) -> ControlPoint {
-  largest = @position.max_abs_component()
-  if largest * scale <= working_size { return @moved_to(@position * scale) }
-
-  less = working_scale(largest)
-  weight = keep_between(scale_by(@weight, scale, less), @weight, F64.max_value())
-  ControlPoint { ..@moved_to(@position * less), weight }
-}
-
 // Returns the stretch of a span from low to high, with its coordinates multiplied by scale.
 fn Curve.bezier(self, span: Size, low: F64, high: F64, scale: F64) -> Bezier {
   require @degree <= span < @controls.size

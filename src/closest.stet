@@ -32,38 +32,14 @@ pub fn Curve.closest_point(self, target: Point) -> Closest fails Problem {
   if not target.is_finite() { fail :bad_point }
 
   sizing = @clamp().sizing()
-  spot = @pulled_to_knot(@search(target, sizing), knot_pull * sizing.slack)
+  section = @section(@start(), @end())
+  spot = section.pull_to_knot(section.search(target, sizing), sizing.slack)
   (parameter, side) = (spot.parameter, @side_of(spot))
   span = if side is :before { @span_before(parameter) } else { @span_after(parameter) }
   position = @evaluate(span, parameter).position
   found = Closest { parameter, side, position, distance: distance(position, target) }
   if not found.distance.is_finite() { fail :out_of_range }
   found
-}
-
-// Returns the lowest knot that's within reach of the spot, along the curve and with no jump
-// between, or else the spot itself.
-fn Curve.pulled_to_knot(self, spot: Spot, reach: F64) -> Spot {
-  proved require @holds(spot)
-  claim @holds(result)
-
-  scale = working_scale(@largest_in(@span_after(@start()), @span_before(@end())))
-  (low, high) = (@knots[spot.span], @knots[spot.span + 1])
-  var length = @length_in_span(spot.span, low, spot.parameter, scale)
-  if length > reach * scale {
-    is_near_end = @length_in_span(spot.span, spot.parameter, high, scale) <= reach * scale
-    return if is_near_end { Spot { ..spot, parameter: high } } else { spot }
-  }
-
-  var span = spot.span
-  while @knots[span] > @start() and not @jumps_at(@knots[span]) {
-    before = @span_before(@knots[span])
-    length += @length_in_span(before, @knots[before], @knots[span], scale)
-    if length > reach * scale { break }
-    span = before
-  }
-
-  Spot { ..spot, span, parameter: @knots[span] }
 }
 
 fn Curve.side_of(self, spot: Spot) -> Side {
@@ -102,23 +78,23 @@ type Search {
   claim if @bottom is some(bottom) { @curve.holds(bottom) }
   claim if @level_from is some(first) { @curve.holds(first.spot) }
 
-fn Curve.search(self, target: Point, sizing: Sizing) -> Spot {
-  claim @holds(result)
+// The section has to be the whole curve.
+fn Section.search(self, target: Point, sizing: Sizing) -> Spot {
+  claim @curve.holds(result)
 
-  (first, last) = (@span_after(@start()), @span_before(@end()))
-  largest = @largest_in(first, last)
-  scale = working_scale(max(largest, target.max_abs_component()))
+  // Unlike the section's own scale, this one has to hold the target too.
+  scale = working_scale(max(@largest, target.max_abs_component()))
   var search = Search {
-    curve: self,
+    curve: @curve,
     target: target * scale,
     scale,
-    largest: min(largest, sizing.largest_heavy_coordinate()) * scale,
+    largest: min(@largest, sizing.largest_heavy_coordinate()) * scale,
     size: sizing.size * scale,
     scaled_slack: sizing.slack * scale,
   }
 
-  for span in first..last + 1 {
-    if @knots[span] < @knots[span + 1] { search.add_span(span) }
+  for span in @first..@last + 1 {
+    if @curve.knots[span] < @curve.knots[span + 1] { search.add_span(span) }
   }
 
   search.rise()

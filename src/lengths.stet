@@ -12,9 +12,6 @@ const straightness = 1e-13
 // Two integration rules may differ by this many times as much. The better one's error is far less.
 const rule_disagreement = 100.0
 
-// In the working scale, this is nothing beside a curve's rounding, and its square is still a float.
-const negligible = 1e-100
-
 // These are the nodes and weights for the first half of 0 to 1, and the second half mirrors them.
 // Gauss's rule gives the answer. Lobatto's checks it, and sees what happens right at the ends.
 const gauss_rule: List<(F64, F64)> = [
@@ -53,23 +50,31 @@ pub fn Curve.length_between(self, start: F64, end: F64) -> F64 fails Problem {
   if start > end { fail :reversed_range }
   if start == end { return 0.0 }
 
-  (first, last) = (@span_after(start), @span_before(end))
-  scale = working_scale(@largest_in(first, last))
-  var total = Precise { rounded: 0 }
-  for span in first..last + 1 {
-    (low, high) = (max(start, @knots[span]), min(end, @knots[span + 1]))
-    total = total.plus(Precise { rounded: @length_in_span(span, low, high, scale) })
-  }
-
-  length = total.rounded / scale
+  section = @section(start, end)
+  length = section.add_up_spans((_, _) => {}) / section.scale
   if not length.is_finite() { fail :out_of_range }
   length
 }
 
-fn Curve.length_in_span(self, span: Size, low: F64, high: F64, scale: F64) -> F64 {
-  require @degree <= span < @controls.size
+// Returns the scaled length. On the way, it visits each span that isn't empty, with the total up to
+// that span's end. A length and a ruler both come from this, so they agree to the last digit.
+fn Section.add_up_spans(self, visit: fn(Size, F64)) -> F64 {
+  var total = Precise { rounded: 0 }
+  for span in @first..@last + 1 {
+    (low, high) = (max(@start, @curve.knots[span]), min(@end, @curve.knots[span + 1]))
+    if low == high { continue }
 
-  if low == high { 0.0 } else { @bezier(span, low, high, scale).length(negligible) }
+    total = total.plus(Precise { rounded: @length_in_span(span, low, high) })
+    visit(span, total.rounded)
+  }
+
+  total.rounded
+}
+
+fn Section.length_in_span(self, span: Size, low: F64, high: F64) -> F64 {
+  require @curve.degree <= span < @curve.controls.size
+
+  if low == high { 0.0 } else { @curve.bezier(span, low, high, @scale).length(negligible) }
 }
 
 // allow(may-not-terminate): each call is on a tiny part of the last, so one is soon straight.

@@ -5,9 +5,6 @@ part of nurbs
 // A length is right to within this fraction of itself, if that's more than the slack.
 const length_error = 1e-9
 
-// A place that's within this fraction of the slack of a knot, along the curve, is that knot.
-const knot_pull = 0.1
-
 // Returns the parameter that's this far along the curve from its start, or the lowest if there are
 // several. The whole length gives the end, and so does one that's over it by no more than its
 // error.
@@ -60,22 +57,16 @@ type Ruler { scale: F64, slack: F64, marks: List<Mark> } where marks.size >= 1
 // The curve arrives at this knot without a jump from the parameter unbroken_from.
 type Mark { knot: F64, length: F64, unbroken_from: F64 }
 
-// This adds up just as `length` does, so that the two agree to the last digit.
 fn Curve.ruler(self) -> Ruler {
-  (first, last) = (@span_after(@start()), @span_before(@end()))
-  scale = working_scale(@largest_in(first, last))
-  var total = Precise { rounded: 0 }, unbroken_from = @start()
+  section = @section(@start(), @end())
+  var unbroken_from = @start()
   var marks: List<Mark> = [Mark { knot: @start(), length: 0, unbroken_from }]
-  for span in first..last + 1 {
-    (low, high) = (@knots[span], @knots[span + 1])
-    if low == high { continue }
+  _ = section.add_up_spans((span, length) => {
+    if @jumps_at(@knots[span]) { unbroken_from = @knots[span] }
+    marks.push(Mark { knot: @knots[span + 1], length, unbroken_from })
+  })
 
-    if @jumps_at(low) { unbroken_from = low }
-    total = total.plus(Precise { rounded: @length_in_span(span, low, high, scale) })
-    marks.push(Mark { knot: high, length: total.rounded, unbroken_from })
-  }
-
-  Ruler { scale, slack: @slack(), marks }
+  Ruler { scale: section.scale, slack: @slack(), marks }
 }
 
 fn Ruler.whole(self) -> F64 { @marks[@marks.size - 1].length }
@@ -87,29 +78,19 @@ fn Ruler.find(self, length: F64) -> Size {
   @marks[..@marks.size - 1].partition_point(mark => mark.length < length)
 }
 
-// Returns the lowest knot that the place at this length is pulled to.
-fn Ruler.knot_near(self, length: F64) -> F64? {
-  // A length that passes a jump only by its last digits is still on the arriving side.
-  rounding = 2 * F64.epsilon() * length
-  reach = max(knot_pull * (@slack * @scale), rounding)
-  lowest = @marks[@find(length - reach)]
-  if lowest.length > length + reach { return none }
-  max(lowest.knot, @marks[@find(length - rounding)].unbroken_from)
-}
-
 // Takes lengths in ascending order, in the ruler's scale, and no longer than the whole.
 fn Curve.parameters_at(self, ruler: Ruler, lengths: [F64]) -> List<F64> {
   claim result.size == lengths.size and every u in result { @covers(u) }
 
   var found = List<F64>(), walk = Walk { mark: 0, start_length: 0, passed: 0, ahead: [] }
   for length in lengths {
-    u = ruler.knot_near(length) else {
+    u = ruler.pull_to_knot(length) else {
       mark = ruler.find(length)
       if mark != walk.mark { walk = @walk_to(mark, ruler) }
 
       // Coarse floats can leave this some way from the length that was asked for.
       place = walk.advance_to(length)
-      ruler.knot_near(place.length) else place.parameter
+      ruler.pull_to_knot(place.length) else place.parameter
     }
 
     if not @covers(u) { panic("a walk stays inside its span") }

@@ -1,16 +1,7 @@
-// The closest point on a curve.
-//
-// Near its lowest, a distance changes only in its last digits, so comparing distances would get the
-// place right to just half of a float's digits. So this follows the curve from its start, cutting
-// it into stretches that only fall or only rise, and compares just the places where a fall ends.
+// The closest point on a curve. search.stet finds the place, and knot_pull.stet may move it to a
+// knot.
 
 part of nurbs
-
-// Two distances tie if they differ by this fraction of the coordinates that they came from.
-const tie_error = 4 * blend_error
-
-// A place between two floats keeps its ties if one of them is within this fraction of the slack.
-const max_float_miss = 0.1
 
 // The side is :before only for the point that arrives at a jump, which `position` doesn't give.
 pub data Closest { parameter: F64, side: Side, position: Point, distance: F64 }
@@ -56,250 +47,3 @@ fn Curve.side_of(self, spot: Spot) -> Side {
 type Spot { span: Size, parameter: F64, rounding: F64 }
 
 spec fn Curve.holds(self, spot: Spot) -> Bool { @is_span_of(spot.span, spot.parameter) }
-
-// Between the spot and the float beside it, the curve may come closer by as much as hidden_dip.
-type Candidate { spot: Spot, position: Point, hidden_dip: F64 = 0 }
-
-// Positions and distances are multiplied by the scale.
-type Search {
-  curve: read Curve,
-  target: Point,
-  scale: F64,
-  largest: F64,  // The largest coordinate of any control point but the far, light ones.
-  size: F64,
-  scaled_slack: F64,
-  best: Candidate? = none,
-  found: List<Candidate> = [],    // Each was the best, or could tie with it, when it was offered.
-  bottom: Spot? = none,           // The lowest place since the distance last rose.
-  level_from: Candidate? = none,  // The distance has tied with this knot's ever since.
-}
-  claim if @best is some(best) { @curve.holds(best.spot) }
-  claim every candidate in @found { @curve.holds(candidate.spot) }
-  claim if @bottom is some(bottom) { @curve.holds(bottom) }
-  claim if @level_from is some(first) { @curve.holds(first.spot) }
-
-// The section has to be the whole curve.
-fn Section.search(self, target: Point, sizing: Sizing) -> Spot {
-  claim @curve.holds(result)
-
-  // Unlike the section's own scale, this one has to hold the target too.
-  scale = working_scale(max(@largest, target.max_abs_component()))
-  var search = Search {
-    curve: @curve,
-    target: target * scale,
-    scale,
-    largest: min(@largest, sizing.largest_heavy_coordinate()) * scale,
-    size: sizing.size * scale,
-    scaled_slack: sizing.slack * scale,
-  }
-
-  for span in @first..@last + 1 {
-    if @curve.knots[span] < @curve.knots[span + 1] { search.add_span(span) }
-  }
-
-  search.rise()
-  search.winner()
-}
-
-fn Search.add_span(edit self, span: Size) {
-  proved require @curve.degree <= span < @curve.controls.size
-  proved require @curve.knots[span] < @curve.knots[span + 1]
-
-  low = @curve.knots[span]
-  var bezier = @curve.bezier(span, low, @curve.knots[span + 1], @scale)
-  spot = Spot { span, parameter: low, rounding: @rounding_in(bezier) }
-  start = Candidate { spot, position: bezier.origin }
-  if low == @curve.start() or @curve.jumps_at(low) {
-    @restart_at(spot)
-    @level_from = none
-  }
-
-  bezier.origin -= @target
-  stretch = Stretch.new(bezier, was_missed: false)
-  if @plateau_through(start, stretch) is some(first) {
-    @offer(first)
-  } else {
-    @follow(stretch, spot)
-  }
-}
-
-fn Search.rounding_in(self, span: Bezier) -> F64 {
-  (offset, extent) = (span.origin.max_abs_component(), largest_coordinate(span.controls))
-  size = max(offset, min(extent, 2 * @largest))
-  from_target = min((span.origin - @target).max_abs_component(), @largest)
-
-  // Knots that were inserted one at a time have added up their rounding, like a random walk.
-  growth = 1 + F64(@curve.controls.size).sqrt() / 16
-  likely = tie_error * growth * max(size, from_target)
-
-  // Three ties can add up on the way to an answer, and mustn't use up the slack. But a few last
-  // digits of the curve's own points always tie, even those of the smallest floats.
-  last_digit = F64.epsilon() * max(offset, min(extent, 2 * @size)) + 5e-324 * @scale
-  min(likely, @scaled_slack / 4) + 4 * last_digit
-}
-
-// Along an arc about the target, only rounding makes the distance rise and fall, and all of it
-// ties. If the span with this start is on such a plateau, this returns where that begins.
-fn Search.plateau_through(edit self, start: Candidate, span: Stretch) -> Candidate? {
-  proved require @curve.holds(start.spot)
-  claim if result is some(first) { @curve.holds(first.spot) }
-
-  profile = span.profile
-  if not profile.is_level(start.spot.rounding) {
-    @level_from = none
-    return none
-  }
-
-  var first = @level_from else start
-  if not @are_tied(first, start) { first = start }
-  @level_from = first
-
-  // Short spans are level around any lowest place, but not for this far.
-  width = distance(first.position, start.position) + max(profile.extent, span.bezier.chord())
-  if are_apart(width, profile.base.sqrt(), start.spot.rounding) { first } else { none }
-}
-
-// A cut missed a stretch if it left nearly all of it. The next is then in the middle, so that bad
-// guesses can't shave it a float at a time.
-type Stretch { bezier: Bezier, profile: Profile, was_missed: Bool }
-
-fn Stretch.new(take bezier: Bezier, was_missed: Bool) -> Stretch {
-  profile = bezier.profile()
-  Stretch { bezier, profile, was_missed }
-}
-
-spec fn Stretch.is_in(self, curve: Curve, span: Size) -> Bool {
-  curve.is_span_of(span, @bezier.low) and curve.is_span_of(span, @bezier.high)
-}
-
-// Follows the distance along one span, which starts at this spot.
-fn Search.follow(edit self, take span: Stretch, spot: Spot) {
-  proved require span.is_in(@curve, spot.span)
-
-  var waiting: List<Stretch> = [span]
-  while waiting.pop() is some(stretch) {
-    invariant every other in waiting { other.is_in(@curve, spot.span) }
-
-    bezier = stretch.bezier
-    profile = stretch.profile
-    if @best is some(best) and profile.is_beyond(distance(best.position, @target) + spot.rounding) {
-      @rise()
-      continue
-    }
-
-    // Below this, the profile's own rounding would make up valleys without end.
-    noise = blend_error * F64(bezier.controls.size).powi(2) * profile.extent
-    if profile.is_level(min(noise, spot.rounding)) { continue }
-
-    end = Spot { ..spot, parameter: bezier.high }
-    match profile.trend() {
-      :falling => @bottom = end
-      :rising => @rise()
-      :hill => @restart_at(end)
-      trend => if stretch.cut_for(trend) is some(u) {
-        (share_after, share_before) = shares(bezier.low, bezier.high, u)
-        waiting.push(Stretch.new(bezier.after(u), was_missed: share_after > 0.9))
-        waiting.push(Stretch.new(bezier.before(u), was_missed: share_before > 0.9))
-      } else {
-        @step_over(stretch, spot)
-      }
-    }
-  }
-}
-
-// Follows a stretch that may hide a lowest place, and has no float inside it. The closer of its two
-// ends stands for that place.
-fn Search.step_over(edit self, stretch: Stretch, spot: Spot) {
-  proved require stretch.is_in(@curve, spot.span)
-
-  bezier = stretch.bezier
-  profile = stretch.profile
-  end = Spot { ..spot, parameter: bezier.high }
-  has_separate_ends = are_apart(bezier.chord(), profile.base.sqrt(), spot.rounding)
-  if profile.ends_lower() {
-    if has_separate_ends { @rise() }
-    @bottom = end
-  } else if @bottom is none {
-    @bottom = Spot { ..spot, parameter: bezier.low }
-  }
-
-  @rise(hidden_dip: min(profile.change(), max_float_miss * @scaled_slack))
-  if has_separate_ends { @bottom = end }
-}
-
-// Returns where to cut a stretch that may hide a lowest place, or none if no float lies inside it.
-fn Stretch.cut_for(self, trend: Trend) -> F64? {
-  claim if result is some(u) { @bezier.low < u < @bezier.high }
-
-  :valley(bottom) = trend else return @bezier.middle()
-  if @was_missed or not @bezier.has_even_weights() { return @bezier.middle() }
-
-  // Cutting well past a bottom that's near an end leaves it in a far shorter stretch.
-  fraction = if bottom < 0.05 {
-    2 * bottom
-  } else if bottom > 0.95 {
-    2 * bottom - 1
-  } else {
-    bottom
-  }
-
-  nearest_between(@bezier.parameter_at(fraction), @bezier.low, @bezier.high)
-}
-
-// Whether two places this far from each other, at this distance from the target, are separate.
-// Along a straight line, the distance ties with its lowest over only a fraction of that gap.
-fn are_apart(gap: F64, distance: F64, rounding: F64) -> Bool {
-  gap > 16 * (rounding * (distance + rounding)).sqrt()
-}
-
-fn Search.rise(edit self, hidden_dip: F64 = 0.0) {
-  spot = @bottom.take() else return
-  position = @curve.evaluate(spot.span, spot.parameter).scaled(@scale).position
-  @offer(Candidate { spot, position, hidden_dip })
-}
-
-fn Search.restart_at(edit self, spot: Spot) {
-  proved require @curve.holds(spot)
-
-  @rise()
-  @bottom = spot
-}
-
-fn Search.offer(edit self, candidate: Candidate) {
-  proved require @curve.holds(candidate.spot)
-
-  var best = @best else candidate
-  if @excess(candidate.position, best.position) < 0.0 { best = candidate }
-  if @could_tie(candidate, best) { @found.push(candidate) }
-  @best = best
-}
-
-// How much further a is than b. Subtracting their distances would lose that, for a far target.
-fn Search.excess(self, a: Point, b: Point) -> F64 {
-  if a == b { return 0.0 }
-  (a - b).dot((a - @target) + (b - @target)) / (distance(a, @target) + distance(b, @target))
-}
-
-fn Search.are_tied(self, a: Candidate, b: Candidate) -> Bool {
-  @excess(a.position, b.position).abs() <= max(a.spot.rounding, b.spot.rounding)
-}
-
-// Whether the place that the candidate stands for could be as close as the best.
-fn Search.could_tie(self, candidate: Candidate, best: Candidate) -> Bool {
-  rounding = max(candidate.spot.rounding, best.spot.rounding)
-  @excess(candidate.position, best.position) <= rounding + candidate.hidden_dip
-}
-
-// The lowest span comes first, so the side that arrives at a jump wins a tie.
-fn Search.winner(self) -> Spot {
-  claim @curve.holds(result)
-
-  best = @best else panic("the fall from the start ends somewhere")
-  var winner = best.spot
-  for candidate in @found {
-    is_lower = (candidate.spot.span, candidate.spot.parameter) < (winner.span, winner.parameter)
-    if is_lower and @could_tie(candidate, best) { winner = candidate.spot }
-  }
-
-  winner
-}

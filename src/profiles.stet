@@ -20,20 +20,22 @@ fn Bezier.profile(self) -> Profile {
   }
 
   from_point = @origin + nearest
-  pulls = @pulls()
+  coefficients = @coefficients()
   var heights = List<F64>(), lowest = F64.infinity(), highest = -F64.infinity()
   heights.reserve(2 * @degree() + 1)
   for sum in 0..2 * @degree() + 1 {
     // Each height is a weighted mean over the pairs of control points whose positions add up to it.
     (first, past) = (max(sum - @degree(), 0), min(sum, @degree()) + 1)
-    var top = pulls[first].power + pulls[sum - first].power
-    for i in first..past { top = max(top, pulls[i].power + pulls[sum - i].power) }
+    var top = coefficients[first].power + coefficients[sum - first].power
+    for i in first..past {
+      top = max(top, coefficients[i].power + coefficients[sum - i].power)
+    }
 
     var total = 0.0, weight = 0.0
     for i in first..past {
       (a, b) = (@controls[i].position - nearest, @controls[sum - i].position - nearest)
-      power = pulls[i].power + pulls[sum - i].power - top
-      share = pulls[i].digits * pulls[sum - i].digits
+      power = coefficients[i].power + coefficients[sum - i].power - top
+      share = coefficients[i].digits * coefficients[sum - i].digits
         * if power == 0.0 { 1.0 } else { power.exp2() }
       total += share * (a.dot(b) + (a + b).dot(from_point))
       weight += share
@@ -49,27 +51,27 @@ fn Bezier.profile(self) -> Profile {
 }
 
 // A weight times its binomial coefficient, as digits * 2^power, since a float may not hold it.
-type Pull { digits: F64, power: F64 }
+type Coefficient { digits: F64, power: F64 }
 
 // Ordinary numbers keep the power 0, which makes them much quicker to work with.
-fn Pull.new(digits: F64, power: F64) -> Pull {
-  if 1e-15 < digits < 1e15 { return Pull { digits, power } }
+fn Coefficient.new(digits: F64, power: F64) -> Coefficient {
+  if 1e-15 < digits < 1e15 { return Coefficient { digits, power } }
 
   (fraction, exponent) = digits.frexp()
-  Pull { digits: fraction, power: power + F64(exponent) }
+  Coefficient { digits: fraction, power: power + F64(exponent) }
 }
 
-fn Bezier.pulls(self) -> List<Pull> {
+fn Bezier.coefficients(self) -> List<Coefficient> {
   claim result.size == @controls.size
 
-  var binomial = Pull.new(1, 0)
+  var binomial = Coefficient.new(1, 0)
   List.filled_by(@controls.size, i => {
     if i > 0 {
-      binomial = Pull.new(binomial.digits * F64(@controls.size - i) / F64(i), binomial.power)
+      binomial = Coefficient.new(binomial.digits * F64(@controls.size - i) / F64(i), binomial.power)
     }
 
-    weight = Pull.new(@controls[i].weight, 0)
-    Pull.new(binomial.digits * weight.digits, binomial.power + weight.power)
+    weight = Coefficient.new(@controls[i].weight, 0)
+    Coefficient.new(binomial.digits * weight.digits, binomial.power + weight.power)
   })
 }
 

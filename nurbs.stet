@@ -36,6 +36,7 @@ part src/lengths
 part src/spacing
 part src/knot_pull
 part src/profiles
+part src/ties
 part src/search
 part src/closest
 

@@ -1,5 +1,5 @@
-// The closest point on a curve. search.stet finds the place, and knot_pull.stet may move it to a
-// knot.
+// The closest point on a curve. search.stet finds the place, by the rules in ties.stet, and
+// knot_pull.stet may move it to a knot.
 
 part of nurbs
 
@@ -43,7 +43,7 @@ fn Curve.side_of(self, spot: Spot) -> Side {
   }
 }
 
-// A parameter in one span, and how much rounding there is in distances to that span.
-type Spot { span: Size, parameter: F64, rounding: F64 }
+// A parameter in one span, and that span's margin for ties.
+type Spot { span: Size, parameter: F64, margin: F64 }
 
 spec fn Curve.holds(self, spot: Spot) -> Bool { @is_span_of(spot.span, spot.parameter) }

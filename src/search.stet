@@ -6,23 +6,12 @@
 
 part of nurbs
 
-// Two distances tie if they differ by this fraction of the coordinates that they came from.
-const tie_error = 4 * blend_error
-
-// A place between two floats keeps its ties if one of them is within this fraction of the slack.
-const max_float_miss = 0.1
-
-// Between the spot and the float beside it, the curve may come closer by as much as hidden_dip.
-type Candidate { spot: Spot, position: Point, hidden_dip: F64 = 0 }
-
 // Positions and distances are multiplied by the scale.
 type Search {
   curve: read Curve,
   target: Point,
   scale: F64,
-  largest: F64,  // The largest coordinate of any control point but the far, light ones.
-  size: F64,
-  scaled_slack: F64,
+  ties: Ties,
   best: Candidate? = none,
   found: List<Candidate> = [],    // Each was the best, or could tie with it, when it was offered.
   bottom: Spot? = none,           // The lowest place so far, while the distance is falling.
@@ -39,15 +28,8 @@ fn Section.search(self, target: Point, sizing: Sizing) -> Spot {
 
   // Unlike the section's own scale, this one has to hold the target too.
   scale = working_scale(max(@largest, target.max_abs_component()))
-  var search = Search {
-    curve: @curve,
-    target: target * scale,
-    scale,
-    largest: min(@largest, sizing.largest_heavy_coordinate()) * scale,
-    size: sizing.size * scale,
-    scaled_slack: sizing.slack * scale,
-  }
-
+  ties = Ties.new(self, sizing, target, scale)
+  var search = Search { curve: @curve, target: ties.target, scale, ties }
   for span in @first..@last + 1 {
     if @curve.knots[span] < @curve.knots[span + 1] { search.add_span(span) }
   }
@@ -62,7 +44,7 @@ fn Search.add_span(edit self, span: Size) {
 
   low = @curve.knots[span]
   var bezier = @curve.bezier(span, low, @curve.knots[span + 1], @scale)
-  spot = Spot { span, parameter: low, rounding: @rounding_in(bezier) }
+  spot = Spot { span, parameter: low, margin: @ties.margin_in(bezier) }
   start = Candidate { spot, position: bezier.origin }
   if low == @curve.start() or @curve.jumps_at(low) {
     @start_new_fall(spot)
@@ -78,21 +60,6 @@ fn Search.add_span(edit self, span: Size) {
   }
 }
 
-fn Search.rounding_in(self, span: Bezier) -> F64 {
-  (offset, extent) = (span.origin.max_abs_component(), largest_coordinate(span.controls))
-  size = max(offset, min(extent, 2 * @largest))
-  from_target = min((span.origin - @target).max_abs_component(), @largest)
-
-  // Knots that were inserted one at a time have added up their rounding, like a random walk.
-  growth = 1 + F64(@curve.controls.size).sqrt() / 16
-  likely = tie_error * growth * max(size, from_target)
-
-  // Three ties can add up on the way to an answer, and mustn't use up the slack. But a few last
-  // digits of the curve's own points always tie, even those of the smallest floats.
-  last_digit = F64.epsilon() * max(offset, min(extent, 2 * @size)) + 5e-324 * @scale
-  min(likely, @scaled_slack / 4) + 4 * last_digit
-}
-
 // Along an arc about the target, only rounding makes the distance rise and fall, and all of it
 // ties. If the span with this start is on such a plateau, this returns where that begins.
 fn Search.plateau_through(edit self, start: Candidate, span: Stretch) -> Candidate? {
@@ -100,18 +67,18 @@ fn Search.plateau_through(edit self, start: Candidate, span: Stretch) -> Candida
   claim if result is some(first) { @curve.holds(first.spot) }
 
   profile = span.profile
-  if not profile.is_level(start.spot.rounding) {
+  if not profile.is_level(start.spot.margin) {
     @level_from = none
     return none
   }
 
   var first = @level_from else start
-  if not @are_tied(first, start) { first = start }
+  if not @ties.are_tied(first, start) { first = start }
   @level_from = first
 
   // Short spans are level around any lowest place, but not for this far.
   width = distance(first.position, start.position) + max(profile.extent, span.bezier.chord())
-  if are_apart(width, profile.base.sqrt(), start.spot.rounding) { first } else { none }
+  if are_apart(width, profile.base.sqrt(), start.spot.margin) { first } else { none }
 }
 
 // A cut missed a stretch if it left over this fraction of it. The next is then in the middle, so
@@ -139,14 +106,14 @@ fn Search.follow(edit self, take span: Stretch, spot: Spot) {
 
     bezier = stretch.bezier
     profile = stretch.profile
-    if @best is some(best) and profile.is_beyond(distance(best.position, @target) + spot.rounding) {
+    if @best is some(best) and profile.is_beyond(distance(best.position, @target) + spot.margin) {
       @end_fall()
       continue
     }
 
     // Below this, the profile's own rounding would make up valleys without end.
     noise = blend_error * F64(bezier.controls.size).powi(2) * profile.extent
-    if profile.is_level(min(noise, spot.rounding)) { continue }
+    if profile.is_level(min(noise, spot.margin)) { continue }
 
     end = Spot { ..spot, parameter: bezier.high }
     match profile.trend() {
@@ -172,7 +139,7 @@ fn Search.step_over(edit self, stretch: Stretch, spot: Spot) {
   bezier = stretch.bezier
   profile = stretch.profile
   end = Spot { ..spot, parameter: bezier.high }
-  has_separate_ends = are_apart(bezier.chord(), profile.base.sqrt(), spot.rounding)
+  has_separate_ends = are_apart(bezier.chord(), profile.base.sqrt(), spot.margin)
   if profile.ends_lower() {
     if has_separate_ends { @end_fall() }
     @bottom = end
@@ -180,7 +147,7 @@ fn Search.step_over(edit self, stretch: Stretch, spot: Spot) {
     @bottom = Spot { ..spot, parameter: bezier.low }
   }
 
-  @end_fall(hidden_dip: min(profile.change(), max_float_miss * @scaled_slack))
+  @end_fall(hidden_dip: @ties.hidden_dip(profile))
   if has_separate_ends { @bottom = end }
 }
 
@@ -201,12 +168,6 @@ fn Stretch.cut_for(self, trend: Trend) -> F64? {
   }
 
   nearest_between(@bezier.parameter_at(fraction), @bezier.low, @bezier.high)
-}
-
-// Whether two places this far from each other, at this distance from the target, are separate.
-// Along a straight line, the distance ties with its lowest over only a fraction of that gap.
-fn are_apart(gap: F64, distance: F64, rounding: F64) -> Bool {
-  gap > 16 * (rounding * (distance + rounding)).sqrt()
 }
 
 // Called wherever the distance stops falling. If it had been, the bottom of that fall is a
@@ -231,25 +192,9 @@ fn Search.offer(edit self, candidate: Candidate) {
   proved require @curve.holds(candidate.spot)
 
   var best = @best else candidate
-  if @excess(candidate.position, best.position) < 0.0 { best = candidate }
-  if @could_tie(candidate, best) { @found.push(candidate) }
+  if @ties.excess(candidate.position, best.position) < 0.0 { best = candidate }
+  if @ties.could_tie(candidate, best) { @found.push(candidate) }
   @best = best
-}
-
-// How much further a is than b. Subtracting their distances would lose that, for a far target.
-fn Search.excess(self, a: Point, b: Point) -> F64 {
-  if a == b { return 0.0 }
-  (a - b).dot((a - @target) + (b - @target)) / (distance(a, @target) + distance(b, @target))
-}
-
-fn Search.are_tied(self, a: Candidate, b: Candidate) -> Bool {
-  @excess(a.position, b.position).abs() <= max(a.spot.rounding, b.spot.rounding)
-}
-
-// Whether the place that the candidate stands for could be as close as the best.
-fn Search.could_tie(self, candidate: Candidate, best: Candidate) -> Bool {
-  rounding = max(candidate.spot.rounding, best.spot.rounding)
-  @excess(candidate.position, best.position) <= rounding + candidate.hidden_dip
 }
 
 // The lowest span comes first, so the side that arrives at a jump wins a tie.
@@ -260,7 +205,7 @@ fn Search.winner(self) -> Spot {
   var winner = best.spot
   for candidate in @found {
     is_lower = (candidate.spot.span, candidate.spot.parameter) < (winner.span, winner.parameter)
-    if is_lower and @could_tie(candidate, best) { winner = candidate.spot }
+    if is_lower and @ties.could_tie(candidate, best) { winner = candidate.spot }
   }
 
   winner

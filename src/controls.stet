@@ -43,3 +43,12 @@ fn Curve.furthest_neighbor(self, i: Size) -> F64 {
 
   furthest
 }
+
+// Returns the part of the curve that depends only on controls[first..past], as they are.
+fn Curve.excerpt(self, first: Size, past: Size) -> Curve {
+  require first + @degree < past <= @controls.size
+  proved require @knots[first + @degree] < @knots[past]
+
+  knots = @knots[first..past + @degree + 1]
+  Curve { degree: @degree, controls: @controls[first..past], knots }
+}

@@ -12,6 +12,13 @@ pub fn Curve.position(self, u: F64) -> Point fails Problem {
   claim if fails :outside_domain(refused) { identical(refused, u) }
 
   if not @covers(u) { fail :outside_domain(u) }
+  @point_at(u)
+}
+
+fn Curve.point_at(self, u: F64) -> Point {
+  proved require @covers(u)
+  claim result.is_finite()
+
   @evaluate(@span_after(u), u).position
 }
 
@@ -21,10 +28,7 @@ pub fn Curve.sample(self, segments: Size) -> List<Point> {
 
   claim result.size == segments + 1
 
-  List.filled_by(segments + 1, i => {
-    u = rescale(F64(i), 0, F64(segments), @start(), @end())
-    @evaluate(@span_after(u), u).position
-  })
+  List.filled_by(segments + 1, i => @point_at(rescale(F64(i), 0, F64(segments), @start(), @end())))
 }
 
 fn Curve.evaluate(self, span: Size, u: F64) -> ControlPoint {

@@ -2,16 +2,16 @@
 
 part of nurbs
 
-// A closed curve arrives at this point at the parameter `end`, within slack of where it started.
+fn Curve.is_closed(self, slack: F64) -> Bool {
+  distance(@point_at(@start()), @point_at(@end())) <= slack
+}
+
+// A closed curve arrives at this point at the parameter `end`, and has to stay within the slack of
+// where it starts. A sweep needs this, since the curve that it's building doesn't yet reach the
+// end.
 type Seam { end: F64, arrival: Point, slack: F64 }
 
-// Returns none if the curve's ends are further apart than slack.
-fn Curve.seam(self, slack: F64) -> Seam? {
-  departure = @evaluate(@span_after(@start()), @start()).position
-  arrival = @evaluate(@span_after(@end()), @end()).position
-  if distance(departure, arrival) > slack { return none }
-  Seam { end: @end(), arrival, slack }
-}
+fn Curve.seam(self, slack: F64) -> Seam { Seam { end: @end(), arrival: @point_at(@end()), slack } }
 
 // Whether the closed curve's ends would part if knots[index] were removed. It's enough to pass the
 // curve's head, if that has every span that the removal moves.
@@ -21,30 +21,28 @@ fn Seam.would_open(self, head: Curve, index: Size, reduced: [ControlPoint]) -> B
   is_far_from_ends = head.start() < head.knots[index - reduced.size] and head.end() < @end
   if is_far_from_ends { return false }
 
-  departure = head.position_without(index, reduced, head.start())
-  arrival = if head.covers(@end) { head.position_without(index, reduced, @end) } else { @arrival }
+  departure = head.position_after_removal(index, reduced, head.start())
+  arrival = if head.end() == @end {
+    head.position_after_removal(index, reduced, head.end())
+  } else {
+    @arrival
+  }
+
   distance(departure, arrival) > @slack
 }
 
-// Returns the position at an end u that `remove_at` would leave, without copying the whole curve.
-fn Curve.position_without(self, index: Size, reduced: [ControlPoint], u: F64) -> Point {
+// Returns the position at an end u that `remove_at` would leave. Copying the whole curve would be
+// slow, so it tries the removal on just the control points that it and that end's span depend on.
+fn Curve.position_after_removal(self, index: Size, reduced: [ControlPoint], u: F64) -> Point {
   require @degree < index < @controls.size, reduced.size == @degree + 1
-  proved require @covers(u)
+  proved require u == @start() or u == @end()
 
   span = @span_after(u)
-  first = span - @degree - Int(span >= index)
-  knots = List.filled_by(2 * reduced.size, k => @knots[first + k + Int(first + k >= index)])
-  var controls = List.filled_by(reduced.size, k => {
-    i = first + k
-    if i >= index {
-      @controls[i + 1]
-    } else if i >= index - reduced.size {
-      reduced[i - (index - reduced.size)]
-    } else {
-      @controls[i]
-    }
-  })
+  (first_read, first_replaced) = (span - @degree, index - reduced.size)
+  if span < first_replaced or index < first_read { return @point_at(u) }
 
-  de_boor(edit controls, knots, u, blend)
-  controls[@degree].position
+  first = min(first_read, first_replaced)
+  var nearby = @excerpt(first, max(span, index) + 1)
+  nearby.remove_at(index - first, reduced)
+  nearby.point_at(u)
 }

@@ -18,15 +18,20 @@ pub fn Curve.simplify(self, tolerance: F64) -> Removal fails Problem {
 
   if not (tolerance >= 0.0) { fail :bad_tolerance }
 
-  slack = @seam(@slack())?.slack
+  // These go by the curve that was passed in, since thinning it can change its slack.
+  slack = @slack()
+  is_closed = @is_closed(slack)
+
   var thinned = Thinned { curve: self, drifts: List.filled(@controls.size, 0.0) }, limit = 0.0
   loop {
     invariant 0.0 <= limit <= tolerance and thinned.is_within(limit)
     invariant thinned.curve.could_stand_for(self)
     decreases (thinned.curve.controls.size, u64.max_value() - limit.ordered_bits())
 
+    // The last pass may have moved the curve's end, so each one gets a new seam.
+    seam = if is_closed { thinned.curve.seam(slack) } else { none }
     size = thinned.curve.controls.size
-    (next, cheapest) = thinned.sweep(limit, slack)
+    (next, cheapest) = thinned.sweep(limit, seam)
     thinned = next
     if cheapest is some(cost) and cost <= tolerance {
       raised = min(cost * limit_growth, tolerance)
@@ -47,17 +52,16 @@ type Thinned { curve: Curve, drifts: List<F64> }
   claim @drifts.size == @curve.controls.size
 
 // Removes each knot that fits the limit, from left to right. It also returns the lowest cost of
-// those that didn't fit. A closed curve has a slack, which its ends are within and stay within.
+// those that didn't fit. A closed curve comes with its seam, which stays closed.
 //
 // The new curve only reaches a little past the knot that's being tried, so a removal shifts just a
 // few items, and a pass takes linear time.
-fn Thinned.sweep(self, limit: F64, slack: F64?) -> (Thinned, F64?) {
+fn Thinned.sweep(self, limit: F64, seam: Seam?) -> (Thinned, F64?) {
   proved require @is_within(limit)
   claim result.0.is_within(limit) and result.0.curve.could_stand_for(@curve)
   claim if result.1 is some(cost) { cost > limit }
 
   degree = @curve.degree
-  seam = if slack is some(gap) { @curve.seam(gap) } else { none }
   first = @curve.span_after(@curve.start()) + 1
   var thinned = @head(first), copied = first, cheapest: F64? = none
   for index in first..@curve.controls.size {
@@ -125,10 +129,7 @@ fn Thinned.head(self, count: Size) -> Thinned {
   require @curve.degree < count <= @curve.controls.size
   proved require @curve.start() < @curve.knots[count]
 
-  degree = @curve.degree
-  controls = @curve.controls[..count]
-  curve = Curve { degree, controls, knots: @curve.knots[..count + degree + 1] }
-  Thinned { curve, drifts: @drifts[..count] }
+  Thinned { curve: @curve.excerpt(0, count), drifts: @drifts[..count] }
 }
 
 fn Thinned.extend(edit self, source: Thinned, from: Size, to: Size) {

@@ -6,9 +6,8 @@ fn Curve.is_closed(self, slack: F64) -> Bool {
   distance(@point_at(@start()), @point_at(@end())) <= slack
 }
 
-// A closed curve arrives at this point at the parameter `end`, and has to stay within the slack of
-// where it starts. A sweep needs this, since the curve that it's building doesn't yet reach the
-// end.
+// A closed curve arrives at this point at the parameter `end`, within the slack of its start. A
+// sweep is told that, since the curve that it's building doesn't yet get so far.
 type Seam { end: F64, arrival: Point, slack: F64 }
 
 fn Curve.seam(self, slack: F64) -> Seam { Seam { end: @end(), arrival: @point_at(@end()), slack } }

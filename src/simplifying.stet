@@ -34,16 +34,23 @@ pub fn Curve.simplify(self, tolerance: F64) -> Removal fails Problem {
     (next, cheapest) = thinned.sweep(limit, seam)
     thinned = next
     if cheapest is some(cost) and cost <= tolerance {
-      raised = min(cost * limit_growth, tolerance)
-      prove raised > limit
-      prove raised.ordered_bits() > limit.ordered_bits()
-      limit = raised
+      limit = next_limit(limit, cost, tolerance)
     } else if thinned.curve.controls.size == size {
       break
     }
   }
 
   Removal { curve: thinned.curve, error_bound: largest(thinned.drifts) }
+}
+
+// Takes the cost of the cheapest removal that didn't fit the last limit. Each limit is a later
+// float than the last, so the passes come to an end.
+fn next_limit(last: F64, cost: F64, tolerance: F64) -> F64 {
+  proved require 0.0 <= last < cost <= tolerance
+  claim last < result <= tolerance
+  claim last.ordered_bits() < result.ordered_bits()
+
+  min(cost * limit_growth, tolerance)
 }
 
 // drifts[k] bounds how far span k is from the original curve. Removals that are far apart move

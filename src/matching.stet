@@ -138,8 +138,10 @@ fn share_knots(a: Curve, b: Curve) -> (Curve, Curve) {
   prove every knot in matched.0.knots { a.start() <= knot <= a.end() }
   proof clamped_by_repeats(matched.0)
   prove repeats(b.knots, a.start()) == repeats(b.knots, b.start())
-  prove repeats(b.knots, a.end()) == repeats(b.knots, b.end())
   prove repeats(matched.0.knots, a.start()) == repeats(matched.0.knots, matched.0.start())
+
+  // The same goes for the other end.
+  prove repeats(b.knots, a.end()) == repeats(b.knots, b.end())
   prove repeats(matched.0.knots, a.end()) == repeats(matched.0.knots, matched.0.end())
   matched
 }

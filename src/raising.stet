@@ -14,6 +14,8 @@ pub fn Curve.raise_degree(self, steps: Size = 1) -> Curve {
   var curve = @clamp()
   for done in 0..steps {
     invariant curve.degree == @degree + done
+
+    // No step moves the first or the last control point.
     invariant curve.has_ends_of(@clamp())
 
     curve = curve.raise_once()

@@ -18,7 +18,7 @@ README.md defines the slack, and what it means for a curve to be clamped or clos
 
 ## Other rules that a user would notice
 Descriptions and arcs:
-- The first flaw in a list is the one reported, but a knot that isn't finite comes before one that decreases.
+- A description's counts are checked first, then its points, its weights and its knots. The first flaw is the one reported, but a knot that isn't finite comes before one that decreases.
 - A wrong count's position is the first place in the list that is missing or extra. Positions count from 0.
 - A positive weight below 2.2e-308 (a subnormal float) is refused as too small.
 - A sweep within 1e-9 of a full turn, in either direction, gives exactly the closed curve that a full turn gives, and a larger one is refused.
